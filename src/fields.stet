@@ -1,0 +1,83 @@
+// The fields on one line of a description, such as `on 3 cost 5us pinned`. They come in any order.
+import ./machine { Core, CoreCount, CoreRange, CoreSet }
+import ./nanos { Span, Time }
+
+// What's wrong with a line, in words for its author.
+pub data Problem { message: Text }
+
+pub fn problem(take message: Text) -> Problem { Problem { message } }
+
+// These stand alone. Any other field is followed by its value.
+const flags: List<Text> = ["pinned", "needs-tick", "can-wait", "merges"]
+
+// Reading a field removes it, so that whatever is left at the end can be refused.
+pub type Fields { unread: Map<Text, Text> }
+
+pub fn Fields.new(words: [Str]) -> Fields {
+  var unread = Map<Text, Text>(), at = 0
+  while at < words.size {
+    key = words[at]
+    if unread.has(key) { fail problem("'{key}' is given twice") }
+    if flags.any(flag => flag == key) {
+      unread[key] = ""
+      at += 1
+    } else {
+      unread[key] = words.get(at + 1) else fail problem("'{key}' isn't a flag, and has no value")
+      at += 2
+    }
+  }
+
+  Fields { unread }
+}
+
+// Fails if any field hasn't been read.
+pub fn Fields.finish(self) {
+  if @unread.keys().first() is some(key) { fail problem("'{key}' doesn't belong on this line") }
+}
+
+pub fn Fields.flag(edit self, key: Str) -> Bool { @optional_word(key) is not none }
+
+pub fn Fields.optional_word(edit self, key: Str) -> Text? { @unread.swap_remove(key) }
+
+pub fn Fields.word(edit self, key: Str) -> Text { @optional_word(key) else fail missing(key) }
+
+pub fn Fields.optional_time(edit self, key: Str) -> Time? {
+  word = try @optional_word(key)
+  nanos.parse(word) else fail problem(
+    "'{key}' needs a time such as 250us or 1.5s, in whole nanoseconds and at most 1000000000s, "
+      + "not '{word}'"
+  )
+}
+
+pub fn Fields.optional_span(edit self, key: Str) -> Span? {
+  Span.of(try @optional_time(key)) else fail problem("'{key}' can't be zero")
+}
+
+pub fn Fields.span(edit self, key: Str) -> Span { @optional_span(key) else fail missing(key) }
+
+fn missing(key: Str) -> Problem { problem("'{key}' is missing") }
+
+pub fn parse_core(word: Str, core_count: CoreCount) -> Core {
+  claim if succeeds { result < core_count }
+
+  if word.parse_digits(10) is some(core) and core < core_count { return core }
+  fail problem("expected a core from 0 to {core_count - 1}, not '{word}'")
+}
+
+// Reads `all`, or a list as Linux writes it, such as `0-2,5`.
+pub fn parse_cores(word: Str, core_count: CoreCount) -> CoreSet {
+  if word == "all" {
+    return CoreSet { ranges: [CoreRange { first: 0, last: core_count - 1 }] }
+  }
+
+  var ranges = List<CoreRange>()
+  for item in word.split(',') {
+    (low, high) = item.cut('-')
+    first = parse_core(low, core_count)
+    last = parse_core(high else low, core_count)
+    if last < first { fail problem("the range '{item}' runs backward") }
+    ranges.push(CoreRange { first, last })
+  }
+
+  CoreSet { ranges }
+}
