@@ -1,0 +1,145 @@
+// Reads the text that describes a machine. README.md gives the format.
+import ./fields { Fields, parse_core, parse_cores, problem }
+import ./machine { Chore, ChoreKind, CoreCount, Hold, Machine, Mobility, Request, Urgency, Work }
+import ./schedule { Schedule }
+import ./tick
+
+pub data Mistake { line_number: Int, message: Text }
+
+const byte_order_mark: [u8; 3] = [0xef, 0xbb, 0xbf]
+
+pub fn parse(input: [u8]) -> Machine {
+  var parser = Parser {}, line_number = 0
+  for line in (input.strip_prefix(byte_order_mark) else input).split('\n') {
+    line_number += 1
+    parser.add_line(line) catch e { fail Mistake { line_number, message: e.message } }
+  }
+
+  parser.machine else fail Mistake { line_number, message: "the 'machine' line is missing" }
+}
+
+type Parser { machine: Machine? = none, names: Set<Text> = Set() }
+
+// The words that can begin a line, after the first.
+type Keyword = irq | timer | worker | request | call | hold
+
+fn Parser.add_line(edit self, line: [u8]) {
+  (before_comment, _) = line.cut('#')
+  text = before_comment.utf8() else fail problem("the line isn't UTF-8")
+  words = text.words().list()
+  first = words.first() else return
+  if first == "machine" {
+    if @machine is not none { fail problem("there's already a 'machine' line") }
+    @machine = read_machine(words[1..])
+    return
+  }
+
+  keyword = Keyword.from_name(first)
+    else fail problem("expected machine, irq, timer, worker, request, call or hold, not '{first}'")
+  edit machine = @machine else fail problem("the 'machine' line has to come first")
+  name = words.get(1) else fail problem("the name is missing")
+  if name.chars.any(c => c.is_unsafe_to_print()) { fail problem("the name can't be printed") }
+  if @names.has(name) { fail problem("the name '{name}' is already used") }
+  @names.add(name)
+  add_item(edit machine, keyword, name, words[2..])
+}
+
+fn read_machine(words: [Str]) -> Machine {
+  var line = Fields(words)
+  count = line.word("cores")
+  core_count =
+    CoreCount.of(count.parse_digits(10) else fail bad_count(count)) else fail bad_count(count)
+  described = Machine {
+    core_count,
+    quiet_core: parse_core(line.word("quiet"), core_count),
+    duration: line.span("run"),
+    tick_period: line.span("tick"),
+    tick_cost: line.span("tick-cost"),
+  }
+
+  if described.tick_cost > described.tick_period {
+    fail problem("'tick-cost' is longer than 'tick', so no core could keep up")
+  }
+
+  line.finish()
+  described
+}
+
+fn bad_count(word: Str) -> fields.Problem {
+  problem("'cores' needs a number from 2 to {machine.max_cores}, not '{word}'")
+}
+
+fn add_item(edit machine: Machine, keyword: Keyword, name: Str, words: [Str]) {
+  var line = Fields(words)
+  core_count = machine.core_count
+  match keyword {
+    :irq => machine.chores.push(read_chore(name, :irq, edit line, core_count))
+    :timer => {
+      kind: ChoreKind = if line.flag("needs-tick") { :tick_timer } else { :timer }
+      machine.chores.push(read_chore(name, kind, edit line, core_count))
+    }
+    :worker => machine.chores.push(read_chore(name, :worker, edit line, core_count))
+    :request => machine.requests.push(read_request(name, edit line, core_count))
+    :call => machine.calls.push(read_work(name, edit line))
+    :hold => machine.holds.push(read_hold(name, edit line))
+  }
+
+  line.finish()
+}
+
+fn read_work(name: Str, edit line: Fields) -> Work {
+  at = line.optional_time("at")
+  period = line.optional_span("every")
+  until = line.optional_time("until")
+  cost = line.span("cost")
+  if at is none and period is none {
+    fail problem("expected 'every' or 'at', to say when it runs")
+  }
+
+  if period is some(gap) and cost > gap {
+    fail problem("'cost' is longer than 'every', so no core could keep up")
+  }
+
+  first = at else 0
+  if until is some(end) {
+    if period is none { fail problem("'until' needs 'every'") }
+    if end <= first { fail problem("'until' has to be later than 'at'") }
+  }
+
+  Work { name, schedule: Schedule { first, period, until }, cost }
+}
+
+fn read_chore(name: Str, kind: ChoreKind, edit line: Fields, core_count: CoreCount) -> Chore {
+  core = parse_core(line.word("on"), core_count)
+
+  // Neither is the default, since a wrong guess would move work that mustn't be moved.
+  mobility: Mobility = match (line.flag("pinned"), line.optional_word("moves-to")) {
+    (true, none) => :pinned
+    (false, some(cores)) => :moves_to(parse_cores(cores, core_count))
+    else => fail problem("expected either 'pinned' or 'moves-to'")
+  }
+
+  Chore { work: read_work(name, edit line), kind, core, mobility }
+}
+
+fn read_request(name: Str, edit line: Fields, core_count: CoreCount) -> Request {
+  targets = parse_cores(line.word("to"), core_count)
+  urgency: Urgency = match (line.flag("can-wait"), line.flag("merges")) {
+    (false, false) => :at_once
+    (true, false) => :can_wait
+    (true, true) => :merges
+    (false, true) => fail problem("'merges' needs 'can-wait'")
+  }
+
+  Request { work: read_work(name, edit line), targets, urgency }
+}
+
+fn read_hold(name: Str, edit line: Fields) -> Hold {
+  word = line.word("for")
+  reason = tick.Reason.from_name(word)
+    else fail problem("'for' needs task, timer, profiler or clock, not '{word}'")
+  from = line.optional_time("at") else 0
+  until = line.optional_time("until")
+  if until is some(end) and end <= from { fail problem("'until' has to be later than 'at'") }
+  Hold { name, reason, from, until }
+}

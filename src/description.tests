@@ -1,0 +1,91 @@
+import ./machine { CoreRange, CoreSet }
+
+const header = "machine cores 4 quiet 3 run 1s tick 1ms tick-cost 4us\n"
+
+const every_kind = """
+  # A comment, and then a blank line.
+
+  irq camera on 3 every 2ms cost 5us moves-to 0-1  # another comment
+  timer watchdog pinned cost 1us on 2 at 1ms every 4ms until 9ms
+  timer budget on 3 at 20ms cost 2us pinned needs-tick
+  worker writeback on 0 every 1s cost 3ms pinned
+  request tlb to all every 3ms cost 2us can-wait merges
+  request patch to 3 at 0s cost 9us can-wait
+  request barrier to 3 at 1s cost 1us
+  call log every 100ms cost 8us
+  hold perf for profiler at 1ms until 2ms
+  """
+
+test "every kind of line" {
+  read = parse(header + every_kind)
+  expect (read.core_count, read.quiet_core, read.duration) == (4, 3, 1_000_000_000)
+  expect (read.tick_period, read.tick_cost) == (1_000_000, 4000)
+  expect read.chores.map(chore => chore.kind) == [:irq, :timer, :tick_timer, :worker]
+  expect read.chores[0].mobility == :moves_to(CoreSet { ranges: [CoreRange { first: 0, last: 1 }] })
+
+  schedule = Schedule { first: 1_000_000, period: 4_000_000, until: 9_000_000 }
+  work = Work { name: "watchdog", schedule, cost: 1000 }
+  expect read.chores[1] == Chore { work, kind: :timer, core: 2, mobility: :pinned }
+  expect read.requests.map(request => request.urgency) == [:merges, :can_wait, :at_once]
+  expect read.calls
+    == [Work { name: "log", schedule: Schedule { period: 100_000_000 }, cost: 8000 }]
+  expect read.holds == [Hold { name: "perf", reason: :profiler, from: 1_000_000, until: 2_000_000 }]
+}
+
+test "a file that was saved on Windows" {
+  text = header + every_kind
+  expect parse(concat([byte_order_mark, text.replace("\n", "\r\n")])) == parse(text)
+}
+
+fn mistake_in(input: [u8]) -> Text {
+  _ = parse(input) catch e { return "{e.line_number}: {e.message}" }
+  "no mistake"
+}
+
+test "mistakes about the machine" {
+  expect mistake_in("") == "1: the 'machine' line is missing"
+  expect mistake_in("\ncall a at 0s cost 1us") == "2: the 'machine' line has to come first"
+  expect mistake_in(header + header) == "2: there's already a 'machine' line"
+  expect mistake_in(header.replace("quiet 3", "quiet 4"))
+    == "1: expected a core from 0 to 3, not '4'"
+  expect mistake_in(header.replace("1s", "0s")) == "1: 'run' can't be zero"
+  expect mistake_in(header.replace("\n", " pinned")) == "1: 'pinned' doesn't belong on this line"
+  expect mistake_in(header.replace("4us", "2ms"))
+    == "1: 'tick-cost' is longer than 'tick', so no core could keep up"
+
+  count = each("1", "8193", "four")
+  expect mistake_in("machine cores {count}")
+    == "1: 'cores' needs a number from 2 to 8192, not '{count}'"
+}
+
+test "mistakes about an item" {
+  (line, message) = each(
+    ("nmi a", "expected machine, irq, timer, worker, request, call or hold, not 'nmi'"),
+    ("irq", "the name is missing"),
+    ("irq a\u{1b}b", "the name can't be printed"),
+    ("irq taken", "the name 'taken' is already used"),
+    ("irq a on 3 at 0s cost 1us", "expected either 'pinned' or 'moves-to'"),
+    ("irq a on 3 at 0s cost 1us pinned moves-to 0", "expected either 'pinned' or 'moves-to'"),
+    ("irq a on 3 at 0s cost 1us pinned can-wait", "'can-wait' doesn't belong on this line"),
+    ("call a cost 1us", "expected 'every' or 'at', to say when it runs"),
+    ("call a every 1us cost 2us", "'cost' is longer than 'every', so no core could keep up"),
+    ("call a at 0s until 1s cost 1us", "'until' needs 'every'"),
+    ("call a at 1s every 1s until 1s cost 1us", "'until' has to be later than 'at'"),
+    ("request a to 3 at 0s cost 1us merges", "'merges' needs 'can-wait'"),
+    ("hold a for fun", "'for' needs task, timer, profiler or clock, not 'fun'"),
+    ("hold a for task at 2s until 1s", "'until' has to be later than 'at'"),
+  )
+  expect mistake_in("{header}hold taken for task\n{line}") == "3: {message}"
+}
+
+test "only a comment may have bytes that aren't UTF-8" {
+  expect mistake_in(concat([header, "# caf", [u8(0xe9)]])) == "no mistake"
+  expect mistake_in(concat([header, "irq caf", [u8(0xe9)]])) == "2: the line isn't UTF-8"
+}
+
+test "damaged input is read or refused, and never panics" (position: u16, new_byte: u8?) {
+  var input = concat([header, every_kind])
+  index = Int(position) % input.size
+  if new_byte is some(byte) { input[index] = byte } else { input.truncate(index) }
+  _ = mistake_in(input)
+}
