@@ -1,24 +1,19 @@
 // The sections of the printed plan.
 import unicode { Align }
-import ./machine { Chore, ChoreKind, Core, Machine }
+import ./machine { Chore, Core, Machine }
 import ./nanos { micros_text, percent_text }
 import ./placement
+import ./workload { kind_of }
 
 // Lists the chores that began on the quiet core, and where each one is now.
 pub fn placement_section(machine: Machine, cores: [Core]) -> Text {
   var rows = List<List<Text>>()
   for i, chore in machine.chores {
     if chore.core != machine.quiet_core { continue }
-    rows.push([chore.work.name, kind_text(chore.kind), decision(chore, cores[i])])
+    rows.push([chore.work.name, kind_of(chore.kind).label, decision(chore, cores[i])])
   }
 
   table_text("Placement", ["name", "kind", "decision"], rows, [])
-}
-
-table kind_text(kind: ChoreKind) -> Str {
-  :irq                  => "irq"
-  :timer or :tick_timer => "timer"
-  :worker               => "worker"
 }
 
 fn decision(chore: Chore, core: Core) -> Text {

@@ -1,0 +1,39 @@
+// Random descriptions of small machines. Their times are a few nanoseconds, so that things often
+// happen at the same instant, or while the core is busy.
+import random
+
+pub fn sample_description(seed: u64) -> Text {
+  var rng = random.new(seed)
+  tick = 2 + rng.below(20)
+  var text = "machine cores 3 quiet {rng.below(3)} run {1 + rng.below(150)}ns"
+  text.add(" tick {tick}ns tick-cost {1 + rng.below(2)}ns\n")
+  for i in 0..rng.below(9) { text.add("{sample_item(edit rng, "item{i}")}\n") }
+  text
+}
+
+fn sample_item(edit rng: random.Rng, name: Str) -> Text {
+  work = sample_work(edit rng)
+  cores = one_of(edit rng, ["all", "all", "0", "1-2", "0,2"])
+  place = "on {rng.below(3)} " + one_of(edit rng, ["pinned", "pinned", "moves-to {cores}"])
+  match rng.below(5) {
+    0 => "irq {name} {work} {place}"
+    1 => "timer {name} {work} {place}"
+    2 => "worker {name} {work} {place}"
+    3 => "call {name} {work}"
+    else => "request {name} {work} to {cores}"
+  }
+}
+
+fn sample_work(edit rng: random.Rng) -> Text {
+  cost = 1 + rng.below(6)
+  at = rng.below(40)
+  period = cost + rng.below(40)
+  match rng.below(4) {
+    0 => "cost {cost}ns at {at * 4}ns"
+    1 => "cost {cost}ns every {period}ns"
+    2 => "cost {cost}ns every {period}ns at {at}ns"
+    else => "cost {cost}ns every {period}ns at {at}ns until {at + 1 + rng.below(120)}ns"
+  }
+}
+
+fn one_of(edit rng: random.Rng, choices: [Text]) -> Text { choices[rng.below(choices.size)] }
