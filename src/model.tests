@@ -2,7 +2,7 @@
 // a time, and calls none of the program's code.
 import ./machine { Machine, Work }
 
-const priorities: List<Text> = ["request", "irq", "timer", "worker", "call"]
+const priorities: List<Text> = ["request", "tick", "irq", "timer", "worker", "call"]
 
 // One run of a piece of work. `order` is its place in the description.
 pub data Task { kind: Text, name: Text, order: Int, left: Int }
@@ -11,6 +11,9 @@ pub data Model {
   // What the loop lost each nanosecond to, as in "irq camera", or "" if it wasn't lost.
   timeline: List<Text> = [],
   ready: List<Task> = [],
+  expired: List<Task> = [],  // These timers are waiting for a tick.
+  held_time: Map<Text, Int> = Map(),
+  tickless_time: Int = 0,
 }
 
 pub fn run_model(machine: Machine, cores: [Int]) -> Model {
@@ -19,13 +22,22 @@ pub fn run_model(machine: Machine, cores: [Int]) -> Model {
     model.receive_requests(machine, now)
     for i, chore in machine.chores {
       if cores[i] != machine.quiet_core or not is_due(chore.work, now) { continue }
-      kind = if chore.kind == :tick_timer { "timer" } else { chore.kind.name }
-      model.ready.push(task(kind, chore.work, i))
+      if chore.kind == :tick_timer {
+        model.expired.push(task("timer", chore.work, i))
+      } else {
+        model.ready.push(task(chore.kind.name, chore.work, i))
+      }
     }
 
     for i, call in machine.calls {
       if is_due(call, now) { model.ready.push(task("call", call, i)) }
     }
+
+    if now % machine.tick_period == 0 { model.tick(machine, model.needs(machine, cores, now)) }
+
+    needs = model.needs(machine, cores, now)
+    if needs.is_empty() { model.tickless_time += 1 }
+    for name, _ in needs { model.held_time.increment(name) }
 
     model.run_one_nanosecond()
   }
@@ -49,6 +61,49 @@ fn Model.receive_requests(edit self, machine: Machine, now: Int) {
     is_ours = request.targets.ranges.any(range => range.first <= machine.quiet_core <= range.last)
     if is_ours and is_due(request.work, now) { @ready.push(task("request", request.work, i)) }
   }
+}
+
+// Returns the name of each thing that needs the tick, with its reason.
+fn Model.needs(self, machine: Machine, cores: [Int], now: Int) -> Map<Text, Text> {
+  var needs = Map<Text, Text>()
+  for each in @ready {
+    if each.kind == "worker" { needs[each.name] = "task" }
+  }
+
+  for each in @expired { needs[each.name] = "timer" }
+  for i, chore in machine.chores {
+    if cores[i] == machine.quiet_core
+        and chore.kind == :tick_timer
+        and is_due_later(chore.work, now) {
+      needs[chore.work.name] = "timer"
+    }
+  }
+
+  for hold in machine.holds {
+    if hold.from <= now < (hold.until else machine.duration) { needs[hold.name] = hold.reason.name }
+  }
+
+  needs
+}
+
+fn is_due_later(work: Work, now: Int) -> Bool {
+  if work.schedule.period is none { return work.schedule.first > now }
+  until = work.schedule.until else return true
+  any later in now + 1..until { is_due(work, later) }
+}
+
+fn Model.tick(edit self, machine: Machine, needs: Map<Text, Text>) {
+  if needs.is_empty() { return }
+  var reasons = List<Text>(), order = 0
+  for bit, reason in ["task", "timer", "profiler", "clock"] {
+    if not needs.values().has(reason) { continue }
+    reasons.push(reason)
+    order += 1 << bit
+  }
+
+  name = "tick for " + reasons.join("+")
+  @ready.push(Task { kind: "tick", name, order, left: machine.tick_cost })
+  @ready.append(replace(edit @expired, []))
 }
 
 fn Model.run_one_nanosecond(edit self) {

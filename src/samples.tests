@@ -15,11 +15,13 @@ fn sample_item(edit rng: random.Rng, name: Str) -> Text {
   work = sample_work(edit rng)
   cores = one_of(edit rng, ["all", "all", "0", "1-2", "0,2"])
   place = "on {rng.below(3)} " + one_of(edit rng, ["pinned", "pinned", "moves-to {cores}"])
-  match rng.below(5) {
+  match rng.below(8) {
     0 => "irq {name} {work} {place}"
     1 => "timer {name} {work} {place}"
     2 => "worker {name} {work} {place}"
     3 => "call {name} {work}"
+    4 => "timer {name} {work} {place} needs-tick"
+    5 => "hold {name} {sample_hold(edit rng)}"
     else => "request {name} {work} to {cores}"
   }
 }
@@ -34,6 +36,12 @@ fn sample_work(edit rng: random.Rng) -> Text {
     2 => "cost {cost}ns every {period}ns at {at}ns"
     else => "cost {cost}ns every {period}ns at {at}ns until {at + 1 + rng.below(120)}ns"
   }
+}
+
+fn sample_hold(edit rng: random.Rng) -> Text {
+  reason = one_of(edit rng, ["task", "timer", "profiler", "clock"])
+  at = rng.below(100)
+  "for {reason} at {at}ns " + one_of(edit rng, ["", "until {at + 1 + rng.below(40)}ns"])
 }
 
 fn one_of(edit rng: random.Rng, choices: [Text]) -> Text { choices[rng.below(choices.size)] }

@@ -1,6 +1,6 @@
 // Runs the quiet core from one event to the next, so that quiet time costs nothing to simulate.
+import ./holders { HolderId, Holders }
 import ./ledger { Ledger }
-import ./machine { Machine }
 import ./nanos { Span, Time }
 import ./run_queue { JobId, RunQueue }
 import ./workload { Workload }
@@ -8,31 +8,40 @@ import ./workload { Workload }
 // A stretch of time that the loop lost to one job.
 pub data Loss { interruption: Int, start: Time, length: Span, job: JobId }
 
-// The next time that a source comes due.
-data Alarm { time: Time, source: Size }
+// A source's next event. It rings when it's due, unless it has to wait for a tick.
+data Alarm { time: Time, source: Size, due: Time }
 
 fn rings_before(a: Alarm, b: Alarm) -> Bool {
   a.time < b.time or (a.time == b.time and a.source < b.source)
 }
 
+// Returns none if it wouldn't ring before the run ends.
+fn alarm_for(load: Workload, source: Size, due: Int) -> Alarm? {
+  needs_tick = load.sources[source].action is :fire_on_tick(_, _)
+  time = if needs_tick { due.round_up(load.tick_period) } else { due }
+  if time < load.duration { Alarm { time, source, due } } else { none }
+}
+
 pub type Run {
   pub readonly ledger: Ledger,
   pub readonly queue: RunQueue,
-  end: Span,
+  pub readonly holders: Holders,
+  pub readonly tickless_time: Time = 0,
   alarms: Heap<Alarm> = Heap(),
+  has_tick_alarm: Bool = true,
 }
 
 // Simulates the whole run, and passes each loss to `on_loss` as it happens.
-pub fn simulate<E>(machine: Machine, load: Workload, on_loss: fn(Loss) fails E) -> Run {
+pub fn simulate<E>(load: Workload, on_loss: fn(Loss) fails E) -> Run {
   var run = Run {
     ledger: Ledger(load.jobs.size),
     queue: RunQueue(0, load.jobs.size),
-    end: machine.duration,
+    holders: load.holders,
   }
 
-  for source, each in load.sources { run.set_alarm(source, each.schedule.first) }
+  for source, each in load.sources { run.set_alarm(load, source, each.schedule.first) }
 
-  while run.ledger.now < machine.duration {
+  while run.ledger.now < load.duration {
     run.ring_alarms(load)
     run.advance(load, on_loss)
   }
@@ -40,39 +49,72 @@ pub fn simulate<E>(machine: Machine, load: Workload, on_loss: fn(Loss) fails E) 
   run
 }
 
-fn Run.set_alarm(edit self, source: Size, time: Int) {
-  if time < @end { @alarms.push(Alarm { time, source }, rings_before) }
+fn Run.set_alarm(edit self, load: Workload, source: Size, due: Int) {
+  if alarm_for(load, source, due) is some(alarm) { @alarms.push(alarm, rings_before) }
 }
 
 // Handles all that comes due at this instant.
 fn Run.ring_alarms(edit self, load: Workload) {
-  now = @ledger.now
-  while @alarms.peek() is some(first) and first.time == now {
-    index = first.source
+  while @alarms.peek() is some(alarm) and alarm.time == @ledger.now {
+    index = alarm.source
     source = load.sources[index]
-    if source.schedule.after(now) is some(time) and time < @end {
-      @alarms.replace_first(Alarm { time, source: index }, rings_before)
+    if source.action is :tick and @holders.can_stop_tick() {
+      @alarms.pop(rings_before)
+      @has_tick_alarm = false
+      continue
+    }
+
+    next_due = source.schedule.after(alarm.due)
+    if next_due is some(due) and alarm_for(load, index, due) is some(next) {
+      @alarms.replace_first(next, rings_before)
     } else {
       @alarms.pop(rings_before)
     }
 
     match source.action {
-      :start(job) => @queue.add(job, load.jobs[job].cost)
+      :start(job) => @start(load, job)
+      :hold(holder) => @hold_tick(load, holder)
+      :release(holder) => @holders.release(holder, @ledger.now)
+      :tick => @start(load, load.tick_job(@holders.needs.mask))
+      :fire_on_tick(job, holder) => {
+        @start(load, job)
+        if next_due is none { @holders.release(holder, @ledger.now) }
+      }
     }
   }
+}
+
+fn Run.start(edit self, load: Workload, id: JobId) {
+  job = load.jobs[id]
+  @queue.add(id, job.cost)
+  if job.holder is some(holder) { @hold_tick(load, holder) }
+}
+
+// A tick that had stopped starts again in step with its old beat.
+fn Run.hold_tick(edit self, load: Workload, holder: HolderId) {
+  @holders.hold(holder, @ledger.now)
+  if @has_tick_alarm { return }
+  @has_tick_alarm = true
+  @set_alarm(load, load.tick_source, @ledger.now.round_up(load.tick_period))
 }
 
 // Runs whatever has the core, until it finishes or the next alarm rings.
 fn Run.advance<E>(edit self, load: Workload, on_loss: fn(Loss) fails E) {
   start = @ledger.now
-  until_alarm = (@alarms.peek()?.time else @end) - start
-  job = @queue.running() else return @ledger.run_loop(until_alarm)
-  length = min(until_alarm, @queue.backlog[job])
-  _ = @queue.run(job, length)
-  if load.jobs[job].kind == :call {
+  running = @queue.running()
+  var length = (@alarms.peek()?.time else load.duration) - start
+  if running is some(id) { length = min(length, @queue.backlog[id]) }
+  if @holders.can_stop_tick() { @tickless_time += length }
+
+  id = running else return @ledger.run_loop(length)
+  job = load.jobs[id]
+  if job.kind == :call {
     @ledger.run_loop(length)
   } else {
-    @ledger.charge(job, length)
-    on_loss(Loss { interruption: @ledger.interruption_count, start, length, job })
+    @ledger.charge(id, length)
+    on_loss(Loss { interruption: @ledger.interruption_count, start, length, job: id })
   }
+
+  is_finished = @queue.run(id, length)
+  if is_finished and job.holder is some(holder) { @holders.release(holder, @ledger.now) }
 }

@@ -9,11 +9,7 @@ fn losses(items: Str) -> List<Text> {
     description.parse("machine cores 2 quiet 1 run 100ns tick 10ns tick-cost 1ns\n{items}")
   load = Workload(described, placement.place(described))
   var found = List<Text>()
-  _ = simulate(
-    described,
-    load,
-    loss => found.push("{loss.start}+{loss.length} {load.jobs[loss.job].name}"),
-  )
+  _ = simulate(load, loss => found.push("{loss.start}+{loss.length} {load.jobs[loss.job].name}"))
   found
 }
 
@@ -46,6 +42,29 @@ test "work is cut off when the run ends" {
   expect losses("irq late on 1 at 98ns cost 9ns pinned") == ["98+2 late"]
 }
 
+test "a worker restarts the tick on its old beat, and it stops when the worker is done" {
+  expect losses("worker flush on 1 at 25ns cost 12ns pinned")
+    == ["25+5 flush", "30+1 tick for task", "31+7 flush"]
+}
+
+test "a timer that needs the tick keeps it until the tick has fired it" {
+  expect losses("timer budget on 1 at 11ns cost 2ns pinned needs-tick")
+    == ["0+1 tick for timer", "10+1 tick for timer", "20+1 tick for timer", "21+2 budget"]
+}
+
+test "a timer that expires after the run holds the tick throughout, unless it's moved" {
+  expect losses("timer budget on 1 at 9h cost 2ns pinned needs-tick").size == 10
+  expect losses("timer budget on 1 at 9h cost 2ns moves-to all needs-tick") == []
+}
+
+test "a tick names every reason that it ran for" {
+  expect losses("""
+    hold perf for profiler at 10ns until 30ns
+    hold drift for clock at 20ns until 31ns
+    """)
+    == ["10+1 tick for profiler", "20+1 tick for profiler+clock", "30+1 tick for clock"]
+}
+
 fn check_against_model(text: Str) {
   described = description.parse(text)
   cores = placement.place(described)
@@ -53,12 +72,16 @@ fn check_against_model(text: Str) {
   expected = run_model(described, cores)
 
   var timeline: List<Text> = List.filled(described.duration, "")
-  run = simulate(described, load, loss => {
+  run = simulate(load, loss => {
     job = load.jobs[loss.job]
     for at in loss.start..loss.start + loss.length { timeline[at] += "{job.kind.label} {job.name}" }
   })
 
   expect timeline == expected.timeline
+  expect run.tickless_time == expected.tickless_time
+  for holder in run.holders.all {
+    expect holder.held_time(described.duration) == (expected.held_time.get(holder.name) else 0)
+  }
 
   for id, job in load.jobs {
     expect run.ledger.lost_to[id] == timeline.count(cause => cause == "{job.kind.label} {job.name}")

@@ -1,63 +1,130 @@
 // What's left for the quiet core after placement, laid out for the simulation.
-import ./machine { Core, Machine, Work }
-import ./nanos { Span }
+import ./holders { HolderId, Holders }
+import ./machine { Chore, ChoreKind, Core, Hold, Machine, Work }
+import ./nanos { Span, Time }
 import ./run_queue { JobId }
 import ./schedule { Schedule }
+import ./tick
 
 // The kinds of kernel work, in order of priority.
 pub table Kind | label: Str {
   request      | "request"
+  tick         | "tick"
   irq          | "irq"
   timer        | "timer"
   worker       | "worker"
   call         | "call"
 }
 
-pub data Job { name: Text, kind: Kind, cost: Span }
+pub table kind_of(kind: ChoreKind) -> Kind {
+  :irq                  => :irq
+  :timer or :tick_timer => :timer
+  :worker               => :worker
+}
 
-pub type Action = start(JobId)
+// A job with a `holder` holds the tick for as long as it has work waiting.
+pub data Job { name: Text, kind: Kind, cost: Span, holder: HolderId? = none }
+
+pub type Action =
+  | start(JobId)
+  | hold(HolderId)
+  | release(HolderId)
+  | tick
+  | fire_on_tick(JobId, HolderId)
+
+// Of the actions at one instant, the lower phase goes first. So the tick sees every new reason to
+// keep running, and a timer holds the tick that fires it.
+table phase(action: Action) -> Int {
+  :start(_) or :hold(_) or :release(_) => 0
+  :tick                                => 1
+  :fire_on_tick(_, _)                  => 2
+}
 
 pub data Source { schedule: Schedule, action: Action }
 
-pub data Workload {
-  jobs: List<Job> = [],  // These are in order of priority.
-  sources: List<Source> = [],
+pub type Workload {
+  pub readonly duration: Span,
+  pub readonly tick_period: Span,
+  pub readonly jobs: List<Job> = [],        // These are in order of priority.
+  pub readonly sources: List<Source> = [],  // These are in order of phase.
+  pub readonly holders: Holders = Holders(),
+  pub readonly tick_source: Size = 0,
+  first_tick_job: JobId = 0,
 }
 
 // `cores` has the core that each chore was placed on.
 pub fn Workload.new(machine: Machine, cores: [Core]) -> Workload {
   require cores.size == machine.chores.size
 
-  var load = Workload {}
+  var load = Workload { duration: machine.duration, tick_period: machine.tick_period }
   for request in machine.requests {
     if request.targets.has(machine.quiet_core) { load.add_plain(request.work, :request) }
   }
 
+  load.add_tick(machine.tick_cost)
   for kind in [Kind.irq, Kind.timer, Kind.worker] {
     for i, chore in machine.chores {
-      if cores[i] == machine.quiet_core and kind_of(chore.kind) == kind {
-        load.add_plain(chore.work, kind)
-      }
+      if cores[i] == machine.quiet_core and kind_of(chore.kind) == kind { load.add_chore(chore) }
     }
   }
 
   for call in machine.calls { load.add_plain(call, :call) }
+  for hold in machine.holds { load.add_hold(hold) }
 
+  load.sources.sort_by_int(source => phase(source.action))
+  load.tick_source = load.sources.count(source => phase(source.action) < phase(:tick))
   load
 }
 
-pub table kind_of(kind: machine.ChoreKind) -> Kind {
-  :irq                  => :irq
-  :timer or :tick_timer => :timer
-  :worker               => :worker
+// Returns the job for a tick that runs for the reasons in `mask`.
+pub fn Workload.tick_job(self, mask: tick.Mask) -> JobId {
+  require mask != 0
+
+  @first_tick_job + mask - 1
 }
 
-fn Workload.add_job(edit self, work: Work, kind: Kind) -> JobId {
-  @jobs.push(Job { name: work.name, kind, cost: work.cost })
+// Each mix of reasons gets a job of its own, so that a tick's time is charged to its cause.
+fn Workload.add_tick(edit self, cost: Span) {
+  @first_tick_job = @jobs.size
+  for mask in 1..tick.mask_count {
+    @jobs.push(Job { name: "tick for {tick.mask_text(u8(mask))}", kind: :tick, cost })
+  }
+
+  @add_source(Schedule { period: @tick_period }, :tick)
+}
+
+fn Workload.add_chore(edit self, chore: Chore) {
+  work = chore.work
+  match chore.kind {
+    :irq | :timer => @add_plain(work, kind_of(chore.kind))
+    :worker => @add_plain(work, :worker, @holders.add(work.name, :task))
+    :tick_timer => {
+      holder = @holders.add(work.name, :timer)
+      @add_once(0, :hold(holder))
+      @add_source(work.schedule, :fire_on_tick(@add_job(work, :timer), holder))
+    }
+  }
+}
+
+fn Workload.add_hold(edit self, hold: Hold) {
+  holder = @holders.add(hold.name, hold.reason)
+  @add_once(hold.from, :hold(holder))
+  if hold.until is some(until) { @add_once(until, :release(holder)) }
+}
+
+fn Workload.add_plain(edit self, work: Work, kind: Kind, holder: HolderId? = none) {
+  @add_source(work.schedule, :start(@add_job(work, kind, holder)))
+}
+
+fn Workload.add_job(edit self, work: Work, kind: Kind, holder: HolderId? = none) -> JobId {
+  @jobs.push(Job { name: work.name, kind, cost: work.cost, holder })
   @jobs.size - 1
 }
 
-fn Workload.add_plain(edit self, work: Work, kind: Kind) {
-  job = @add_job(work, kind)
-  @sources.push(Source { schedule: work.schedule, action: :start(job) })
+fn Workload.add_once(edit self, time: Time, action: Action) {
+  @add_source(Schedule { first: time }, action)
+}
+
+fn Workload.add_source(edit self, schedule: Schedule, action: Action) {
+  @sources.push(Source { schedule, action })
 }

@@ -1,0 +1,70 @@
+// Who is holding the quiet core's tick, and for how long each has held it.
+import ./nanos { Time }
+import ./tick { Needs, Reason }
+
+pub type HolderId = Size
+
+pub data Holder {
+  name: Text,
+  reason: Reason,
+  since: Time? = none,  // It's none unless this is holding the tick now.
+  earlier_time: Time = 0,
+}
+
+pub fn Holder.held_time(self, now: Time) -> Time { @earlier_time + now - (@since else now) }
+
+pub type Holders { pub readonly all: List<Holder> = [], pub readonly needs: Needs = Needs() }
+  claim every reason: Reason {
+    @needs.holder_count(reason)
+      == @all.count(each => each.reason == reason and each.since is not none)
+  }
+
+pub fn Holders.new() -> Holders { Holders {} }
+
+pub fn Holders.add(edit self, name: Str, reason: Reason) -> HolderId {
+  @all.push(Holder { name, reason })
+  @all.size - 1
+}
+
+pub fn Holders.hold(edit self, id: HolderId, now: Time) {
+  claim @all[id].since is not none
+
+  edit holder = @all[id]
+  if holder.since is not none { return }
+  holder.since = now
+  @needs.hold(holder.reason)
+}
+
+pub fn Holders.release(edit self, id: HolderId, now: Time) {
+  require @all[id].since is not none
+  claim @all[id].since is none
+
+  edit holder = @all[id]
+  holder.earlier_time = holder.held_time(now)
+  holder.since = none
+  @needs.release(holder.reason)
+}
+
+pub fn Holders.can_stop_tick(self) -> Bool {
+  // The mask never lets the tick stop under a holder, and never keeps it running for nobody.
+  claim result == every holder in @all { holder.since is none }
+
+  @needs.can_stop()
+}
+
+test "holding twice counts once, and each holder's time is kept" {
+  var holders = Holders()
+  worker = holders.add("worker", :task)
+  other = holders.add("other", :task)
+  holders.hold(worker, 10)
+  holders.hold(worker, 12)
+  holders.hold(other, 14)
+  holders.release(worker, 15)
+  expect not holders.can_stop_tick()
+
+  holders.release(other, 20)
+  expect holders.can_stop_tick()
+
+  holders.hold(worker, 30)
+  expect holders.all.map(holder => holder.held_time(100)) == [75, 6]
+}
