@@ -2,7 +2,9 @@
 // a time, and calls none of the program's code.
 import ./machine { Machine, Work }
 
-const priorities: List<Text> = ["request", "tick", "irq", "timer", "worker", "call"]
+const priorities: List<Text> = [
+  "postponed request", "request", "tick", "irq", "timer", "worker", "call",
+]
 
 // One run of a piece of work. `order` is its place in the description.
 pub data Task { kind: Text, name: Text, order: Int, left: Int }
@@ -11,6 +13,7 @@ pub data Model {
   // What the loop lost each nanosecond to, as in "irq camera", or "" if it wasn't lost.
   timeline: List<Text> = [],
   ready: List<Task> = [],
+  postponed: List<Task> = [],
   expired: List<Task> = [],  // These timers are waiting for a tick.
   held_time: Map<Text, Int> = Map(),
   tickless_time: Int = 0,
@@ -39,6 +42,7 @@ pub fn run_model(machine: Machine, cores: [Int]) -> Model {
     if needs.is_empty() { model.tickless_time += 1 }
     for name, _ in needs { model.held_time.increment(name) }
 
+    if not model.ready.is_empty() { model.ready.append(replace(edit model.postponed, [])) }
     model.run_one_nanosecond()
   }
 
@@ -57,9 +61,15 @@ fn is_due(work: Work, now: Int) -> Bool {
 }
 
 fn Model.receive_requests(edit self, machine: Machine, now: Int) {
+  is_in_kernel = not @ready.is_empty()
   for i, request in machine.requests {
     is_ours = request.targets.ranges.any(range => range.first <= machine.quiet_core <= range.last)
-    if is_ours and is_due(request.work, now) { @ready.push(task("request", request.work, i)) }
+    if not is_ours or not is_due(request.work, now) { continue }
+    if is_in_kernel or request.urgency == :at_once {
+      @ready.push(task("request", request.work, i))
+    } else if request.urgency == :can_wait or not @postponed.any(each => each.order == i) {
+      @postponed.push(task("postponed request", request.work, i))
+    }
   }
 }
 

@@ -15,14 +15,15 @@ fn sample_item(edit rng: random.Rng, name: Str) -> Text {
   work = sample_work(edit rng)
   cores = one_of(edit rng, ["all", "all", "0", "1-2", "0,2"])
   place = "on {rng.below(3)} " + one_of(edit rng, ["pinned", "pinned", "moves-to {cores}"])
-  match rng.below(8) {
+  match rng.below(9) {
     0 => "irq {name} {work} {place}"
     1 => "timer {name} {work} {place}"
     2 => "worker {name} {work} {place}"
     3 => "call {name} {work}"
     4 => "timer {name} {work} {place} needs-tick"
     5 => "hold {name} {sample_hold(edit rng)}"
-    else => "request {name} {work} to {cores}"
+    else =>
+      "request {name} {work} to {cores} " + one_of(edit rng, ["", "can-wait", "can-wait merges"])
   }
 }
 

@@ -3,7 +3,7 @@ import ./holders { HolderId, Holders }
 import ./ledger { Ledger }
 import ./nanos { Span, Time }
 import ./run_queue { JobId, RunQueue }
-import ./workload { Workload }
+import ./workload { Offer, Workload }
 
 // A stretch of time that the loop lost to one job.
 pub data Loss { interruption: Int, start: Time, length: Span, job: JobId }
@@ -35,7 +35,7 @@ pub type Run {
 pub fn simulate<E>(load: Workload, on_loss: fn(Loss) fails E) -> Run {
   var run = Run {
     ledger: Ledger(load.jobs.size),
-    queue: RunQueue(0, load.jobs.size),
+    queue: RunQueue(load.postponed_count, load.jobs.size),
     holders: load.holders,
   }
 
@@ -55,6 +55,7 @@ fn Run.set_alarm(edit self, load: Workload, source: Size, due: Int) {
 
 // Handles all that comes due at this instant.
 fn Run.ring_alarms(edit self, load: Workload) {
+  was_in_kernel = @queue.is_in_kernel()
   while @alarms.peek() is some(alarm) and alarm.time == @ledger.now {
     index = alarm.source
     source = load.sources[index]
@@ -73,6 +74,7 @@ fn Run.ring_alarms(edit self, load: Workload) {
 
     match source.action {
       :start(job) => @start(load, job)
+      :offer(offer) => @receive(load, offer, was_in_kernel)
       :hold(holder) => @hold_tick(load, holder)
       :release(holder) => @holders.release(holder, @ledger.now)
       :tick => @start(load, load.tick_job(@holders.needs.mask))
@@ -88,6 +90,14 @@ fn Run.start(edit self, load: Workload, id: JobId) {
   job = load.jobs[id]
   @queue.add(id, job.cost)
   if job.holder is some(holder) { @hold_tick(load, holder) }
+}
+
+// A core that's already in the kernel may be running code that depends on the request, and has no
+// entry ahead of it at which to catch up. So the request only waits if the core is outside.
+fn Run.receive(edit self, load: Workload, offer: Offer, was_in_kernel: Bool) {
+  if was_in_kernel { return @start(load, offer.immediate) }
+  is_merged = offer.merges and @queue.backlog[offer.postponed] > 0
+  if not is_merged { @start(load, offer.postponed) }
 }
 
 // A tick that had stopped starts again in step with its old beat.

@@ -65,6 +65,37 @@ test "a tick names every reason that it ran for" {
     == ["10+1 tick for profiler", "20+1 tick for profiler+clock", "30+1 tick for clock"]
 }
 
+test "postponed requests run at the next kernel entry, before what it was for" {
+  entry = each(
+    "irq entry on 1 at 54ns cost 3ns pinned",
+    "timer entry on 1 at 54ns cost 3ns pinned",
+    "worker entry on 1 at 54ns cost 3ns pinned",
+    "request entry to 1 at 54ns cost 3ns",
+  )
+  expect losses("{entry}\nrequest tlb to 1 at 8ns every 20ns cost 1ns can-wait")
+    == ["54+3 tlb", "57+3 entry"]
+}
+
+test "the loop's own call runs postponed requests too, and repeats can merge" {
+  expect losses("""
+    request tlb to 1 at 5ns every 20ns cost 2ns can-wait merges
+    call log at 50ns cost 3ns
+    """)
+    == ["50+2 tlb"]
+}
+
+test "a request waits for ever if the core never enters the kernel" {
+  expect losses("request tlb to all every 5ns cost 2ns can-wait") == []
+}
+
+test "a request isn't postponed while the core is in the kernel" {
+  expect losses("""
+    request tlb to 1 at 52ns cost 2ns can-wait
+    call log at 50ns cost 3ns
+    """)
+    == ["52+2 tlb"]
+}
+
 fn check_against_model(text: Str) {
   described = description.parse(text)
   cores = placement.place(described)
@@ -86,7 +117,7 @@ fn check_against_model(text: Str) {
   for id, job in load.jobs {
     expect run.ledger.lost_to[id] == timeline.count(cause => cause == "{job.kind.label} {job.name}")
     expect run.queue.backlog[id]
-      == expected.ready
+      == (expected.ready + expected.postponed)
         .filter(task => task.kind == job.kind.label and task.name == job.name)
         .sum(task => task.left)
   }
@@ -100,4 +131,21 @@ fn check_against_model(text: Str) {
 
 test "every nanosecond agrees with the model" {
   check_against_model(sample_description(u64(each(0..2000))))
+}
+
+// The harm, stated without the model: kernel code that runs while a request that was sent earlier
+// is unfinished. Merging is left out, since it changes how much work is owed.
+test "no other kernel code runs until each request that was sent is done" {
+  text = sample_description(u64(each(0..1000))).replace(" merges", "")
+  described = description.parse(text)
+  load = Workload(described, placement.place(described))
+  requests = described.requests.filter(request => request.targets.has(described.quiet_core))
+  var served = 0
+  _ = simulate(load, loss => {
+    if load.jobs[loss.job].kind is :postponed | :request {
+      served += loss.length
+    } else {
+      expect requests.sum(request => request.work.demand(loss.start + loss.length)) == served
+    }
+  })
 }

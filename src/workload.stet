@@ -1,6 +1,6 @@
 // What's left for the quiet core after placement, laid out for the simulation.
 import ./holders { HolderId, Holders }
-import ./machine { Chore, ChoreKind, Core, Hold, Machine, Work }
+import ./machine { Chore, ChoreKind, Core, Hold, Machine, Request, Work }
 import ./nanos { Span, Time }
 import ./run_queue { JobId }
 import ./schedule { Schedule }
@@ -8,6 +8,7 @@ import ./tick
 
 // The kinds of kernel work, in order of priority.
 pub table Kind | label: Str {
+  postponed    | "postponed request"
   request      | "request"
   tick         | "tick"
   irq          | "irq"
@@ -25,8 +26,12 @@ pub table kind_of(kind: ChoreKind) -> Kind {
 // A job with a `holder` holds the tick for as long as it has work waiting.
 pub data Job { name: Text, kind: Kind, cost: Span, holder: HolderId? = none }
 
+// A request that can wait has two jobs, and runs as the first only if it was postponed.
+pub data Offer { postponed: JobId, immediate: JobId, merges: Bool }
+
 pub type Action =
   | start(JobId)
+  | offer(Offer)
   | hold(HolderId)
   | release(HolderId)
   | tick
@@ -35,9 +40,9 @@ pub type Action =
 // Of the actions at one instant, the lower phase goes first. So the tick sees every new reason to
 // keep running, and a timer holds the tick that fires it.
 table phase(action: Action) -> Int {
-  :start(_) or :hold(_) or :release(_) => 0
-  :tick                                => 1
-  :fire_on_tick(_, _)                  => 2
+  :start(_) or :offer(_) or :hold(_) or :release(_) => 0
+  :tick               => 1
+  :fire_on_tick(_, _) => 2
 }
 
 pub data Source { schedule: Schedule, action: Action }
@@ -48,6 +53,7 @@ pub type Workload {
   pub readonly jobs: List<Job> = [],        // These are in order of priority.
   pub readonly sources: List<Source> = [],  // These are in order of phase.
   pub readonly holders: Holders = Holders(),
+  pub readonly postponed_count: Size = 0,  // This many jobs, at the start, are postponed requests.
   pub readonly tick_source: Size = 0,
   first_tick_job: JobId = 0,
 }
@@ -57,10 +63,7 @@ pub fn Workload.new(machine: Machine, cores: [Core]) -> Workload {
   require cores.size == machine.chores.size
 
   var load = Workload { duration: machine.duration, tick_period: machine.tick_period }
-  for request in machine.requests {
-    if request.targets.has(machine.quiet_core) { load.add_plain(request.work, :request) }
-  }
-
+  load.add_requests(machine.requests.filter(request => request.targets.has(machine.quiet_core)))
   load.add_tick(machine.tick_cost)
   for kind in [Kind.irq, Kind.timer, Kind.worker] {
     for i, chore in machine.chores {
@@ -81,6 +84,24 @@ pub fn Workload.tick_job(self, mask: tick.Mask) -> JobId {
   require mask != 0
 
   @first_tick_job + mask - 1
+}
+
+fn Workload.add_requests(edit self, requests: [Request]) {
+  postponed_jobs: List<JobId?> = requests.map(request => {
+    if request.urgency == :at_once { none } else { @add_job(request.work, :postponed) }
+  })
+
+  @postponed_count = @jobs.size
+
+  for i, request in requests {
+    immediate = @add_job(request.work, :request)
+    action: Action = match postponed_jobs[i] {
+      none => :start(immediate)
+      some(postponed) => :offer(Offer { postponed, immediate, merges: request.urgency == :merges })
+    }
+
+    @add_source(request.work.schedule, action)
+  }
 }
 
 // Each mix of reasons gets a job of its own, so that a tick's time is charged to its cause.
