@@ -27,6 +27,27 @@ pub fn Ledger.lost_time(self) -> Time {
   @now - @loop_time
 }
 
+pub data Disturbance { cause: Size, lost: Time }
+
+// Lists the causes that took any time, worst first.
+pub fn Ledger.disturbances(self) -> List<Disturbance> {
+  // The list adds up to exactly the time that the loop didn't get.
+  claim result.sum(each => each.lost) == @now - @loop_time
+  claim every each in result {
+    each.cause < @lost_to.size and each.lost == @lost_to[each.cause]
+  }
+
+  var found = List<Disturbance>()
+  for cause, lost in @lost_to {
+    invariant found.sum(each => each.lost) == @lost_to[..cause].sum()
+
+    if lost > 0 { found.push(Disturbance { cause, lost }) }
+  }
+
+  found.sort_by_int(each => -each.lost)
+  found
+}
+
 pub fn Ledger.run_loop(edit self, length: Span) {
   require length <= max_time - @now
   claim @now == old @now + length and @lost_to == old @lost_to
@@ -55,5 +76,6 @@ test "causes that follow each other make one interruption" {
   ledger.run_loop(100)
   ledger.charge(1, 5)
   expect ledger.lost_to == [3, 9] and ledger.lost_time() == 12 and ledger.now == 112
+  expect ledger.disturbances().map(each => (each.cause, each.lost)) == [(1, 9), (0, 3)]
   expect ledger.interruption_count == 2 and ledger.longest_interruption == 7
 }

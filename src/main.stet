@@ -6,6 +6,8 @@ import ./description
 import ./machine { Machine }
 import ./placement
 import ./report
+import ./simulation
+import ./workload { Workload }
 
 // Clears kernel housekeeping off one core of a simulated machine, and names what still interrupts
 // it. FILE describes the machine, and is standard input if it's left out.
@@ -15,7 +17,15 @@ Options is cli.Cli { file as "FILE" }
 
 fn print_plan(machine: Machine, write: fn([u8]) fails io.Error) {
   cores = placement.place(machine)
-  sections = [report.placement_section(machine, cores), report.load_section(machine, cores)]
+  load = Workload(machine, cores)
+  run = simulation.simulate(load, _ => {})
+  sections = [
+    report.placement_section(machine, cores),
+    report.disturbance_section(load, run),
+    report.tick_section(load, run),
+    report.backlog_section(load, run),
+    report.load_section(machine, cores),
+  ]
   write(sections.join("\n"))
 }
 

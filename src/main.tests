@@ -1,5 +1,7 @@
 // These tests run the real main on a simulated machine.
 import server/scenarios { CommandResult, run_command, start_command }
+import ./model
+import ./samples { sample_description }
 
 const header = "machine cores 3 quiet 2 run 10ms tick 1ms tick-cost 4us\n"
 
@@ -21,17 +23,20 @@ const chores = """
   timer budget on 2 at 5ms cost 1us needs-tick moves-to 2
   worker archive on 2 every 2ms cost 1.5ms moves-to 0
   worker logger on 0 every 2ms cost 1ms pinned
+  request patch to 2 at 1ms cost 1us can-wait
+  request other to 1 at 1h cost 1us
   """
 
 test "the placement says why each chore stays" with scenarios {
   with_tool(() => {
     expect section("Placement", chores) == """
       Placement
-        name     kind    decision
-        camera   irq     moved to core 1
-        encoder  irq     stays: it's pinned
-        budget   timer   stays: no other core is allowed
-        archive  worker  moved to core 0
+        name     kind     decision
+        camera   irq      moved to core 1
+        encoder  irq      stays: it's pinned
+        budget   timer    stays: no other core is allowed
+        archive  worker   moved to core 0
+        patch    request  postponed to the next kernel entry
       """
     expect section("Placement", "") == "Placement\n  none"
   })
@@ -46,6 +51,96 @@ test "the load shows what was added, and a core that can't keep up" with scenari
            1     100.000   0.4000%   1.0000%    1.4000%
       """
   })
+}
+
+const mirror: [u8] = embed "../examples/mirror.txt"
+const mirror_plan: [u8] = embed "../test/golden/mirror.out"
+
+test "the whole plan for the example" with scenarios {
+  with_tool(() => {
+    expect run_command("", input: mirror) == CommandResult { stdout: mirror_plan.utf8_lossy() }
+  })
+}
+
+test "a loop that nothing disturbs" with scenarios {
+  with_tool(() => {
+    expect section("Disturbances", "") == """
+      Disturbances
+        none
+        The loop ran for 10,000.000 us and lost 0.0000% of the run.
+      """
+    expect section("Reasons", "").ends_with("stopped for 10,000.000 us, or 100.0000% of the run.")
+  })
+}
+
+test "a loop that never gets its core" with scenarios {
+  items = "irq storm on 2 every 3ms cost 3ms pinned\nworker starved on 2 at 5ms cost 1us pinned"
+  with_tool(() => {
+    expect section("Disturbances", items) == """
+      Disturbances
+        cause          kind  runs   lost (us)
+        storm          irq      4   9,980.000
+        tick for task  tick     5      20.000
+        total                      10,000.000
+        The loop ran for 0.000 us and lost 100.0000% of the run.
+        It was interrupted 1 time, for at most 10,000.000 us.
+      """
+    expect section("Still waiting", items) == """
+      Still waiting at the end
+        name     kind    left (us)
+        storm    irq     2,020.000
+        starved  worker      1.000
+      """
+  })
+}
+
+fn plan_for(machine: Machine) -> Text {
+  var printed = List<u8>()
+  print_plan(machine, bytes => printed.extend(bytes))
+  printed.utf8_lossy()
+}
+
+// Returns the words on each of a section's lines, after its title and headings.
+fn rows_of(plan: Str, title: Str) -> List<List<Str>> {
+  found = plan.split_text("\n\n").first_where(part => part.starts_with(title))
+  lines = (found else panic("there's no such section")).lines()
+  lines[2..].map(line => line.words().list())
+}
+
+fn printed_nanos(micros: Str) -> Int {
+  micros.replace(",", "").replace(".", "").to_int() else panic("it isn't a time")
+}
+
+test "the printed disturbances add up to the time that the loop didn't run" {
+  machine = description.parse(sample_description(u64(each(0..500))))
+  var listed = 0, total = 0, loop_time = -1
+  for row in rows_of(plan_for(machine), "Disturbances") {
+    match row[0] {
+      "total" => total = printed_nanos(row[1])
+      "The" => loop_time = printed_nanos(row[4])
+      "It" => {}
+      else => listed += printed_nanos(row[row.size - 1])
+    }
+  }
+
+  expect listed == total and total == machine.duration - loop_time
+}
+
+test "each core's printed load grows by exactly the work that was moved to it" {
+  machine = description.parse(sample_description(u64(each(0..500))))
+  plan = plan_for(machine)
+  for load in rows_of(plan, "Load") {
+    var moved = 0
+    for row in rows_of(plan, "Placement") {
+      if row[2..].join(" ") != "moved to core {load[0]}" { continue }
+      chore = machine.chores.first_where(each => each.work.name == row[0]) else panic("no chore")
+      for now in 0..machine.duration {
+        if model.is_due(chore.work, now) { moved += chore.work.cost }
+      }
+    }
+
+    expect printed_nanos(load[1]) == moved
+  }
 }
 
 test "each exit code" with scenarios {

@@ -53,7 +53,7 @@ fn task(kind: Str, work: Work, order: Int) -> Task {
   Task { kind, name: work.name, order, left: work.cost }
 }
 
-fn is_due(work: Work, now: Int) -> Bool {
+pub fn is_due(work: Work, now: Int) -> Bool {
   first = work.schedule.first
   if work.schedule.until is some(until) and now >= until { return false }
   period = work.schedule.period else return now == first

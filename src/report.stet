@@ -1,16 +1,23 @@
 // The sections of the printed plan.
 import unicode { Align }
-import ./machine { Chore, Core, Machine }
+import ./machine { Chore, Core, Machine, Urgency }
 import ./nanos { micros_text, percent_text }
 import ./placement
-import ./workload { kind_of }
+import ./simulation { Run }
+import ./workload { Workload, kind_of }
 
-// Lists the chores that began on the quiet core, and where each one is now.
+// Lists the chores that began on the quiet core, and where each one is now, and then the
+// requests that are sent to it.
 pub fn placement_section(machine: Machine, cores: [Core]) -> Text {
   var rows = List<List<Text>>()
   for i, chore in machine.chores {
     if chore.core != machine.quiet_core { continue }
     rows.push([chore.work.name, kind_of(chore.kind).label, decision(chore, cores[i])])
+  }
+
+  for request in machine.requests {
+    if not request.targets.has(machine.quiet_core) { continue }
+    rows.push([request.work.name, "request", delivery(request.urgency)])
   }
 
   table_text("Placement", ["name", "kind", "decision"], rows, [])
@@ -22,6 +29,67 @@ fn decision(chore: Chore, core: Core) -> Text {
     :pinned => "stays: it's pinned"
     :moves_to(_) => "stays: no other core is allowed"
   }
+}
+
+table delivery(urgency: Urgency) -> Str {
+  :at_once  => "stays: it can't wait"
+  :can_wait => "postponed to the next kernel entry"
+  :merges   => "postponed to the next kernel entry, and merged"
+}
+
+pub fn disturbance_section(load: Workload, run: Run) -> Text {
+  ledger = run.ledger
+  var rows = List<List<Text>>()
+  for each in ledger.disturbances() {
+    job = load.jobs[each.cause]
+    runs = each.lost.ceil_div(job.cost)  // Only the last one can be unfinished.
+    rows.push([job.name, job.kind.label, runs.with_commas(), micros_text(each.lost)])
+  }
+
+  lost = ledger.lost_time()
+  if lost > 0 { rows.push(["total", "", "", micros_text(lost)]) }
+
+  headings: List<Text> = ["cause", "kind", "runs", "lost (us)"]
+  var text = table_text("Disturbances", headings, rows, [:left, :left, :right, :right])
+  text.add("  The loop ran for {micros_text(ledger.loop_time)} us")
+  text.add(" and lost {percent_text(lost, load.duration)} of the run.\n")
+  if lost > 0 {
+    text.add("  It was interrupted {ledger.interruption_count.with_noun("time", "times")},")
+    text.add(" for at most {micros_text(ledger.longest_interruption)} us.\n")
+  }
+
+  text
+}
+
+pub fn tick_section(load: Workload, run: Run) -> Text {
+  var rows = List<List<Text>>()
+  for holder in run.holders.all {
+    held = holder.held_time(load.duration)
+    if held > 0 {
+      rows.push([holder.name, holder.reason.name, micros_text(held)])
+    }
+  }
+
+  headings: List<Text> = ["name", "reason", "held (us)"]
+  var text = table_text("Reasons to keep ticking", headings, rows, [:left, :left, :right])
+  text.add("  The tick was stopped for {micros_text(run.tickless_time)} us,")
+  text.add(" or {percent_text(run.tickless_time, load.duration)} of the run.\n")
+  text
+}
+
+// Lists the work that was postponed or unfinished when the run ended.
+pub fn backlog_section(load: Workload, run: Run) -> Text {
+  var rows = List<List<Text>>()
+  for id, job in load.jobs {
+    left = run.queue.backlog[id]
+    if left > 0 { rows.push([job.name, job.kind.label, micros_text(left)]) }
+  }
+
+  table_text("Still waiting at the end", ["name", "kind", "left (us)"], rows, [
+    :left,
+    :left,
+    :right,
+  ])
 }
 
 pub fn load_section(machine: Machine, cores: [Core]) -> Text {

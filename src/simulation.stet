@@ -33,6 +33,8 @@ pub type Run {
 
 // Simulates the whole run, and passes each loss to `on_loss` as it happens.
 pub fn simulate<E>(load: Workload, on_loss: fn(Loss) fails E) -> Run {
+  claim if succeeds { result.ledger.now == load.duration }
+
   var run = Run {
     ledger: Ledger(load.jobs.size),
     queue: RunQueue(load.postponed_count, load.jobs.size),
@@ -42,11 +44,17 @@ pub fn simulate<E>(load: Workload, on_loss: fn(Loss) fails E) -> Run {
   for source, each in load.sources { run.set_alarm(load, source, each.schedule.first) }
 
   while run.ledger.now < load.duration {
+    invariant run.ledger.now <= load.duration and run.has_alarms_before(load.duration)
+
     run.ring_alarms(load)
     run.advance(load, on_loss)
   }
 
   run
+}
+
+spec fn Run.has_alarms_before(self, end: Int) -> Bool {
+  every alarm in @alarms.items() { alarm.time < end }
 }
 
 fn Run.set_alarm(edit self, load: Workload, source: Size, due: Int) {
