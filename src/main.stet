@@ -7,26 +7,34 @@ import ./machine { Machine }
 import ./placement
 import ./report
 import ./simulation
+import ./timeline
 import ./workload { Workload }
 
 // Clears kernel housekeeping off one core of a simulated machine, and names what still interrupts
 // it. FILE describes the machine, and is standard input if it's left out.
-data Options { file: cli.File? }
+data Options {
+  file: cli.File?,
+  timeline: Bool,  // also list every interruption, with its causes
+}
 
-Options is cli.Cli { file as "FILE" }
+Options is cli.Cli { file as "FILE", timeline as "-t --timeline" }
 
-fn print_plan(machine: Machine, write: fn([u8]) fails io.Error) {
+fn print_plan(machine: Machine, has_timeline: Bool, write: fn([u8]) fails io.Error) {
   cores = placement.place(machine)
+  write(report.placement_section(machine, cores))
+
   load = Workload(machine, cores)
-  run = simulation.simulate(load, _ => {})
-  sections = [
-    report.placement_section(machine, cores),
-    report.disturbance_section(load, run),
-    report.tick_section(load, run),
-    report.backlog_section(load, run),
-    report.load_section(machine, cores),
-  ]
-  write(sections.join("\n"))
+  run = if has_timeline {
+    write("\n")
+    timeline.simulate(load, write)
+  } else {
+    simulation.simulate(load, _ => {})
+  }
+
+  write("\n" + report.disturbance_section(load, run))
+  write("\n" + report.tick_section(load, run))
+  write("\n" + report.backlog_section(load, run))
+  write("\n" + report.load_section(machine, cores))
 }
 
 // Prints the message on standard error, with any control characters escaped, and returns the code.
@@ -44,7 +52,7 @@ fn main() -> u8 {
     return report_error(1, "line {e.line_number}: {e.message}")
   }
 
-  io.with_stdout(write => print_plan(machine, write)) catch e {
+  io.with_stdout(write => print_plan(machine, options.timeline, write)) catch e {
     return report_error(3, "the output is incomplete: {e}")
   }
 

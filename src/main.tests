@@ -11,7 +11,7 @@ fn with_tool(scene: fn()) {
 
 // Returns the section of the plan that begins with `title`.
 fn section(title: Str, items: Str) -> Text {
-  ran = run_command("", input: header + items)
+  ran = run_command("--timeline", input: header + items)
   expect ran.exit_code == 0 and ran.stderr == ""
   found = ran.stdout.split_text("\n\n").first_where(part => part.starts_with(title))
   (found else panic("there's no such section")).trim_end()
@@ -94,9 +94,30 @@ test "a loop that never gets its core" with scenarios {
   })
 }
 
+test "the timeline names the causes of each interruption, in order" with scenarios {
+  items = """
+    request patch to 2 at 1ms cost 9us can-wait
+    worker flush on 2 at 2.5ms cost 1ms pinned
+    call log at 2.7ms cost 5us
+    irq encoder on 2 at 4ms every 5ms cost 2us pinned
+    """
+  with_tool(() => {
+    expect section("Interruptions", items) == """
+      Interruptions
+          number       at (us)     lost (us)  cause
+               1     2,500.000         9.000  postponed request patch
+               1     2,509.000       491.000  worker flush
+               1     3,000.000         4.000  tick for task
+               1     3,004.000       509.000  worker flush
+               2     4,000.000         2.000  irq encoder
+               3     9,000.000         2.000  irq encoder
+      """
+  })
+}
+
 fn plan_for(machine: Machine) -> Text {
   var printed = List<u8>()
-  print_plan(machine, bytes => printed.extend(bytes))
+  print_plan(machine, has_timeline: true, bytes => printed.extend(bytes))
   printed.utf8_lossy()
 }
 
@@ -113,8 +134,9 @@ fn printed_nanos(micros: Str) -> Int {
 
 test "the printed disturbances add up to the time that the loop didn't run" {
   machine = description.parse(sample_description(u64(each(0..500))))
+  plan = plan_for(machine)
   var listed = 0, total = 0, loop_time = -1
-  for row in rows_of(plan_for(machine), "Disturbances") {
+  for row in rows_of(plan, "Disturbances") {
     match row[0] {
       "total" => total = printed_nanos(row[1])
       "The" => loop_time = printed_nanos(row[4])
@@ -124,6 +146,7 @@ test "the printed disturbances add up to the time that the loop didn't run" {
   }
 
   expect listed == total and total == machine.duration - loop_time
+  expect rows_of(plan, "Interruptions").sum(row => printed_nanos(row[2])) == total
 }
 
 test "each core's printed load grows by exactly the work that was moved to it" {

@@ -1,0 +1,42 @@
+// Lists every interruption with its causes. A run can have millions, so each line is written as
+// soon as it's known.
+import ./nanos { micros_text }
+import ./simulation { Loss, Run }
+import ./workload { Workload }
+
+const min_column_width = 12
+
+// Simulates the run, and writes its timeline on the way.
+pub fn simulate<E>(load: Workload, write: fn([u8]) fails E) -> Run {
+  width = max(min_column_width, micros_text(load.duration).size)
+  write("Interruptions\n")
+  write(row(width, "number", "at (us)", "lost (us)", "cause"))
+
+  // The simulation cuts a loss at every event, even one that doesn't take the core. Those pieces
+  // are joined again here.
+  var pending: Loss? = none
+  run = simulation.simulate(load, loss => {
+    if edit pending is some(last)
+        and (last.interruption, last.job) == (loss.interruption, loss.job) {
+      last.length += loss.length
+      return
+    }
+
+    if pending is some(last) { write(loss_row(load, width, last)) }
+    pending = loss
+  })
+
+  if pending is some(last) { write(loss_row(load, width, last)) }
+
+  run
+}
+
+fn loss_row(load: Workload, width: Int, loss: Loss) -> Text {
+  job = load.jobs[loss.job]
+  cause = if job.kind == :tick { job.name } else { "{job.kind.label} {job.name}" }
+  row(width, "{loss.interruption}", micros_text(loss.start), micros_text(loss.length), cause)
+}
+
+fn row(width: Int, number: Str, start: Str, length: Str, cause: Str) -> Text {
+  "  {number.pad_start(8)}  {start.pad_start(width)}  {length.pad_start(width)}  {cause}\n"
+}
