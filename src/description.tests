@@ -1,4 +1,4 @@
-import ./machine { CoreRange, CoreSet }
+import bitset { BitSet }
 
 const header = "machine cores 4 quiet 3 run 1s tick 1ms tick-cost 4us\n"
 
@@ -21,7 +21,7 @@ test "every kind of line" {
   expect (read.core_count, read.quiet_core, read.duration) == (4, 3, 1_000_000_000)
   expect (read.tick_period, read.tick_cost) == (1_000_000, 4000)
   expect read.chores.map(chore => chore.kind) == [:irq, :timer, :tick_timer, :worker]
-  expect read.chores[0].mobility == :moves_to(CoreSet { ranges: [CoreRange { first: 0, last: 1 }] })
+  expect read.chores[0].mobility == :moves_to(BitSet.of([0, 1]))
 
   schedule = Schedule { first: 1_000_000, period: 4_000_000, until: 9_000_000 }
   work = Work { name: "watchdog", schedule, cost: 1000 }

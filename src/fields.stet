@@ -1,5 +1,6 @@
 // The fields on one line of a description, such as `on 3 cost 5us pinned`. They come in any order.
-import ./machine { Core, CoreCount, CoreRange, CoreSet }
+import bitset { BitSet }
+import ./machine { Core, CoreCount }
 import ./nanos { Span, Time }
 
 // What's wrong with a line, in words for its author.
@@ -65,19 +66,17 @@ pub fn parse_core(word: Str, core_count: CoreCount) -> Core {
 }
 
 // Reads `all`, or a list as Linux writes it, such as `0-2,5`.
-pub fn parse_cores(word: Str, core_count: CoreCount) -> CoreSet {
-  if word == "all" {
-    return CoreSet { ranges: [CoreRange { first: 0, last: core_count - 1 }] }
-  }
+pub fn parse_cores(word: Str, core_count: CoreCount) -> BitSet {
+  if word == "all" { return BitSet().complement(core_count) }
 
-  var ranges = List<CoreRange>()
+  var cores = BitSet()
   for item in word.split(',') {
     (low, high) = item.cut('-')
     first = parse_core(low, core_count)
     last = parse_core(high else low, core_count)
     if last < first { fail problem("the range '{item}' runs backward") }
-    ranges.push(CoreRange { first, last })
+    _ = cores.add_range(first, last + 1)
   }
 
-  CoreSet { ranges }
+  cores
 }

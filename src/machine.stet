@@ -1,4 +1,5 @@
 // A simulated machine, as its user described it.
+import bitset { BitSet }
 import ./nanos { Span, Time }
 import ./schedule { Schedule }
 import ./tick
@@ -10,15 +11,6 @@ pub type Core = Int where 0 <= it < max_cores
 
 // Housekeeping needs at least one core besides the quiet one.
 pub type CoreCount = Int where 2 <= it <= max_cores
-
-pub data CoreRange { first: Core, last: Core }
-pub data CoreSet { ranges: List<CoreRange> }
-
-pub fn CoreSet.has(self, core: Int) -> Bool {
-  claim result == any range in @ranges { range.first <= core <= range.last }
-
-  @ranges.any(range => range.first <= core <= range.last)
-}
 
 // Kernel code that runs on a schedule, and takes `cost` each time.
 pub data Work { name: Text, schedule: Schedule, cost: Span }
@@ -32,7 +24,7 @@ pub type ChoreKind =
   | tick_timer  // It has no interrupt of its own, and fires on the first tick after it expires.
   | worker
 
-pub type Mobility = pinned | moves_to(CoreSet)
+pub type Mobility = pinned | moves_to(BitSet)
 
 // Housekeeping that runs on one core.
 pub data Chore { work: Work, kind: ChoreKind, core: Core, mobility: Mobility }
@@ -43,7 +35,7 @@ pub type Urgency =
   | merges  // It can wait, and one run then stands for all the repeats that waited.
 
 // A cross-core request, which runs on each of its targets.
-pub data Request { work: Work, targets: CoreSet, urgency: Urgency }
+pub data Request { work: Work, targets: BitSet, urgency: Urgency }
 
 // Something else that needs the quiet core's tick, from `from` up to `until`.
 pub data Hold { name: Text, reason: tick.Reason, from: Time, until: Time? }

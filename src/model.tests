@@ -63,7 +63,7 @@ pub fn is_due(work: Work, now: Int) -> Bool {
 fn Model.receive_requests(edit self, machine: Machine, now: Int) {
   is_in_kernel = not @ready.is_empty()
   for i, request in machine.requests {
-    is_ours = request.targets.ranges.any(range => range.first <= machine.quiet_core <= range.last)
+    is_ours = request.targets.has(machine.quiet_core)
     if not is_ours or not is_due(request.work, now) { continue }
     if is_in_kernel or request.urgency == :at_once {
       @ready.push(task("request", request.work, i))

@@ -1,15 +1,14 @@
-import ./machine { CoreRange, CoreSet, Mobility, Request, Work }
+import bitset { BitSet }
+import ./machine { Mobility, Request, Work }
 import ./nanos { Span }
 import ./schedule { Schedule }
-
-fn core_set(first: Core, last: Core) -> CoreSet { CoreSet { ranges: [CoreRange { first, last }] } }
 
 // It comes due ten times in a run.
 fn work(cost: Span) -> Work {
   Work { name: "work", schedule: Schedule { period: 100 }, cost }
 }
 
-fn irq(core: Core, cost: Span, mobility: Mobility = :moves_to(core_set(0, 3))) -> Chore {
+fn irq(core: Core, cost: Span, mobility: Mobility = :moves_to(BitSet.of([0, 1, 2, 3]))) -> Chore {
   Chore { work: work(cost), kind: :irq, core, mobility }
 }
 
@@ -27,7 +26,7 @@ fn four_cores(chores: List<Chore>, requests: List<Request> = []) -> Machine {
 }
 
 test "work stays if it's pinned, has nowhere to go or is already out of the way" {
-  chores = [irq(3, 5, :pinned), irq(3, 5, :moves_to(core_set(3, 3))), irq(2, 50), irq(2, 50)]
+  chores = [irq(3, 5, :pinned), irq(3, 5, :moves_to(BitSet.of([3]))), irq(2, 50), irq(2, 50)]
   expect place(four_cores(chores)) == [3, 3, 2, 2]
 }
 
@@ -43,11 +42,11 @@ test "ties go to the earlier chore and the lower core" {
 }
 
 test "work goes to a busy core if that's the only one allowed" {
-  expect place(four_cores([irq(1, 100), irq(3, 5, :moves_to(core_set(1, 1)))])) == [1, 1]
+  expect place(four_cores([irq(1, 100), irq(3, 5, :moves_to(BitSet.of([1])))])) == [1, 1]
 }
 
 test "a request loads each target once, even if it's named twice" {
-  targets = CoreSet { ranges: core_set(0, 1).ranges + core_set(1, 1).ranges }
+  targets = BitSet.of([0, 1, 1])
   machine = four_cores([irq(3, 1)], [Request { work: work(2), targets, urgency: :at_once }])
   expect place(machine) == [2]
   expect loads(machine, place(machine)) == [24, 24, 14, 4]
