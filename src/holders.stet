@@ -28,6 +28,7 @@ pub fn Holders.add(edit self, name: Str, reason: Reason) -> HolderId {
 
 pub fn Holders.hold(edit self, id: HolderId, now: Time) {
   claim @all[id].since is not none
+  claim @all == (old @all).with_item_at(id, @all[id])
 
   edit holder = @all[id]
   if holder.since is not none { return }
@@ -38,6 +39,7 @@ pub fn Holders.hold(edit self, id: HolderId, now: Time) {
 pub fn Holders.release(edit self, id: HolderId, now: Time) {
   require @all[id].since is not none
   claim @all[id].since is none
+  claim @all == (old @all).with_item_at(id, @all[id])
 
   edit holder = @all[id]
   holder.earlier_time = holder.held_time(now)

@@ -47,7 +47,7 @@ pub fn simulate<E>(load: Workload, on_loss: fn(Loss) fails E) -> Run {
     invariant run.ledger.now <= load.duration and run.has_alarms_before(load.duration)
 
     run.ring_alarms(load)
-    run.advance(load, on_loss)
+    if run.advance(load) is some(loss) { on_loss(loss) }
   }
 
   run
@@ -116,23 +116,28 @@ fn Run.hold_tick(edit self, load: Workload, holder: HolderId) {
   @set_alarm(load, load.tick_source, @ledger.now.round_up(load.tick_period))
 }
 
-// Runs whatever has the core, until it finishes or the next alarm rings.
-fn Run.advance<E>(edit self, load: Workload, on_loss: fn(Loss) fails E) {
+// Runs whatever has the core, until it finishes or the next alarm rings. Returns what the loop
+// lost by that, if anything.
+fn Run.advance(edit self, load: Workload) -> Loss? {
   start = @ledger.now
   running = @queue.running()
   var length = (@alarms.peek()?.time else load.duration) - start
   if running is some(id) { length = min(length, @queue.backlog[id]) }
   if @holders.can_stop_tick() { @tickless_time += length }
 
-  id = running else return @ledger.run_loop(length)
-  job = load.jobs[id]
-  if job.kind == :call {
+  id = running else {
     @ledger.run_loop(length)
-  } else {
-    @ledger.charge(id, length)
-    on_loss(Loss { interruption: @ledger.interruption_count, start, length, job: id })
+    return none
   }
 
+  job = load.jobs[id]
   is_finished = @queue.run(id, length)
-  if is_finished and job.holder is some(holder) { @holders.release(holder, @ledger.now) }
+  if is_finished and job.holder is some(holder) { @holders.release(holder, start + length) }
+  if job.kind == :call {
+    @ledger.run_loop(length)
+    return none
+  }
+
+  @ledger.charge(id, length)
+  Loss { interruption: @ledger.interruption_count, start, length, job: id }
 }
