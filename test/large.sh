@@ -1,0 +1,35 @@
+#!/bin/sh
+# Runs the built program, $PROGRAM, on a long run, the widest machine and the largest times.
+set -eu
+
+# Checks for a line in the file out, whatever its spacing.
+expect_line() {
+  tr -s ' ' < out | grep -qxF -- " $1" || { echo "expected '$1', but got: $(tail -40 out)"; exit 1; }
+}
+
+# A whole night, with 65 million interruptions.
+"$PROGRAM" > out <<END
+machine cores 4 quiet 3 run 12h tick 1ms tick-cost 4us
+irq encoder on 3 every 2ms at 500us cost 2us pinned
+hold perf for profiler
+END
+expect_line 'total 216,000,000.000'
+expect_line 'It was interrupted 64,800,000 times, for at most 4.000 us.'
+
+# Ten interrupts for each of the other cores, which share them evenly.
+{
+  echo 'machine cores 8192 quiet 8191 run 1s tick 1ms tick-cost 4us'
+  seq 81910 | sed 's/.*/irq irq& on 8191 every 10ms cost 1us moves-to all/'
+} | "$PROGRAM" > out
+test "$(grep -c ' 1,000.000  0.4000%  0.1000%  0.5000%$' out)" = 8191
+
+# Each piece of work takes almost the longest time, and the load doesn't fit in 64 bits.
+huge='every 999999999s cost 999999999s'
+{
+  echo 'machine cores 2 quiet 1 run 1000000000s tick 999999999s tick-cost 999999999s'
+  seq 12 | sed "s/.*/worker worker& on 1 $huge moves-to all/"
+  echo "timer late on 1 at 999999998s $huge pinned needs-tick"
+  echo "request flush to all $huge can-wait"
+} | "$PROGRAM" --timeline > out
+expect_line 'total 1,000,000,000,000,000.000'
+expect_line '0 23,999,999,976,000,000.000 400.0000% 2400.0000% 2800.0000% OVERLOADED'
