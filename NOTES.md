@@ -16,3 +16,19 @@
    before the quiet core runs any other kernel code.
 5. The disturbances that are listed add up to exactly the time that my loop lost.
 6. The load that's added to the other cores is exactly the work that left the quiet core.
+
+## Other rules
+- A machine has from 2 to 8,192 cores: one to do the housekeeping, up to the most that Linux allows.
+- A time is a whole number of nanoseconds, up to 1,000,000,000 s. A finer one is refused, not rounded.
+- A cost can't be zero, or longer than its period, since no core could keep up with that.
+- Nothing comes due at `until` itself, or at the instant that the run ends.
+- Work that comes due again before it's done queues up. None is skipped, apart from merged requests.
+- Postponed requests that don't merge pile up and run together, which can make the longest
+  interruption longer. Those that are left at the end are listed as waiting, and aren't lost time.
+- A request that can wait counts as postponed if it arrives at the very instant of a kernel entry.
+- An interruption lasts until the loop gets the core back, so one can have several causes.
+- Ties in placement go to the work that was described first, and to the lowest core.
+- The other cores aren't simulated. A core's load is the whole cost of all that comes due on it
+  during the run, with a tick that never stops. Sending a request costs nothing.
+- A core is marked overloaded if its load is longer than the run. The exit code is still 0.
+- Times are printed exactly. Percentages are rounded, so they may not add up in the last place.
