@@ -25,6 +25,11 @@ END
 expect_exit 0 "$PROGRAM" in
 expect_text out 'moved to core 0'
 
+if [ -e /dev/full ]; then
+  expect_exit 3 sh -c '"$PROGRAM" in > /dev/full'
+  expect_text err 'the output is incomplete'
+fi
+
 echo 'irq' >> in
 expect_exit 1 "$PROGRAM" in
 expect_text err 'line 3: the name is missing'
