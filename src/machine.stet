@@ -15,8 +15,15 @@ pub type CoreCount = Int where 2 <= it <= max_cores
 // Kernel code that runs on a schedule, and takes `cost` each time.
 pub data Work { name: Text, schedule: Schedule, cost: Span }
 
+// The whole cost of each time that this work comes due before `end`.
+pub spec fn Work.cost_before(self, end: Int) -> Int { @schedule.times_before(end) * @cost }
+
 // Returns the time that a core needs for all of this work that comes due before `end`.
-pub fn Work.demand(self, end: Time) -> i128 { i128(@schedule.count_before(end)) * @cost }
+pub fn Work.demand(self, end: Time) -> i128 {
+  claim result == @cost_before(end)
+
+  i128(@schedule.count_before(end)) * @cost
+}
 
 pub type ChoreKind =
   | irq
@@ -50,4 +57,4 @@ pub data Machine {
   requests: List<Request> = [],
   calls: List<Work> = [],  // These are the control loop's own system calls.
   holds: List<Hold> = [],
-}
+} where quiet_core < core_count

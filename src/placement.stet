@@ -1,5 +1,8 @@
 // Decides which core each chore runs on, and what that costs the other cores.
-import ./machine { Chore, Core, Machine }
+part proofs/placement
+
+import ./machine { Chore, Core, Machine, Request }
+import ./schedule { Schedule }
 
 // Returns the core for each of the machine's chores. The heaviest chore leaves the quiet core
 // first, and each goes to the least loaded core that it's allowed on.
@@ -12,10 +15,7 @@ pub fn place(machine: Machine) -> List<Core> {
   }
 
   // Work only moves off the quiet core, and only to a core that it's allowed on.
-  claim every i, chore in machine.chores {
-    result[i] == chore.core
-      or (chore.core == machine.quiet_core and may_go(machine, chore, result[i]))
-  }
+  claim is_allowed(machine, result)
 
   // Whatever is left on the quiet core had nowhere to go.
   claim every i, chore in machine.chores {
@@ -40,6 +40,13 @@ pub fn place(machine: Machine) -> List<Core> {
   cores
 }
 
+pub spec fn is_allowed(machine: Machine, cores: [Core]) -> Bool {
+  cores.size == machine.chores.size and every i, chore in machine.chores {
+    cores[i] == chore.core
+      or (chore.core == machine.quiet_core and may_go(machine, chore, cores[i]))
+  }
+}
+
 spec fn may_go(machine: Machine, chore: Chore, core: Int) -> Bool {
   0 <= core < machine.core_count
     and core != machine.quiet_core
@@ -52,7 +59,7 @@ spec fn is_stuck(machine: Machine, chore: Chore) -> Bool {
 }
 
 // Returns the core that each chore is on before anything is moved.
-pub fn first_cores(machine: Machine) -> List<Core> { machine.chores.map(chore => chore.core) }
+fn first_cores(machine: Machine) -> List<Core> { machine.chores.map(chore => chore.core) }
 
 // Returns the chores' positions. Chores of the same weight stay in the order they were written.
 fn heaviest_first(machine: Machine) -> List<Size> {
@@ -68,7 +75,13 @@ fn heaviest_first(machine: Machine) -> List<Size> {
 // Returns the least loaded core that a chore can leave the quiet core for, or the lowest of
 // several.
 fn destination(machine: Machine, chore: Chore, load: [i128]) -> Core? {
+  require load.size == machine.core_count
   claim if result is some(core) { may_go(machine, chore, core) } else { is_stuck(machine, chore) }
+  claim if result is some(chosen) {
+    every core in 0..machine.core_count {
+      if may_go(machine, chore, core) { (load[chosen], chosen) <= (load[core], core) }
+    }
+  }
 
   :moves_to(allowed) = chore.mobility else return none
   var best: Core? = none
@@ -83,19 +96,125 @@ fn destination(machine: Machine, chore: Chore, load: [i128]) -> Core? {
 
 // Returns the kernel work that comes due on each core during the run, if the chores are on `cores`
 // and the tick never stops.
-pub fn loads(machine: Machine, cores: [Core]) -> List<i128> {
+fn loads(machine: Machine, cores: [Core]) -> List<i128> {
   require cores.size == machine.chores.size
+  claim result.size == machine.core_count
+  claim every core, load in result {
+    load
+      == tick_load(machine)
+        + chore_load(machine, cores, core, machine.chores.size)
+        + request_load(machine.requests, machine.duration, core)
+  }
 
-  ticks = i128(machine.duration.ceil_div(machine.tick_period)) * machine.tick_cost
+  beats = Schedule { period: machine.tick_period }.count_before(machine.duration)
+  ticks = i128(beats) * machine.tick_cost
   var load = List.filled(machine.core_count, ticks)
-  for i, chore in machine.chores { load[cores[i]] += chore.work.demand(machine.duration) }
+  for i, chore in machine.chores {
+    invariant every core, each in load { each == ticks + chore_load(machine, cores, core, i) }
 
-  for request in machine.requests {
+    load[cores[i]] += chore.work.demand(machine.duration)
+  }
+
+  spec without_requests = load
+  for done, request in machine.requests {
+    invariant every core, each in load {
+      each
+        == without_requests[core] + request_load(machine.requests[..done], machine.duration, core)
+    }
+
     demand = request.work.demand(machine.duration)
+    spec earlier = load
     for core in 0..machine.core_count {
+      invariant every other, each in load {
+        each
+          == earlier[other] + if other < core and request.targets.has(other) { demand } else { 0 }
+      }
+
       if request.targets.has(core) { load[core] += demand }
     }
   }
 
   load
+}
+
+spec fn tick_load(machine: Machine) -> Int {
+  Schedule { period: machine.tick_period }.times_before(machine.duration) * machine.tick_cost
+}
+
+// The load that the first `count` chores put on `core`.
+spec fn chore_load(machine: Machine, cores: [Core], core: Int, count: Int) -> Int {
+  range_list(0, count).sum(i => if cores.get(i) == core { cost_of(machine, i) } else { 0 })
+}
+
+spec fn request_load(requests: [Request], end: Int, core: Int) -> Int {
+  requests.sum(each => if each.targets.has(core) { each.work.cost_before(end) } else { 0 })
+}
+
+spec fn cost_of(machine: Machine, i: Int) -> Int {
+  if machine.chores.get(i) is some(chore) { chore.work.cost_before(machine.duration) } else { 0 }
+}
+
+// Whether chore `i` began on the quiet core, and is now on another.
+spec fn has_left(machine: Machine, cores: [Core], i: Int) -> Bool {
+  machine.chores.get(i)?.core == machine.quiet_core and cores.get(i) != machine.quiet_core
+}
+
+// The work among the first `count` chores that left the quiet core for `core`.
+spec fn moved_to(machine: Machine, cores: [Core], core: Int, count: Int) -> Int {
+  range_list(0, count).sum(i => {
+    if has_left(machine, cores, i) and cores.get(i) == core { cost_of(machine, i) } else { 0 }
+  })
+}
+
+pub data LoadChange { core: Core, before: i128, added: i128, after: i128 }
+
+// Returns how moving the chores to `cores` changes the load on each core but the quiet one.
+pub fn load_changes(machine: Machine, cores: [Core]) -> List<LoadChange> {
+  proved require is_allowed(machine, cores)
+  spec count = machine.chores.size
+  claim result.size == machine.core_count - 1
+  claim every i, change in result { change.core == i + Int(i >= machine.quiet_core) }
+
+  // Each core gains exactly the work that was moved to it.
+  claim every change in result {
+    change.added == moved_to(machine, cores, change.core, count)
+      and change.after == change.before + change.added
+      and change.after
+        == tick_load(machine)
+          + chore_load(machine, cores, change.core, count)
+          + request_load(machine.requests, machine.duration, change.core)
+  }
+
+  // No work that left the quiet core goes missing, or is counted twice.
+  claim result.sum(change => change.added)
+    == range_list(0, count)
+      .sum(i => if has_left(machine, cores, i) { cost_of(machine, i) } else { 0 })
+
+  before = loads(machine, first_cores(machine))
+  after = loads(machine, cores)
+  var changes = List<LoadChange>()
+  for core in 0..machine.core_count {
+    invariant changes.size == core - Int(core > machine.quiet_core)
+    invariant every i, change in changes {
+      change.core == i + Int(i >= machine.quiet_core)
+        and change.before == before[change.core]
+        and change.after == after[change.core]
+        and change.added == change.after - change.before
+    }
+
+    invariant changes.sum(change => change.added) == moved_below(machine, cores, core, count)
+
+    proof gain_is_what_moved(machine, cores, core, count)
+    proof moved_below_next(machine, cores, core, count)
+    if core == machine.quiet_core { continue }
+    changes.push(LoadChange {
+      core,
+      before: before[core],
+      added: after[core] - before[core],
+      after: after[core],
+    })
+  }
+
+  proof all_moved_below(machine, cores, count)
+  changes
 }

@@ -1,7 +1,6 @@
 import bitset { BitSet }
-import ./machine { Mobility, Request, Work }
+import ./machine { Mobility, Work }
 import ./nanos { Span }
-import ./schedule { Schedule }
 
 // It comes due ten times in a run.
 fn work(cost: Span) -> Work {
@@ -50,4 +49,13 @@ test "a request loads each target once, even if it's named twice" {
   machine = four_cores([irq(3, 1)], [Request { work: work(2), targets, urgency: :at_once }])
   expect place(machine) == [2]
   expect loads(machine, place(machine)) == [24, 24, 14, 4]
+}
+
+test "each other core's change in load" {
+  machine = four_cores([irq(3, 9), irq(3, 5), irq(3, 2, :pinned), irq(0, 7)])
+  expect load_changes(machine, place(machine)) == [
+    LoadChange { core: 0, before: 74, added: 0, after: 74 },
+    LoadChange { core: 1, before: 4, added: 90, after: 94 },
+    LoadChange { core: 2, before: 4, added: 50, after: 54 },
+  ]
 }

@@ -93,18 +93,16 @@ pub fn backlog_section(load: Workload, run: Run) -> Text {
 }
 
 pub fn load_section(machine: Machine, cores: [Core]) -> Text {
-  before = placement.loads(machine, placement.first_cores(machine))
-  after = placement.loads(machine, cores)
+  proved require placement.is_allowed(machine, cores)
+
   var rows = List<List<Text>>()
-  for core in 0..machine.core_count {
-    if core == machine.quiet_core { continue }
-    added = after[core] - before[core]
-    var row: List<Text> = ["{core}", micros_text(added)]
-    for load in [before[core], added, after[core]] {
+  for change in placement.load_changes(machine, cores) {
+    var row: List<Text> = ["{change.core}", micros_text(change.added)]
+    for load in [change.before, change.added, change.after] {
       row.push(percent_text(load, machine.duration))
     }
 
-    if after[core] > machine.duration { row.push("OVERLOADED") }
+    if change.after > machine.duration { row.push("OVERLOADED") }
     rows.push(row)
   }
 
