@@ -17,22 +17,34 @@ pub type RunQueue {
 }
   claim @postponed_count <= @backlog.size
   claim every job in @postponed.items() { job < @postponed_count }
-  claim every job in @urgent.items() { job >= @postponed_count }
+  claim every job in @urgent.items() { @postponed_count <= job < @backlog.size }
+  claim is_heap(@postponed.items(), runs_before) and is_heap(@urgent.items(), runs_before)
 
-  // No postponed request is forgotten.
+  // No job is forgotten, and none is queued twice or without work.
   claim every job in 0..@postponed_count {
-    if @backlog[job] > 0 { @postponed.items().has(job) }
+    @postponed.items().count_of(job) == Int(@backlog[job] > 0)
+  }
+
+  claim every job in @postponed_count..@backlog.size {
+    @urgent.items().count_of(job) == Int(@backlog[job] > 0)
   }
 
 pub fn RunQueue.new(postponed_count: Size, job_count: Size) -> RunQueue {
   require postponed_count <= job_count
+  claim result.postponed_count == postponed_count and result.backlog.size == job_count
+  claim every left in result.backlog { left == 0 }
 
   RunQueue { postponed_count, backlog: List.filled(job_count, 0) }
 }
 
 fn runs_before(a: JobId, b: JobId) -> Bool { a < b }
 
-pub fn RunQueue.is_in_kernel(self) -> Bool { not @urgent.is_empty() }
+pub fn RunQueue.is_in_kernel(self) -> Bool {
+  claim result == any job in @postponed_count..@backlog.size { @backlog[job] > 0 }
+
+  prove if @urgent.peek() is some(job) { @urgent.items().count_of(job) > 0 and @backlog[job] > 0 }
+  not @urgent.is_empty()
+}
 
 pub fn RunQueue.add(edit self, job: JobId, cost: Span) {
   claim @backlog == (old @backlog).with_item_at(job, (old @backlog)[job] + cost)
@@ -52,11 +64,18 @@ pub fn RunQueue.add(edit self, job: JobId, cost: Span) {
 pub fn RunQueue.running(self) -> JobId? {
   claim (result is not none) == @is_in_kernel()
 
+  // It's the job of the highest priority that has work.
+  claim if result is some(job) {
+    job < @backlog.size and @backlog[job] > 0 and every other in 0..job { @backlog[other] == 0 }
+  }
+
   // Other kernel code never runs while a postponed request is unfinished.
   claim if result is some(job) and job >= @postponed_count {
     every request in 0..@postponed_count { @backlog[request] == 0 }
   }
 
+  proof heap_root_is_minimum(@postponed.items(), runs_before)
+  proof heap_root_is_minimum(@urgent.items(), runs_before)
   urgent = try @urgent.peek()
   @postponed.peek() else urgent
 }
@@ -65,6 +84,7 @@ pub fn RunQueue.running(self) -> JobId? {
 pub fn RunQueue.run(edit self, job: JobId, length: Span) -> Bool {
   require @running() == job, length <= @backlog[job]
   claim @backlog == (old @backlog).with_item_at(job, (old @backlog)[job] - length)
+  claim result == (@backlog[job] == 0)
 
   @backlog[job] -= length
   if @backlog[job] > 0 { return false }
