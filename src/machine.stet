@@ -46,6 +46,7 @@ pub data Request { work: Work, targets: BitSet, urgency: Urgency }
 
 // Something else that needs the quiet core's tick, from `from` up to `until`.
 pub data Hold { name: Text, reason: tick.Reason, from: Time, until: Time? }
+  where if until is some(end) { from < end }
 
 pub data Machine {
   core_count: CoreCount,

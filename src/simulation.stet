@@ -1,5 +1,5 @@
 // Runs the quiet core from one event to the next, so that quiet time costs nothing to simulate.
-import ./holders { HolderId, Holders }
+import ./holders { Holders }
 import ./ledger { Ledger }
 import ./nanos { Span, Time }
 import ./run_queue { JobId, RunQueue }
@@ -61,59 +61,88 @@ fn Run.set_alarm(edit self, load: Workload, source: Size, due: Int) {
   if alarm_for(load, source, due) is some(alarm) { @alarms.push(alarm, rings_before) }
 }
 
-// Handles all that comes due at this instant.
+// Handles all that comes due at this instant, a phase at a time.
 fn Run.ring_alarms(edit self, load: Workload) {
   was_in_kernel = @queue.is_in_kernel()
-  while @alarms.peek() is some(alarm) and alarm.time == @ledger.now {
-    index = alarm.source
-    source = load.sources[index]
-    if source.action is :tick and @holders.can_stop_tick() {
-      @alarms.pop(rings_before)
-      @has_tick_alarm = false
-      continue
-    }
+  while @ringing() is some(alarm) and alarm.source < load.tick_source {
+    @ring(load, alarm, was_in_kernel)
+  }
 
-    next_due = source.schedule.after(alarm.due)
-    if next_due is some(due) and alarm_for(load, index, due) is some(next) {
-      @alarms.replace_first(next, rings_before)
-    } else {
-      @alarms.pop(rings_before)
-    }
+  @tick(load)
+  while @ringing() is some(alarm) { @fire_timer(load, alarm) }
+}
 
-    match source.action {
-      :start(job) => @start(load, job)
-      :offer(offer) => @receive(load, offer, was_in_kernel)
-      :hold(holder) => @hold_tick(load, holder)
-      :release(holder) => @holders.release(holder, @ledger.now)
-      :tick => @start(load, load.tick_job(@holders.needs.mask))
-      :fire_on_tick(job, holder) => {
-        @start(load, job)
-        if next_due is none { @holders.release(holder, @ledger.now) }
-      }
-    }
+// Returns the first alarm, if it rings at this instant.
+fn Run.ringing(self) -> Alarm? {
+  alarm = try @alarms.peek()
+  if alarm.time == @ledger.now { alarm } else { none }
+}
+
+// Replaces the first alarm with its source's next one.
+fn Run.reset_alarm(edit self, load: Workload, alarm: Alarm) {
+  if load.sources[alarm.source].after(alarm.due) is some(due)
+      and alarm_for(load, alarm.source, due) is some(next) {
+    @alarms.replace_first(next, rings_before)
+  } else {
+    @alarms.pop(rings_before)
   }
 }
 
-fn Run.start(edit self, load: Workload, id: JobId) {
-  job = load.jobs[id]
-  @queue.add(id, job.cost)
-  if job.holder is some(holder) { @hold_tick(load, holder) }
+// Handles an alarm of the phase before the tick.
+fn Run.ring(edit self, load: Workload, alarm: Alarm, was_in_kernel: Bool) {
+  source = load.sources[alarm.source]
+  @reset_alarm(load, alarm)
+  match source.action {
+    :start(job) => @start(load, job)
+    :wake(job, holder) => {
+      @start(load, job)
+      @holders.hold(holder, @ledger.now)
+    }
+    :offer(offer) => @receive(load, offer, was_in_kernel)
+    :hold(holder) => if alarm.due == source.schedule.first {
+      @holders.hold(holder, @ledger.now)
+    } else {
+      @holders.release(holder, @ledger.now)
+    }
+    :tick | :fire_on_tick(_, _) => panic("the sources are out of order")
+  }
 }
+
+fn Run.start(edit self, load: Workload, job: JobId) { @queue.add(job, load.jobs[job].cost) }
 
 // A core that's already in the kernel may be running code that depends on the request, and has no
 // entry ahead of it at which to catch up. So the request only waits if the core is outside.
 fn Run.receive(edit self, load: Workload, offer: Offer, was_in_kernel: Bool) {
   if was_in_kernel { return @start(load, offer.immediate) }
-  is_merged = offer.merges and @queue.backlog[offer.postponed] > 0
-  if not is_merged { @start(load, offer.postponed) }
+  has_whole_run = @queue.backlog[offer.postponed] >= load.jobs[offer.postponed].cost
+  if not (offer.merges and has_whole_run) { @start(load, offer.postponed) }
 }
 
-// A tick that had stopped starts again in step with its old beat.
-fn Run.hold_tick(edit self, load: Workload, holder: HolderId) {
-  @holders.hold(holder, @ledger.now)
-  if @has_tick_alarm { return }
-  @has_tick_alarm = true
-  @set_alarm(load, load.tick_source, @ledger.now.round_up(load.tick_period))
+// Runs the tick if it's due and something holds it. A tick that had stopped starts again in step
+// with its old beat.
+fn Run.tick(edit self, load: Workload) {
+  is_held = not @holders.can_stop_tick()
+  if is_held and not @has_tick_alarm {
+    @has_tick_alarm = true
+    @set_alarm(load, load.tick_source, @ledger.now.round_up(load.tick_period))
+  }
+
+  alarm = @ringing() else return
+  if is_held {
+    @reset_alarm(load, alarm)
+    @start(load, load.tick_job(@holders.needs.mask))
+  } else {
+    @alarms.pop(rings_before)
+    @has_tick_alarm = false
+  }
+}
+
+fn Run.fire_timer(edit self, load: Workload, alarm: Alarm) {
+  source = load.sources[alarm.source]
+  :fire_on_tick(job, holder) = source.action else panic("the sources are out of order")
+  @reset_alarm(load, alarm)
+  @start(load, job)
+  if source.after(alarm.due) is none { @holders.release(holder, @ledger.now) }
 }
 
 // Runs whatever has the core, until it finishes or the next alarm rings. Returns what the loop

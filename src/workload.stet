@@ -31,21 +31,28 @@ pub data Offer { postponed: JobId, immediate: JobId, merges: Bool }
 
 pub type Action =
   | start(JobId)
+  | wake(JobId, HolderId)
   | offer(Offer)
-  | hold(HolderId)
-  | release(HolderId)
+  | hold(HolderId)  // It comes due at `first` to take hold, and again at `until` to let go.
   | tick
-  | fire_on_tick(JobId, HolderId)
+  | fire_on_tick(JobId, HolderId)  // It holds the tick from the start of the run.
 
 // Of the actions at one instant, the lower phase goes first. So the tick sees every new reason to
 // keep running, and a timer holds the tick that fires it.
 table phase(action: Action) -> Int {
-  :start(_) or :offer(_) or :hold(_) or :release(_) => 0
+  :start(_) or :wake(_, _) or :offer(_) or :hold(_) => 0
   :tick               => 1
   :fire_on_tick(_, _) => 2
 }
 
+// The events of one thing on the quiet core. No two sources share a job or a holder.
 pub data Source { schedule: Schedule, action: Action }
+
+// Returns when the source next comes due after it did at `due`, or none if that was the last time.
+pub fn Source.after(self, due: Time) -> Int? {
+  if @action is :hold(_) and due == @schedule.first { return @schedule.until }
+  @schedule.after(due)
+}
 
 pub type Workload {
   pub readonly duration: Span,
@@ -118,10 +125,13 @@ fn Workload.add_chore(edit self, chore: Chore) {
   work = chore.work
   match chore.kind {
     :irq | :timer => @add_plain(work, kind_of(chore.kind))
-    :worker => @add_plain(work, :worker, @holders.add(work.name, :task))
+    :worker => {
+      holder = @holders.add(work.name, :task)
+      @add_source(work.schedule, :wake(@add_job(work, :worker, holder), holder))
+    }
     :tick_timer => {
       holder = @holders.add(work.name, :timer)
-      @add_once(0, :hold(holder))
+      @holders.hold(holder, 0)
       @add_source(work.schedule, :fire_on_tick(@add_job(work, :timer), holder))
     }
   }
@@ -129,21 +139,16 @@ fn Workload.add_chore(edit self, chore: Chore) {
 
 fn Workload.add_hold(edit self, hold: Hold) {
   holder = @holders.add(hold.name, hold.reason)
-  @add_once(hold.from, :hold(holder))
-  if hold.until is some(until) { @add_once(until, :release(holder)) }
+  @add_source(Schedule { first: hold.from, until: hold.until }, :hold(holder))
 }
 
-fn Workload.add_plain(edit self, work: Work, kind: Kind, holder: HolderId? = none) {
-  @add_source(work.schedule, :start(@add_job(work, kind, holder)))
+fn Workload.add_plain(edit self, work: Work, kind: Kind) {
+  @add_source(work.schedule, :start(@add_job(work, kind)))
 }
 
 fn Workload.add_job(edit self, work: Work, kind: Kind, holder: HolderId? = none) -> JobId {
   @jobs.push(Job { name: work.name, kind, cost: work.cost, holder })
   @jobs.size - 1
-}
-
-fn Workload.add_once(edit self, time: Time, action: Action) {
-  @add_source(Schedule { first: time }, action)
 }
 
 fn Workload.add_source(edit self, schedule: Schedule, action: Action) {
