@@ -1,4 +1,5 @@
 // Runs the quiet core from one event to the next, so that quiet time costs nothing to simulate.
+import ./alarms { Alarm, Alarms }
 import ./holders { Holders }
 import ./ledger { Ledger }
 import ./nanos { Span, Time }
@@ -7,13 +8,6 @@ import ./workload { Offer, Workload }
 
 // A stretch of time that the loop lost to one job.
 pub data Loss { interruption: Int, start: Time, length: Span, job: JobId }
-
-// A source's next event. It rings when it's due, unless it has to wait for a tick.
-data Alarm { time: Time, source: Size, due: Time }
-
-fn rings_before(a: Alarm, b: Alarm) -> Bool {
-  a.time < b.time or (a.time == b.time and a.source < b.source)
-}
 
 // Returns none if it wouldn't ring before the run ends.
 fn alarm_for(load: Workload, source: Size, due: Int) -> Alarm? {
@@ -27,7 +21,7 @@ pub type Run {
   pub readonly queue: RunQueue,
   pub readonly holders: Holders,
   pub readonly tickless_time: Time = 0,
-  alarms: Heap<Alarm> = Heap(),
+  alarms: Alarms,
   has_tick_alarm: Bool = true,
 }
 
@@ -39,6 +33,7 @@ pub fn simulate<E>(load: Workload, on_loss: fn(Loss) fails E) -> Run {
     ledger: Ledger(load.jobs.size),
     queue: RunQueue(load.postponed_count, load.jobs.size),
     holders: load.holders,
+    alarms: Alarms(load.sources.size),
   }
 
   for source, each in load.sources { run.set_alarm(load, source, each.schedule.first) }
@@ -54,11 +49,13 @@ pub fn simulate<E>(load: Workload, on_loss: fn(Loss) fails E) -> Run {
 }
 
 spec fn Run.has_alarms_before(self, end: Int) -> Bool {
-  every alarm in @alarms.items() { alarm.time < end }
+  every each in @alarms.pending {
+    if each is some(alarm) { alarm.time < end }
+  }
 }
 
 fn Run.set_alarm(edit self, load: Workload, source: Size, due: Int) {
-  if alarm_for(load, source, due) is some(alarm) { @alarms.push(alarm, rings_before) }
+  if alarm_for(load, source, due) is some(alarm) { @alarms.set(alarm) }
 }
 
 // Handles all that comes due at this instant, a phase at a time.
@@ -74,18 +71,14 @@ fn Run.ring_alarms(edit self, load: Workload) {
 
 // Returns the first alarm, if it rings at this instant.
 fn Run.ringing(self) -> Alarm? {
-  alarm = try @alarms.peek()
+  alarm = try @alarms.first()
   if alarm.time == @ledger.now { alarm } else { none }
 }
 
 // Replaces the first alarm with its source's next one.
 fn Run.reset_alarm(edit self, load: Workload, alarm: Alarm) {
-  if load.sources[alarm.source].after(alarm.due) is some(due)
-      and alarm_for(load, alarm.source, due) is some(next) {
-    @alarms.replace_first(next, rings_before)
-  } else {
-    @alarms.pop(rings_before)
-  }
+  due = load.sources[alarm.source].after(alarm.due) else return @alarms.replace_first(none)
+  @alarms.replace_first(alarm_for(load, alarm.source, due))
 }
 
 // Handles an alarm of the phase before the tick.
@@ -132,7 +125,7 @@ fn Run.tick(edit self, load: Workload) {
     @reset_alarm(load, alarm)
     @start(load, load.tick_job(@holders.needs.mask))
   } else {
-    @alarms.pop(rings_before)
+    @alarms.replace_first(none)
     @has_tick_alarm = false
   }
 }
@@ -150,7 +143,7 @@ fn Run.fire_timer(edit self, load: Workload, alarm: Alarm) {
 fn Run.advance(edit self, load: Workload) -> Loss? {
   start = @ledger.now
   running = @queue.running()
-  var length = (@alarms.peek()?.time else load.duration) - start
+  var length = (@alarms.first()?.time else load.duration) - start
   if running is some(id) { length = min(length, @queue.backlog[id]) }
   if @holders.can_stop_tick() { @tickless_time += length }
 
