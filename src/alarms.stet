@@ -57,7 +57,7 @@ pub fn Alarms.set(edit self, alarm: Alarm) {
 }
 
 // Removes the first alarm, and sets the same source's next one, if it has one.
-pub fn Alarms.replace_first(edit self, next: Alarm?) {
+pub inline fn Alarms.replace_first(edit self, next: Alarm?) {
   proved require @first() is some(first) and (next?.source else first.source) == first.source
   claim (old self).first() is some(first)
     and @pending == (old @pending).with_item_at(first.source, next)

@@ -59,7 +59,7 @@ fn Run.set_alarm(edit self, load: Workload, source: Size, due: Int) {
 }
 
 // Handles all that comes due at this instant, a phase at a time.
-fn Run.ring_alarms(edit self, load: Workload) {
+inline fn Run.ring_alarms(edit self, load: Workload) {
   was_in_kernel = @queue.is_in_kernel()
   while @ringing() is some(alarm) and alarm.source < load.tick_source {
     @ring(load, alarm, was_in_kernel)
@@ -76,7 +76,7 @@ fn Run.ringing(self) -> Alarm? {
 }
 
 // Replaces the first alarm with its source's next one.
-fn Run.reset_alarm(edit self, load: Workload, alarm: Alarm) {
+inline fn Run.reset_alarm(edit self, load: Workload, alarm: Alarm) {
   due = load.sources[alarm.source].after(alarm.due) else return @alarms.replace_first(none)
   @alarms.replace_first(alarm_for(load, alarm.source, due))
 }
@@ -101,7 +101,7 @@ fn Run.ring(edit self, load: Workload, alarm: Alarm, was_in_kernel: Bool) {
   }
 }
 
-fn Run.start(edit self, load: Workload, job: JobId) { @queue.add(job, load.jobs[job].cost) }
+inline fn Run.start(edit self, load: Workload, job: JobId) { @queue.add(job, load.jobs[job].cost) }
 
 // A core that's already in the kernel may be running code that depends on the request, and has no
 // entry ahead of it at which to catch up. So the request only waits if the core is outside.
@@ -113,7 +113,7 @@ fn Run.receive(edit self, load: Workload, offer: Offer, was_in_kernel: Bool) {
 
 // Runs the tick if it's due and something holds it. A tick that had stopped starts again in step
 // with its old beat.
-fn Run.tick(edit self, load: Workload) {
+inline fn Run.tick(edit self, load: Workload) {
   is_held = not @holders.can_stop_tick()
   if is_held and not @has_tick_alarm {
     @has_tick_alarm = true
@@ -140,7 +140,7 @@ fn Run.fire_timer(edit self, load: Workload, alarm: Alarm) {
 
 // Runs whatever has the core, until it finishes or the next alarm rings. Returns what the loop
 // lost by that, if anything.
-fn Run.advance(edit self, load: Workload) -> Loss? {
+inline fn Run.advance(edit self, load: Workload) -> Loss? {
   start = @ledger.now
   running = @queue.running()
   var length = (@alarms.first()?.time else load.duration) - start
