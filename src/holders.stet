@@ -13,21 +13,31 @@ pub data Holder {
 
 pub fn Holder.held_time(self, now: Time) -> Time { @earlier_time + now - (@since else now) }
 
+spec fn Holder.is_same_as(self, other: Holder) -> Bool {
+  @name == other.name and @reason == other.reason
+}
+
 pub type Holders { pub readonly all: List<Holder> = [], pub readonly needs: Needs = Needs() }
   claim every reason: Reason {
     @needs.holder_count(reason)
       == @all.count(each => each.reason == reason and each.since is not none)
   }
 
-pub fn Holders.new() -> Holders { Holders {} }
+pub fn Holders.new() -> Holders {
+  claim result.all.size == 0
+
+  Holders {}
+}
 
 pub fn Holders.add(edit self, name: Str, reason: Reason) -> HolderId {
+  claim result == (old @all).size and @all == old @all + [Holder { name, reason }]
+
   @all.push(Holder { name, reason })
   @all.size - 1
 }
 
 pub fn Holders.hold(edit self, id: HolderId, now: Time) {
-  claim @all[id].since is not none
+  claim @all[id].since is not none and @all[id].is_same_as((old @all)[id])
   claim @all == (old @all).with_item_at(id, @all[id])
 
   edit holder = @all[id]
@@ -38,7 +48,7 @@ pub fn Holders.hold(edit self, id: HolderId, now: Time) {
 
 pub fn Holders.release(edit self, id: HolderId, now: Time) {
   require @all[id].since is not none
-  claim @all[id].since is none
+  claim @all[id].since is none and @all[id].is_same_as((old @all)[id])
   claim @all == (old @all).with_item_at(id, @all[id])
 
   edit holder = @all[id]
