@@ -1,10 +1,11 @@
 // The sections of the printed plan.
 import unicode { Align }
+import ./events { kind_of }
 import ./machine { Chore, Core, Machine, Urgency }
 import ./nanos { micros_text, percent_text }
 import ./placement
 import ./simulation { Run }
-import ./workload { Workload, kind_of }
+import ./workload { Workload }
 
 // Lists the chores that began on the quiet core, and where each one is now, and then the
 // requests that are sent to it.

@@ -1,10 +1,11 @@
 // Runs the quiet core from one event to the next, so that quiet time costs nothing to simulate.
 import ./alarms { Alarm, Alarms }
+import ./events { Offer }
 import ./holders { Holders }
 import ./ledger { Ledger }
 import ./nanos { Span, Time }
 import ./run_queue { JobId, RunQueue }
-import ./workload { Offer, Workload }
+import ./workload { Workload }
 
 // A stretch of time that the loop lost to one job.
 pub data Loss { interruption: Int, start: Time, length: Span, job: JobId }
