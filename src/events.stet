@@ -1,9 +1,10 @@
 // The jobs that the quiet core can run, and the sources of the events that start them.
-import ./holders { HolderId }
-import ./machine { ChoreKind }
+import ./holders { Holder, HolderId }
+import ./machine { ChoreKind, Hold, Urgency, Work }
 import ./nanos { Span, Time }
 import ./run_queue { JobId }
 import ./schedule { Schedule }
+import ./tick { Reason }
 
 // The kinds of kernel work, in order of priority.
 pub table Kind | label: Str {
@@ -33,22 +34,137 @@ pub type Action =
   | wake(JobId, HolderId)
   | offer(Offer)
   | hold(HolderId)  // It comes due at `first` to take hold, and again at `until` to let go.
-  | tick
+  | tick(JobId)  // This is the first of the tick's jobs, which has one for each mask but 0.
   | fire_on_tick(JobId, HolderId)  // It holds the tick from the start of the run.
 
 // Of the actions at one instant, the lower phase goes first. So the tick sees every new reason to
 // keep running, and a timer holds the tick that fires it.
 pub table phase(action: Action) -> Int {
   :start(_) or :wake(_, _) or :offer(_) or :hold(_) => 0
-  :tick               => 1
+  :tick(_)            => 1
   :fire_on_tick(_, _) => 2
 }
 
-// The events of one thing on the quiet core. No two sources share a job or a holder.
-pub data Source { schedule: Schedule, action: Action }
+// One thing in a machine's description.
+pub spec type Item =
+  | chore(Work, ChoreKind)
+  | request(Work, Urgency)
+  | call(Work)
+  | hold(Hold)
+  | tick(Span, Span)
+
+// The events of one thing on the quiet core.
+pub data Source { schedule: Schedule, action: Action, origin: ProofOnly<Item> }
+
+pub spec fn Source.item(self) -> Item { @origin }
 
 // Returns when the source next comes due after it did at `due`, or none if that was the last time.
 pub fn Source.after(self, due: Time) -> Int? {
   if @action is :hold(_) and due == @schedule.first { return @schedule.until }
   @schedule.after(due)
+}
+
+pub spec fn Source.has_job(self, id: Int) -> Bool {
+  match @action {
+    :start(job) | :wake(job, _) | :fire_on_tick(job, _) => id == job
+    :offer(offer) => id == offer.postponed or id == offer.immediate
+    :tick(first) => first <= id < first + tick.mask_count - 1
+    :hold(_) => false
+  }
+}
+
+// The job that the source starts, unless it's postponed. The tick has several, so it has none here.
+pub spec fn Source.job(self) -> JobId? {
+  match @action {
+    :start(job) | :wake(job, _) | :fire_on_tick(job, _) => job
+    :offer(offer) => offer.immediate
+    :tick(_) | :hold(_) => none
+  }
+}
+
+pub spec fn Source.postponed_job(self) -> JobId? {
+  if @action is :offer(offer) { offer.postponed } else { none }
+}
+
+pub spec fn Source.holder(self) -> HolderId? {
+  match @action {
+    :wake(_, holder) | :hold(holder) | :fire_on_tick(_, holder) => holder
+    :start(_) | :offer(_) | :tick(_) => none
+  }
+}
+
+pub spec fn are_apart(a: Source, b: Source) -> Bool {
+  (a.job() is none or a.job() != b.job())
+    and (a.postponed_job() is none or a.postponed_job() != b.postponed_job())
+    and (a.holder() is none or a.holder() != b.holder())
+    and not (a.action is :tick(_) and b.action is :tick(_))
+}
+
+// Whether the source's jobs and its holder exist, and are of the kinds that its action expects.
+pub spec fn Source.fits(self, jobs: [Job], holders: [Holder], tick_period: Span) -> Bool {
+  match @action {
+    :start(id) => id < jobs.size
+      and jobs[id].kind is :request | :irq | :timer | :call
+      and jobs[id].holder is none
+    :wake(id, holder) => is_job(jobs, id, :worker, holder) and is_holder(holders, holder, false)
+    :offer(offer) => is_job(jobs, offer.postponed, :postponed, none)
+      and is_job(jobs, offer.immediate, :request, none)
+      and jobs[offer.postponed].cost == jobs[offer.immediate].cost
+    :hold(holder) => is_holder(holders, holder, false)
+      and @schedule.period is none
+      and (@schedule.until is none or @schedule.first < (@schedule.until else 0))
+    :tick(first) => @schedule == Schedule { period: tick_period }
+      and first + tick.mask_count - 1 <= jobs.size
+      and every id in first..first + tick.mask_count - 1 { is_job(jobs, id, :tick, none) }
+    :fire_on_tick(id, holder) => is_job(jobs, id, :timer, none) and is_holder(holders, holder, true)
+  }
+}
+
+spec fn is_job(jobs: [Job], id: Int, kind: Kind, holder: HolderId?) -> Bool {
+  0 <= id < jobs.size and jobs[id].kind == kind and jobs[id].holder == holder
+}
+
+spec fn is_holder(holders: [Holder], id: Int, is_holding: Bool) -> Bool {
+  0 <= id < holders.size and (holders[id].since is not none) == is_holding
+}
+
+// Whether the source does just what its item describes, under the item's name.
+pub spec fn Source.stands_for_item(self, jobs: [Job], holders: [Holder]) -> Bool {
+  match (@item(), @action) {
+    (:chore(work, kind), :start(job)) =>
+      kind is :irq | :timer and @does(work, jobs, job, kind_of(kind))
+    (:chore(work, kind), :wake(job, holder)) => kind == :worker
+      and @does(work, jobs, job, :worker)
+      and is_named(holders, holder, work.name, :task)
+    (:chore(work, kind), :fire_on_tick(job, holder)) => kind == :tick_timer
+      and @does(work, jobs, job, :timer)
+      and is_named(holders, holder, work.name, :timer)
+    (:request(work, urgency), :start(job)) =>
+      urgency == :at_once and @does(work, jobs, job, :request)
+
+    // Only a request that can wait has a postponed job.
+    (:request(work, urgency), :offer(offer)) => urgency
+        == (if offer.merges { Urgency.merges } else { :can_wait })
+      and @does(work, jobs, offer.postponed, :postponed)
+      and @does(work, jobs, offer.immediate, :request)
+    (:call(call), :start(job)) => @does(call, jobs, job, :call)
+    (:hold(hold), :hold(holder)) => (@schedule.first, @schedule.until) == (hold.from, hold.until)
+      and is_named(holders, holder, hold.name, hold.reason)
+    (:tick(period, cost), :tick(first)) => @schedule.period == period
+      and first + tick.mask_count - 1 <= jobs.size
+      and every id in first..first + tick.mask_count - 1 { jobs[id].cost == cost }
+    else => false
+  }
+}
+
+spec fn Source.does(self, work: Work, jobs: [Job], id: JobId, kind: Kind) -> Bool {
+  @schedule == work.schedule
+    and id < jobs.size
+    and jobs[id].name == work.name
+    and jobs[id].cost == work.cost
+    and jobs[id].kind == kind
+}
+
+spec fn is_named(holders: [Holder], id: HolderId, name: Text, reason: Reason) -> Bool {
+  id < holders.size and holders[id].name == name and holders[id].reason == reason
 }

@@ -98,7 +98,7 @@ fn Run.ring(edit self, load: Workload, alarm: Alarm, was_in_kernel: Bool) {
     } else {
       @holders.release(holder, @ledger.now)
     }
-    :tick | :fire_on_tick(_, _) => panic("the sources are out of order")
+    :tick(_) | :fire_on_tick(_, _) => panic("the sources are out of order")
   }
 }
 

@@ -1,5 +1,5 @@
 // What's left for the quiet core after placement, laid out for the simulation.
-import ./events { Action, Job, Kind, Offer, Source, kind_of, phase }
+import ./events { Action, Item, Job, Kind, Offer, Source, are_apart, kind_of, phase }
 import ./holders { HolderId, Holders }
 import ./machine { Chore, Core, Hold, Machine, Request, Work }
 import ./nanos { Span }
@@ -15,95 +15,298 @@ pub type Workload {
   pub readonly holders: Holders = Holders(),
   pub readonly postponed_count: Size = 0,  // This many jobs, at the start, are postponed requests.
   pub readonly tick_source: Size = 0,
-  first_tick_job: JobId = 0,
+  offer_count: Size = 0,  // This many of the postponed jobs have a source so far.
+}
+  claim @offer_count <= @postponed_count <= @jobs.size
+  claim every id, job in @jobs { (job.kind == :postponed) == (id < @postponed_count) }
+  claim every id in 0..@jobs.size {
+    every earlier in 0..id { Int(@jobs[earlier].kind) <= Int(@jobs[id].kind) }
+  }
+  claim every source in @sources {
+    source.fits(@jobs, @holders.all, @tick_period) and source.stands_for_item(@jobs, @holders.all)
+  }
+  claim every source in @sources {
+    if source.action is :offer(offer) { offer.postponed < @offer_count }
+  }
+
+  // Each job and each holder belongs to exactly one source.
+  claim every a in 0..@sources.size {
+    every b in 0..@sources.size { a == b or are_apart(@sources[a], @sources[b]) }
+  }
+
+  claim every job in 0..@jobs.size {
+    @offer_count <= job < @postponed_count or any source in @sources { source.has_job(job) }
+  }
+
+  claim every holder in 0..@holders.all.size {
+    any source in @sources { source.holder() == holder }
+  }
+
+// Whether the workload is ready to simulate.
+pub spec fn Workload.is_complete(self) -> Bool {
+  @offer_count == @postponed_count
+    and @tick_source < @sources.size
+    and every i, source in @sources {
+      phase(source.action) == if i < @tick_source { 0 } else if i == @tick_source { 1 } else { 2 }
+    }
+}
+
+// What the sources stand for.
+pub spec fn Workload.items(self) -> [Item] { @sources.map(source => source.item()) }
+
+// All that can take the quiet core or need its tick, if the chores are on `cores`.
+pub spec fn quiet_items(machine: Machine, cores: [Core]) -> [Item] {
+  machine.requests
+      .filter(request => request.targets.has(machine.quiet_core))
+      .map(request => Item.request(request.work, request.urgency))
+    + [Item.tick(machine.tick_period, machine.tick_cost)]
+    + quiet_chores(machine, cores, machine.chores.size)
+      .map(chore => Item.chore(chore.work, chore.kind))
+    + machine.calls.map(call => Item.call(call))
+    + machine.holds.map(hold => Item.hold(hold))
+}
+
+// Those of the first `count` chores that are on the quiet core.
+pub spec fn quiet_chores(machine: Machine, cores: [Core], count: Int) -> [Chore] {
+  if count <= 0 or count > machine.chores.size { return [] }
+  earlier = quiet_chores(machine, cores, count - 1)
+  if cores.get(count - 1) == machine.quiet_core {
+    earlier + [machine.chores[count - 1]]
+  } else {
+    earlier
+  }
 }
 
 // `cores` has the core that each chore was placed on.
 pub fn Workload.new(machine: Machine, cores: [Core]) -> Workload {
   require cores.size == machine.chores.size
+  claim result.is_complete()
+  claim result.duration == machine.duration and result.tick_period == machine.tick_period
 
-  var load = Workload { duration: machine.duration, tick_period: machine.tick_period }
-  load.add_requests(machine.requests.filter(request => request.targets.has(machine.quiet_core)))
+  // Nothing is left out, made up or repeated.
+  claim is_permutation(result.items(), quiet_items(machine, cores))
+
+  requests = machine.requests.filter(request => request.targets.has(machine.quiet_core))
+  var load = with_requests(machine, requests)
   load.add_tick(machine.tick_cost)
-  for kind in [Kind.irq, Kind.timer, Kind.worker] {
-    for i, chore in machine.chores {
-      if cores[i] == machine.quiet_core and kind_of(chore.kind) == kind { load.add_chore(chore) }
+
+  spec before_chores = load.items()
+  chores = chores_by_priority(machine, cores)
+  for done, chore in chores {
+    invariant load.items()
+      == before_chores + chores[..done].map(each => Item.chore(each.work, each.kind))
+    invariant load.can_add(if done < chores.size { kind_of(chores[done].kind) } else { :call })
+
+    load.add_chore(chore)
+  }
+
+  spec before_calls = load.items()
+  for done, call in machine.calls {
+    invariant load.items() == before_calls + machine.calls[..done].map(each => Item.call(each))
+
+    load.add_call(call)
+  }
+
+  spec before_holds = load.items()
+  for done, hold in machine.holds {
+    invariant load.items() == before_holds + machine.holds[..done].map(each => Item.hold(each))
+
+    load.add_hold(hold)
+  }
+
+  spec left = quiet_chores(machine, cores, machine.chores.size)
+  proof permutation_map(chores, left, each => Item.chore(each.work, each.kind))
+  prove is_permutation(
+    before_calls,
+    before_chores + left.map(each => Item.chore(each.work, each.kind)),
+  )
+  prove load.items()
+    == before_calls
+      + machine.calls.map(call => Item.call(call))
+      + machine.holds.map(hold => Item.hold(hold))
+  prove is_permutation(load.items(), quiet_items(machine, cores))
+  spec unsorted = load.items()
+  load.sort_sources()
+  proof permutation_transitive(load.items(), unsorted, quiet_items(machine, cores))
+  load
+}
+
+fn chores_by_priority(machine: Machine, cores: [Core]) -> List<Chore> {
+  require cores.size == machine.chores.size
+  claim is_permutation(result, quiet_chores(machine, cores, machine.chores.size))
+  claim every i in 1..result.size {
+    Int(kind_of(result[i - 1].kind)) <= Int(kind_of(result[i].kind))
+  }
+
+  var chores = List<Chore>()
+  for i, chore in machine.chores {
+    invariant chores == quiet_chores(machine, cores, i)
+
+    if cores[i] == machine.quiet_core { chores.push(chore) }
+  }
+
+  chores.sort_by_int(chore => Int(kind_of(chore.kind)))
+  chores
+}
+
+// Whether a job of this kind can go last, without upsetting the order of priority.
+spec fn Workload.can_add(self, kind: Kind) -> Bool {
+  every job in @jobs { Int(job.kind) <= Int(kind) }
+}
+
+spec fn Workload.has_added(self, before: Workload, item: Item) -> Bool {
+  @items() == before.items() + [item]
+    and (@duration, @tick_period, @postponed_count)
+      == (before.duration, before.tick_period, before.postponed_count)
+}
+
+fn can_wait(request: Request) -> Bool { request.urgency != :at_once }
+
+// Returns a workload that has just these requests.
+fn with_requests(machine: Machine, requests: [Request]) -> Workload {
+  claim result.duration == machine.duration and result.tick_period == machine.tick_period
+  claim result.items() == requests.map(request => Item.request(request.work, request.urgency))
+  claim result.offer_count == result.postponed_count and result.can_add(:request)
+
+  jobs = requests.filter(can_wait).map(request => job_for(request.work, :postponed))
+  spec postponed = jobs
+  var load = Workload {
+    duration: machine.duration,
+    tick_period: machine.tick_period,
+    postponed_count: jobs.size,
+    jobs,
+  }
+
+  for done, request in requests {
+    invariant load.items() == requests[..done].map(each => Item.request(each.work, each.urgency))
+    invariant load.offer_count == requests[..done].count(can_wait) and load.can_add(:request)
+    invariant load.postponed_count == postponed.size and postponed.is_prefix_of(load.jobs)
+
+    prove requests[..done + 1].filter(can_wait).is_prefix_of(requests.filter(can_wait))
+    prove if can_wait(request) { requests.filter(can_wait)[load.offer_count] == request }
+    load.add_request(request)
+  }
+
+  load
+}
+
+fn job_for(work: Work, kind: Kind, holder: HolderId? = none) -> Job {
+  Job { name: work.name, kind, cost: work.cost, holder }
+}
+
+fn Workload.add_request(edit self, request: Request) {
+  proved require @can_add(:request)
+  proved require if can_wait(request) {
+    @offer_count < @postponed_count and @jobs[@offer_count] == job_for(request.work, :postponed)
+  }
+
+  claim @has_added(old self, :request(request.work, request.urgency))
+    and @can_add(:request)
+    and (old @jobs).is_prefix_of(@jobs)
+  claim @offer_count == old @offer_count + Int(can_wait(request))
+
+  immediate = @jobs.size
+  @jobs.push(job_for(request.work, :request))
+  offer = Offer { postponed: @offer_count, immediate, merges: request.urgency == :merges }
+  if can_wait(request) { @offer_count += 1 }
+  @sources.push(Source {
+    schedule: request.work.schedule,
+    action: if can_wait(request) { :offer(offer) } else { :start(immediate) },
+    origin: proof_only(:request(request.work, request.urgency)),
+  })
+}
+
+// Each mix of reasons gets a job of its own, so that a tick's time is charged to its cause.
+fn Workload.add_tick(edit self, cost: Span) {
+  proved require @can_add(:request)
+  claim @has_added(old self, :tick(@tick_period, cost))
+    and @can_add(:tick)
+    and @offer_count == old @offer_count
+
+  prove every source in @sources {
+    if source.action is :tick(first) { @jobs[first].kind == :tick }
+  }
+
+  first_job = @jobs.size
+  @jobs.append(List.filled_by(tick.mask_count - 1, i => Job {
+    name: "tick for {tick.mask_text(u8(i + 1))}",
+    kind: :tick,
+    cost,
+  }))
+
+  @sources.push(Source {
+    schedule: Schedule { period: @tick_period },
+    action: :tick(first_job),
+    origin: proof_only(:tick(@tick_period, cost)),
+  })
+}
+
+fn Workload.add_chore(edit self, chore: Chore) {
+  proved require @can_add(kind_of(chore.kind))
+  claim @has_added(old self, :chore(chore.work, chore.kind))
+    and @can_add(kind_of(chore.kind))
+    and @offer_count == old @offer_count
+
+  work = chore.work
+  job = @jobs.size
+  action: Action = match chore.kind {
+    :irq | :timer => :start(job)
+    :worker => :wake(job, @holders.add(work.name, :task))
+    :tick_timer => {
+      holder = @holders.add(work.name, :timer)
+      @holders.hold(holder, 0)
+      :fire_on_tick(job, holder)
     }
   }
 
-  for call in machine.calls { load.add_plain(call, :call) }
-  for hold in machine.holds { load.add_hold(hold) }
+  @jobs.push(
+    job_for(work, kind_of(chore.kind), if action is :wake(_, holder) { holder } else { none })
+  )
+  @sources.push(Source {
+    schedule: work.schedule,
+    action,
+    origin: proof_only(:chore(chore.work, chore.kind)),
+  })
+}
 
-  load.sources.sort_by_int(source => phase(source.action))
-  load.tick_source = load.sources.count(source => phase(source.action) < phase(:tick))
-  load
+fn Workload.add_call(edit self, call: Work) {
+  claim @has_added(old self, :call(call)) and @offer_count == old @offer_count
+
+  @sources.push(Source {
+    schedule: call.schedule,
+    action: :start(@jobs.size),
+    origin: proof_only(:call(call)),
+  })
+
+  @jobs.push(job_for(call, :call))
+}
+
+fn Workload.add_hold(edit self, hold: Hold) {
+  claim @has_added(old self, :hold(hold)) and @offer_count == old @offer_count
+
+  holder = @holders.add(hold.name, hold.reason)
+  @sources.push(Source {
+    schedule: Schedule { first: hold.from, until: hold.until },
+    action: :hold(holder),
+    origin: proof_only(:hold(hold)),
+  })
+}
+
+fn Workload.sort_sources(edit self) {
+  proved require @offer_count == @postponed_count
+    and any source in @sources { source.action is :tick(_) }
+  claim @is_complete() and is_permutation(@items(), (old self).items())
+  claim @duration == old @duration and @tick_period == old @tick_period
+
+  @sources.sort_by_int(source => phase(source.action))
+  @tick_source =
+    @sources.find_where(source => source.action is :tick(_)) else panic("there's no tick")
 }
 
 // Returns the job for a tick that runs for the reasons in `mask`.
 pub fn Workload.tick_job(self, mask: tick.Mask) -> JobId {
   require mask != 0
 
-  @first_tick_job + mask - 1
-}
-
-fn Workload.add_requests(edit self, requests: [Request]) {
-  postponed_jobs: List<JobId?> = requests.map(request => {
-    if request.urgency == :at_once { none } else { @add_job(request.work, :postponed) }
-  })
-
-  @postponed_count = @jobs.size
-
-  for i, request in requests {
-    immediate = @add_job(request.work, :request)
-    action: Action = match postponed_jobs[i] {
-      none => :start(immediate)
-      some(postponed) => :offer(Offer { postponed, immediate, merges: request.urgency == :merges })
-    }
-
-    @add_source(request.work.schedule, action)
-  }
-}
-
-// Each mix of reasons gets a job of its own, so that a tick's time is charged to its cause.
-fn Workload.add_tick(edit self, cost: Span) {
-  @first_tick_job = @jobs.size
-  for mask in 1..tick.mask_count {
-    @jobs.push(Job { name: "tick for {tick.mask_text(u8(mask))}", kind: :tick, cost })
-  }
-
-  @add_source(Schedule { period: @tick_period }, :tick)
-}
-
-fn Workload.add_chore(edit self, chore: Chore) {
-  work = chore.work
-  match chore.kind {
-    :irq | :timer => @add_plain(work, kind_of(chore.kind))
-    :worker => {
-      holder = @holders.add(work.name, :task)
-      @add_source(work.schedule, :wake(@add_job(work, :worker, holder), holder))
-    }
-    :tick_timer => {
-      holder = @holders.add(work.name, :timer)
-      @holders.hold(holder, 0)
-      @add_source(work.schedule, :fire_on_tick(@add_job(work, :timer), holder))
-    }
-  }
-}
-
-fn Workload.add_hold(edit self, hold: Hold) {
-  holder = @holders.add(hold.name, hold.reason)
-  @add_source(Schedule { first: hold.from, until: hold.until }, :hold(holder))
-}
-
-fn Workload.add_plain(edit self, work: Work, kind: Kind) {
-  @add_source(work.schedule, :start(@add_job(work, kind)))
-}
-
-fn Workload.add_job(edit self, work: Work, kind: Kind, holder: HolderId? = none) -> JobId {
-  @jobs.push(Job { name: work.name, kind, cost: work.cost, holder })
-  @jobs.size - 1
-}
-
-fn Workload.add_source(edit self, schedule: Schedule, action: Action) {
-  @sources.push(Source { schedule, action })
+  :tick(first_job) = @sources[@tick_source].action else panic("the sources are out of order")
+  first_job + mask - 1
 }
