@@ -3,7 +3,7 @@ import ./holders { Holder, HolderId }
 import ./machine { ChoreKind, Hold, Urgency, Work }
 import ./nanos { Span, Time }
 import ./run_queue { JobId }
-import ./schedule { Schedule }
+import ./schedule { Schedule, skip_gap }
 import ./tick { Reason }
 
 // The kinds of kernel work, in order of priority.
@@ -60,8 +60,32 @@ pub spec fn Source.item(self) -> Item { @origin }
 
 // Returns when the source next comes due after it did at `due`, or none if that was the last time.
 pub fn Source.after(self, due: Time) -> Int? {
-  if @action is :hold(_) and due == @schedule.first { return @schedule.until }
+  proved require if @action is :hold(_) and @schedule.until is some(until) {
+    @schedule.first < until
+  }
+
+  claim if @next_from(due) == due { result == @next_from(due + 1) }
+
+  if @action is :hold(_) {
+    return if due == @schedule.first { @schedule.until } else { none }
+  }
+
   @schedule.after(due)
+}
+
+// Returns the first time that the source comes due at or after `start`, if there is one.
+pub spec fn Source.next_from(self, start: Int) -> Int? {
+  if @action is not :hold(_) { return @schedule.next_from(start) }
+  if start <= @schedule.first { return @schedule.first }
+  if @schedule.until is some(until) and start <= until { until } else { none }
+}
+
+pub proof fn Source.skip_gap(self, start: Int, end: Int) {
+  require start <= end, if @next_from(start) is some(next) { end <= next }
+  claim @next_from(end) == @next_from(start)
+  claim if @action is not :hold(_) { @schedule.times_before(end) == @schedule.times_before(start) }
+
+  if @action is not :hold(_) { skip_gap(@schedule, start, end) }
 }
 
 pub spec fn Source.has_job(self, id: Int) -> Bool {

@@ -17,6 +17,7 @@ pub type Ledger {
 
 pub fn Ledger.new(cause_count: Size) -> Ledger {
   claim result.now == 0 and result.lost_to.size == cause_count
+  claim every lost in result.lost_to { lost == 0 }
 
   Ledger { lost_to: List.filled(cause_count, 0) }
 }

@@ -1,6 +1,8 @@
 // Runs the quiet core from one event to the next, so that quiet time costs nothing to simulate.
+part proofs/simulation
+
 import ./alarms { Alarm, Alarms }
-import ./events { Offer }
+import ./events { Offer, Source }
 import ./holders { Holders }
 import ./ledger { Ledger }
 import ./nanos { Span, Time }
@@ -9,13 +11,6 @@ import ./workload { Workload }
 
 // A stretch of time that the loop lost to one job.
 pub data Loss { interruption: Int, start: Time, length: Span, job: JobId }
-
-// Returns none if it wouldn't ring before the run ends.
-fn alarm_for(load: Workload, source: Size, due: Int) -> Alarm? {
-  needs_tick = load.sources[source].action is :fire_on_tick(_, _)
-  time = if needs_tick { due.round_up(load.tick_period) } else { due }
-  if time < load.duration { Alarm { time, source, due } } else { none }
-}
 
 pub type Run {
   pub readonly ledger: Ledger,
@@ -28,46 +23,165 @@ pub type Run {
 
 // Simulates the whole run, and passes each loss to `on_loss` as it happens.
 pub fn simulate<E>(load: Workload, on_loss: fn(Loss) fails E) -> Run {
+  proved require load.is_complete()
   claim if succeeds { result.ledger.now == load.duration }
-
-  var run = Run {
-    ledger: Ledger(load.jobs.size),
-    queue: RunQueue(load.postponed_count, load.jobs.size),
-    holders: load.holders,
-    alarms: Alarms(load.sources.size),
+  claim if succeeds {
+    every source in load.sources { result.accounts_for(load, source) }
   }
 
-  for source, each in load.sources { run.set_alarm(load, source, each.schedule.first) }
-
+  var run = first_instant(load)
   while run.ledger.now < load.duration {
-    invariant run.ledger.now <= load.duration and run.has_alarms_before(load.duration)
+    invariant run.ledger.now <= load.duration and run.is_at(load, run.ledger.now)
 
-    run.ring_alarms(load)
-    if run.advance(load) is some(loss) { on_loss(loss) }
+    if run.step(load) is some(loss) { on_loss(loss) }
+  }
+
+  prove every index, source in load.sources { run.accounts_for(load, source) } by {
+    prove index == load.tick_source or run.has_reached(load, index, load.duration)
   }
 
   run
 }
 
-spec fn Run.has_alarms_before(self, end: Int) -> Bool {
-  every each in @alarms.pending {
-    if each is some(alarm) { alarm.time < end }
+// Whether all of the source's work that has come due is either lost time or still waiting.
+pub spec fn Run.accounts_for(self, load: Workload, source: Source) -> Bool {
+  is_accounted(
+    load,
+    source,
+    @lost_to(source),
+    @waiting_for(source),
+    cutoff(load, source, @ledger.now),
+  )
+}
+
+spec fn is_accounted(load: Workload, source: Source, lost: Int, waiting: Int, end: Int) -> Bool {
+  id = source.job() else return true
+  job = load.jobs.get(id) else return false
+  due = source.schedule.times_before(end) * job.cost
+  if job.kind == :call { return lost == 0 }
+  if source.action is :offer(offer) and offer.merges { return lost + waiting <= due }
+  lost + waiting == due
+}
+
+// What the source had due before this has been started, once the run has got to `time`.
+pub spec fn cutoff(load: Workload, source: Source, time: Int) -> Int {
+  if source.action is :fire_on_tick(_, _) { after_last_beat(load.tick_period, time) } else { time }
+}
+
+// The nanosecond after the last multiple of `period` that's before `time`.
+pub spec fn after_last_beat(period: Span, time: Int) -> Int {
+  opaque
+
+  if time <= 0 { 0 } else { time - (time - 1) % period }
+}
+
+pub spec fn Run.lost_to(self, source: Source) -> Int {
+  time_of(@ledger.lost_to, source.job()) + time_of(@ledger.lost_to, source.postponed_job())
+}
+
+pub spec fn Run.waiting_for(self, source: Source) -> Int {
+  time_of(@queue.backlog, source.job()) + time_of(@queue.backlog, source.postponed_job())
+}
+
+spec fn time_of(times: [Int], job: JobId?) -> Int {
+  if job is some(id) and id < times.size { times[id] } else { 0 }
+}
+
+fn first_instant(load: Workload) -> Run {
+  proved require load.is_complete()
+  claim result.ledger.now == 0 and result.is_at(load, 0)
+
+  var alarms = Alarms(load.sources.size)
+  for index, source in load.sources {
+    invariant alarms.pending.size == load.sources.size
+    invariant every i, alarm in alarms.pending {
+      if i < index { is_next(load, load.sources[i], alarm, 0) } else { alarm is none }
+    }
+
+    if alarm_for(load, index, source.schedule.first) is some(alarm) { alarms.set(alarm) }
+  }
+
+  Run {
+    ledger: Ledger(load.jobs.size),
+    queue: RunQueue(load.postponed_count, load.jobs.size),
+    holders: load.holders,
+    alarms,
   }
 }
 
-fn Run.set_alarm(edit self, load: Workload, source: Size, due: Int) {
-  if alarm_for(load, source, due) is some(alarm) { @alarms.set(alarm) }
+// Returns none if it wouldn't ring before the run ends.
+fn alarm_for(load: Workload, source: Size, due: Int) -> Alarm? {
+  proved require source < load.sources.size and due >= 0
+  claim is_alarm_for(load, load.sources[source], result, due)
+  claim if result is some(alarm) { alarm.source == source }
+
+  needs_tick = load.sources[source].action is :fire_on_tick(_, _)
+  time = if needs_tick { due.round_up(load.tick_period) } else { due }
+  proof if time >= load.duration {
+    cutoff_grows(load, load.sources[source], load.duration, time)
+  }
+
+  if time < load.duration { Alarm { time, source, due } } else { none }
+}
+
+// Handles this instant, and moves on to the next at which anything happens.
+inline fn Run.step(edit self, load: Workload) -> Loss? {
+  proved require @ledger.now < load.duration and @is_at(load, @ledger.now)
+  claim old @ledger.now < @ledger.now <= load.duration and @is_at(load, @ledger.now)
+
+  @ring_alarms(load)
+  @advance(load)
 }
 
 // Handles all that comes due at this instant, a phase at a time.
 inline fn Run.ring_alarms(edit self, load: Workload) {
-  was_in_kernel = @queue.is_in_kernel()
-  while @ringing() is some(alarm) and alarm.source < load.tick_source {
-    @ring(load, alarm, was_in_kernel)
+  spec now = old @ledger.now
+  proved require now < load.duration and @is_at(load, now)
+  claim @is_at(load, now + 1)
+
+  proof @alarms_are_ahead(load, now)
+  @ring_before_tick(load)
+  @tick(load)
+  @fire_timers(load)
+}
+
+inline fn Run.ring_before_tick(edit self, load: Workload) {
+  spec now = old @ledger.now
+  proved require now < load.duration and @is_at(load, now) and @has_alarms_from(now)
+  claim @fits(load) and @has_alarms_from(now) and @is_past(load.tick_source, now)
+  claim every index in 0..load.tick_source { @has_reached(load, index, now + 1) }
+  claim every index in load.tick_source..load.sources.size {
+    @progress(load, index) == (old self).progress(load, index)
   }
 
-  @tick(load)
-  while @ringing() is some(alarm) { @fire_timer(load, alarm) }
+  prove every index in 0..load.sources.size {
+    index == load.tick_source or is_firing(load, load.sources[index], @progress(load, index), now)
+  } by {
+    if index != load.tick_source {
+      settle(
+        load,
+        load.sources[index],
+        @progress(load, index),
+        cutoff(load, load.sources[index], now),
+        now,
+      )
+    }
+  }
+
+  was_in_kernel = @queue.is_in_kernel()
+  while @ringing() is some(alarm) and alarm.source < load.tick_source {
+    invariant @fits(load) and @has_alarms_from(now)
+    invariant every index in 0..load.tick_source {
+      is_firing(load, load.sources[index], @progress(load, index), now)
+    }
+
+    invariant every index in load.tick_source..load.sources.size {
+      @progress(load, index) == (old self).progress(load, index)
+    }
+
+    @ring(load, alarm, was_in_kernel)
+    proof alarm_is_ahead(load, load.sources[alarm.source], @progress(load, alarm.source), now + 1)
+  }
 }
 
 // Returns the first alarm, if it rings at this instant.
@@ -78,12 +192,23 @@ fn Run.ringing(self) -> Alarm? {
 
 // Replaces the first alarm with its source's next one.
 inline fn Run.reset_alarm(edit self, load: Workload, alarm: Alarm) {
+  proved require @fits(load) and @alarms.first() == alarm
+  proved require load.sources[alarm.source].next_from(alarm.due) == alarm.due
+  claim @alarms.pending
+    == (old @alarms.pending).with_item_at(alarm.source, @alarms.pending[alarm.source])
+  claim is_next(load, load.sources[alarm.source], @alarms.pending[alarm.source], alarm.due + 1)
+
   due = load.sources[alarm.source].after(alarm.due) else return @alarms.replace_first(none)
   @alarms.replace_first(alarm_for(load, alarm.source, due))
 }
 
 // Handles an alarm of the phase before the tick.
-fn Run.ring(edit self, load: Workload, alarm: Alarm, was_in_kernel: Bool) {
+inline fn Run.ring(edit self, load: Workload, alarm: Alarm, was_in_kernel: Bool) {
+  proved require @fits(load) and @ringing() == alarm and alarm.source < load.tick_source
+  proved require is_at(load, load.sources[alarm.source], @progress(load, alarm.source), alarm.due)
+  claim @leaves_others(old self, load, alarm.source)
+  claim @has_reached(load, alarm.source, @ledger.now + 1)
+
   source = load.sources[alarm.source]
   @reset_alarm(load, alarm)
   match source.action {
@@ -115,13 +240,22 @@ fn Run.receive(edit self, load: Workload, offer: Offer, was_in_kernel: Bool) {
 // Runs the tick if it's due and something holds it. A tick that had stopped starts again in step
 // with its old beat.
 inline fn Run.tick(edit self, load: Workload) {
+  spec now = old @ledger.now
+  proved require @fits(load) and now < load.duration and @has_tick_from(load, now)
+  proved require @has_alarms_from(now) and @is_past(load.tick_source, now)
+  claim @is_past(load.tick_source + 1, now)
+  claim @leaves_others(old self, load, load.tick_source) and @has_tick_from(load, now + 1)
+
+  proof beats(load, now)
   is_held = not @holders.can_stop_tick()
   if is_held and not @has_tick_alarm {
     @has_tick_alarm = true
-    @set_alarm(load, load.tick_source, @ledger.now.round_up(load.tick_period))
+    beat = @ledger.now.round_up(load.tick_period)
+    if alarm_for(load, load.tick_source, beat) is some(alarm) { @alarms.set(alarm) }
   }
 
   alarm = @ringing() else return
+  if alarm.source != load.tick_source { return }
   if is_held {
     @reset_alarm(load, alarm)
     @start(load, load.tick_job(@holders.needs.mask))
@@ -131,7 +265,64 @@ inline fn Run.tick(edit self, load: Workload) {
   }
 }
 
+inline fn Run.fire_timers(edit self, load: Workload) {
+  spec now = old @ledger.now
+  proved require @fits(load) and now < load.duration
+  proved require @is_past(load.tick_source + 1, now)
+  proved require every index in load.tick_source + 1..load.sources.size {
+    @has_reached(load, index, now)
+  }
+
+  claim @fits(load)
+  claim every index in 0..=load.tick_source {
+    @progress(load, index) == (old self).progress(load, index)
+  }
+
+  claim every index in load.tick_source + 1..load.sources.size {
+    @has_reached(load, index, now + 1)
+  }
+
+  prove every index in load.tick_source + 1..load.sources.size {
+    is_firing(load, load.sources[index], @progress(load, index), now)
+  } by {
+    cutoff_grows(load, load.sources[index], now, now + 1)
+    settle(
+      load,
+      load.sources[index],
+      @progress(load, index),
+      cutoff(load, load.sources[index], now),
+      now,
+    )
+  }
+
+  while @ringing() is some(alarm) {
+    invariant @fits(load)
+    invariant every index in 0..=load.tick_source {
+      @progress(load, index) == (old self).progress(load, index)
+    }
+
+    invariant every index in load.tick_source + 1..load.sources.size {
+      is_firing(load, load.sources[index], @progress(load, index), now)
+    }
+
+    prove is_firing(load, load.sources[alarm.source], @progress(load, alarm.source), now)
+    @fire_timer(load, alarm)
+    proof settle(
+      load,
+      load.sources[alarm.source],
+      @progress(load, alarm.source),
+      alarm.due + 1,
+      now,
+    )
+  }
+}
+
 fn Run.fire_timer(edit self, load: Workload, alarm: Alarm) {
+  proved require @fits(load) and @ringing() == alarm and alarm.source > load.tick_source
+  proved require is_at(load, load.sources[alarm.source], @progress(load, alarm.source), alarm.due)
+  claim @leaves_others(old self, load, alarm.source)
+  claim is_at(load, load.sources[alarm.source], @progress(load, alarm.source), alarm.due + 1)
+
   source = load.sources[alarm.source]
   :fire_on_tick(job, holder) = source.action else panic("the sources are out of order")
   @reset_alarm(load, alarm)
@@ -142,17 +333,31 @@ fn Run.fire_timer(edit self, load: Workload, alarm: Alarm) {
 // Runs whatever has the core, until it finishes or the next alarm rings. Returns what the loop
 // lost by that, if anything.
 inline fn Run.advance(edit self, load: Workload) -> Loss? {
+  proved require @ledger.now < load.duration and @is_at(load, @ledger.now + 1)
+  claim old @ledger.now < @ledger.now <= load.duration and @is_at(load, @ledger.now)
+
   start = @ledger.now
+  proof @alarms_are_ahead(load, start + 1)
   running = @queue.running()
   var length = (@alarms.first()?.time else load.duration) - start
   if running is some(id) { length = min(length, @queue.backlog[id]) }
   if @holders.can_stop_tick() { @tickless_time += length }
 
+  proof @wait_for_alarm(load, start + 1, start + length)
   id = running else {
     @ledger.run_loop(length)
     return none
   }
 
+  @run_job(load, id, length)
+}
+
+inline fn Run.run_job(edit self, load: Workload, id: JobId, length: Span) -> Loss? {
+  spec end = old @ledger.now + length
+  proved require @is_at(load, end)
+  claim @ledger.now == end and @is_at(load, end)
+
+  start = @ledger.now
   job = load.jobs[id]
   is_finished = @queue.run(id, length)
   if is_finished and job.holder is some(holder) { @holders.release(holder, start + length) }

@@ -1,0 +1,191 @@
+// What stays true as a run goes on, and the lemmas that show it.
+part of simulation
+
+// All that a run knows about one source.
+spec data Progress { alarm: Alarm?, lost: Int, waiting: Int, postponed: Int }
+
+spec fn Run.progress(self, load: Workload, index: Int) -> Progress {
+  require @fits(load), 0 <= index < load.sources.size
+
+  source = load.sources[index]
+  Progress {
+    alarm: @alarms.pending[index],
+    lost: @lost_to(source),
+    waiting: time_of(@queue.backlog, source.job()),
+    postponed: time_of(@queue.backlog, source.postponed_job()),
+  }
+}
+
+spec fn Run.fits(self, load: Workload) -> Bool {
+  load.is_complete()
+    and @ledger.lost_to.size == load.jobs.size
+    and @queue.backlog.size == load.jobs.size
+    and @queue.postponed_count == load.postponed_count
+    and @holders.all.size == load.holders.all.size
+    and @alarms.pending.size == load.sources.size
+}
+
+// Whether `alarm` is for the first time that the source comes due at or after `start`.
+spec fn is_next(load: Workload, source: Source, alarm: Alarm?, start: Int) -> Bool {
+  due = source.next_from(start) else return alarm is none
+  is_alarm_for(load, source, alarm, due)
+}
+
+spec fn is_alarm_for(load: Workload, source: Source, alarm: Alarm?, due: Int) -> Bool {
+  each = alarm else return due >= cutoff(load, source, load.duration)
+  each.due == due
+    and each.time < load.duration
+    and cutoff(load, source, each.time) <= due < cutoff(load, source, each.time + 1)
+}
+
+// Whether the source has handled all that came due before `start`, and nothing since.
+spec fn is_at(load: Workload, source: Source, progress: Progress, start: Int) -> Bool {
+  opaque
+
+  is_next(load, source, progress.alarm, start)
+    and is_accounted(load, source, progress.lost, progress.waiting + progress.postponed, start)
+}
+
+// Whether the source has handled each event before `time`, and no other.
+spec fn Run.has_reached(self, load: Workload, index: Int, time: Int) -> Bool {
+  require @fits(load), 0 <= index < load.sources.size
+
+  source = load.sources[index]
+  is_at(load, source, @progress(load, index), cutoff(load, source, time))
+}
+
+spec fn Run.has_tick_from(self, load: Workload, time: Int) -> Bool {
+  require @fits(load)
+
+  alarm = @alarms.pending[load.tick_source]
+  if @has_tick_alarm {
+    is_next(load, load.sources[load.tick_source], alarm, time)
+  } else {
+    alarm is none
+  }
+}
+
+spec fn Run.has_alarms_from(self, time: Int) -> Bool {
+  every each in @alarms.pending {
+    if each is some(alarm) { alarm.time >= time }
+  }
+}
+
+// Whether the run has handled each event before `time`, and no other.
+spec fn Run.is_at(self, load: Workload, time: Int) -> Bool {
+  @fits(load) and @has_tick_from(load, time) and every index in 0..load.sources.size {
+    index == load.tick_source or @has_reached(load, index, time)
+  }
+}
+
+// Whether the sources other than `index` are as they were.
+spec fn Run.leaves_others(self, before: Run, load: Workload, index: Int) -> Bool {
+  @fits(load) and before.fits(load) and every other in 0..load.sources.size {
+    other == index or @progress(load, other) == before.progress(load, other)
+  }
+}
+
+// A timer that's firing may have expired several times since the last tick.
+spec fn is_firing(load: Workload, source: Source, progress: Progress, now: Int) -> Bool {
+  if progress.alarm is some(alarm) and alarm.time <= now {
+    alarm.time == now
+      and is_at(load, source, progress, alarm.due)
+      and cutoff(load, source, now) <= alarm.due < cutoff(load, source, now + 1)
+  } else {
+    is_at(load, source, progress, cutoff(load, source, now + 1))
+  }
+}
+
+proof fn cutoff_grows(load: Workload, source: Source, early: Int, late: Int) {
+  require 0 <= early <= late
+  claim cutoff(load, source, early) <= cutoff(load, source, late)
+}
+
+// An alarm isn't in the past, and is past any time that it doesn't ring before.
+proof fn alarm_is_ahead(load: Workload, source: Source, progress: Progress, time: Int) {
+  require time >= 0, is_at(load, source, progress, cutoff(load, source, time))
+  claim if progress.alarm is some(alarm) { time <= alarm.time < load.duration }
+
+  if progress.alarm is some(alarm) and alarm.time < time {
+    cutoff_grows(load, source, alarm.time + 1, time)
+  }
+}
+
+// Nothing happens to a source until its alarm rings.
+proof fn wait_until(load: Workload, source: Source, progress: Progress, start: Int, time: Int) {
+  require 0 <= time <= load.duration, start <= cutoff(load, source, time)
+  require is_at(load, source, progress, start)
+  require if progress.alarm is some(alarm) { time <= alarm.time }
+  claim is_at(load, source, progress, cutoff(load, source, time))
+
+  cutoff_grows(load, source, time, progress.alarm?.time else load.duration)
+  source.skip_gap(start, cutoff(load, source, time))
+}
+
+proof fn wait_until_due(load: Workload, source: Source, progress: Progress, start: Int) {
+  require is_at(load, source, progress, start)
+  claim if progress.alarm is some(alarm) { is_at(load, source, progress, alarm.due) }
+
+  if progress.alarm is some(alarm) { source.skip_gap(start, alarm.due) }
+}
+
+proof fn settle(load: Workload, source: Source, progress: Progress, start: Int, now: Int) {
+  require 0 <= now < load.duration,
+    cutoff(load, source, now) <= start <= cutoff(load, source, now + 1)
+  require is_at(load, source, progress, start)
+  claim is_firing(load, source, progress, now)
+
+  if progress.alarm is some(alarm) and alarm.time < now {
+    cutoff_grows(load, source, alarm.time + 1, now)
+  }
+
+  wait_until_due(load, source, progress, start)
+  if progress.alarm?.time != now { wait_until(load, source, progress, start, now + 1) }
+}
+
+// Whether none of the first `count` sources has an alarm left at `now`.
+spec fn Run.is_past(self, count: Int, now: Int) -> Bool {
+  every index, each in @alarms.pending {
+    if index < count and each is some(alarm) { alarm.time > now }
+  }
+}
+
+proof fn Run.alarms_are_ahead(self, load: Workload, time: Int) {
+  require time >= 0, @is_at(load, time)
+  claim every each in @alarms.pending {
+    if each is some(alarm) { time <= alarm.time < load.duration }
+  }
+
+  prove every index, each in @alarms.pending {
+    if each is some(alarm) { time <= alarm.time < load.duration }
+  } by {
+    if index != load.tick_source {
+      alarm_is_ahead(load, load.sources[index], @progress(load, index), time)
+    }
+  }
+}
+
+proof fn Run.wait_for_alarm(self, load: Workload, start: Int, end: Int) {
+  require 0 <= start <= end <= load.duration, @is_at(load, start), @has_alarms_from(end)
+  claim @is_at(load, end)
+
+  prove every index, source in load.sources {
+    index == load.tick_source or @has_reached(load, index, end)
+  } by {
+    if index != load.tick_source {
+      cutoff_grows(load, source, start, end)
+      wait_until(load, source, @progress(load, index), cutoff(load, source, start), end)
+    }
+  }
+
+  if @has_tick_alarm { load.sources[load.tick_source].skip_gap(start, end) }
+}
+
+// The tick comes due at each multiple of its period.
+proof fn beats(load: Workload, time: Time) {
+  require load.is_complete()
+
+  spec source = load.sources[load.tick_source]
+  claim source.next_from(time) == time.round_up(load.tick_period)
+  claim source.next_from(time) == time or source.next_from(time + 1) == source.next_from(time)
+}
