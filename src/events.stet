@@ -88,6 +88,16 @@ pub proof fn Source.skip_gap(self, start: Int, end: Int) {
   if @action is not :hold(_) { skip_gap(@schedule, start, end) }
 }
 
+// Why the source may need the tick, if it ever does.
+pub spec fn Source.reason(self) -> Reason? {
+  match @item() {
+    :chore(_, :worker) => :task
+    :chore(_, :tick_timer) => :timer
+    :hold(hold) => hold.reason
+    else => none
+  }
+}
+
 pub spec fn Source.has_job(self, id: Int) -> Bool {
   match @action {
     :start(job) | :wake(job, _) | :fire_on_tick(job, _) => id == job

@@ -64,6 +64,12 @@ pub fn Holders.can_stop_tick(self) -> Bool {
   @needs.can_stop()
 }
 
+// Each bit of the mask is set exactly when something holds the tick for that reason.
+pub proof fn Holders.mask_has_reason(self, reason: Reason) {
+  claim ((@needs.mask & reason.bit) != 0)
+    == any holder in @all { holder.reason == reason and holder.since is not none }
+}
+
 test "holding twice counts once, and each holder's time is kept" {
   var holders = Holders()
   worker = holders.add("worker", :task)

@@ -7,6 +7,8 @@ import ./holders { Holders }
 import ./ledger { Ledger }
 import ./nanos { Span, Time }
 import ./run_queue { JobId, RunQueue }
+import ./schedule { next_is_earliest }
+import ./tick { Reason, mask_count }
 import ./workload { Workload }
 
 // A stretch of time that the loop lost to one job.
@@ -79,6 +81,59 @@ pub spec fn Run.lost_to(self, source: Source) -> Int {
   time_of(@ledger.lost_to, source.job()) + time_of(@ledger.lost_to, source.postponed_job())
 }
 
+// All that a job has been given to do, unless it's a call.
+spec fn Run.work(self, job: JobId) -> Int {
+  time_of(@ledger.lost_to, job) + time_of(@queue.backlog, job)
+}
+
+// Whether the source needs the tick at the beat `time`, if `lost_to` is the work that's been done.
+spec fn needs_tick(load: Workload, lost_to: [Time], source: Source, time: Int) -> Bool {
+  match source.item() {
+    :chore(work, :worker) => time_of(lost_to, source.job()) < work.cost_before(time + 1)
+    :chore(work, :tick_timer) => work.schedule.next_from(time - load.tick_period + 1) is not none
+    :hold(hold) => hold.from <= time < (hold.until else time + 1)
+    else => false
+  }
+}
+
+spec fn needs_tick_for(load: Workload, lost_to: [Time], reason: Reason, time: Int) -> Bool {
+  any source in load.sources {
+    source.reason() == reason and needs_tick(load, lost_to, source, time)
+  }
+}
+
+spec fn needed_mask(load: Workload, lost_to: [Time], time: Int) -> Int {
+  opaque
+
+  Reason.all.sum(reason => if needs_tick_for(load, lost_to, reason, time) { reason.bit } else { 0 })
+}
+
+// Whether one tick was queued since `before`, for the reasons in `mask`, or none if that's 0.
+spec fn Run.has_ticked(self, before: Run, load: Workload, mask: Int) -> Bool {
+  :tick(first) = load.sources.get(load.tick_source)?.action else return false
+  every id, job in load.jobs {
+    if job.kind == :tick {
+      @work(id) == before.work(id) + if mask > 0 and id == first + mask - 1 { job.cost } else { 0 }
+    }
+  }
+}
+
+// The reasons that the tick has to run at this instant.
+spec fn Run.mask_due(self, load: Workload) -> Int {
+  if @ledger.now % load.tick_period == 0 {
+    needed_mask(load, @ledger.lost_to, @ledger.now)
+  } else {
+    0
+  }
+}
+
+// Whether nothing needs the tick at any beat after this instant and before `end`.
+spec fn Run.needs_no_tick_before(self, load: Workload, end: Int) -> Bool {
+  every time in @ledger.now + 1..end {
+    if time % load.tick_period == 0 { needed_mask(load, @ledger.lost_to, time) == 0 }
+  }
+}
+
 pub spec fn Run.waiting_for(self, source: Source) -> Int {
   time_of(@queue.backlog, source.job()) + time_of(@queue.backlog, source.postponed_job())
 }
@@ -129,6 +184,11 @@ inline fn Run.step(edit self, load: Workload) -> Loss? {
   proved require @ledger.now < load.duration and @is_at(load, @ledger.now)
   claim old @ledger.now < @ledger.now <= load.duration and @is_at(load, @ledger.now)
 
+  // The tick runs at each beat at which something needs it, for just those reasons, and at no other
+  // time.
+  claim @has_ticked(old self, load, (old self).mask_due(load))
+  claim (old self).needs_no_tick_before(load, @ledger.now)
+
   @ring_alarms(load)
   @advance(load)
 }
@@ -137,10 +197,12 @@ inline fn Run.step(edit self, load: Workload) -> Loss? {
 inline fn Run.ring_alarms(edit self, load: Workload) {
   spec now = old @ledger.now
   proved require now < load.duration and @is_at(load, now)
-  claim @is_at(load, now + 1)
+  claim @is_at(load, now + 1) and @keeps_tick()
+  claim @has_ticked(old self, load, (old self).mask_due(load))
 
   proof @alarms_are_ahead(load, now)
   @ring_before_tick(load)
+  proof if now % load.tick_period == 0 { @mask_is_need(load, now) }
   @tick(load)
   @fire_timers(load)
 }
@@ -149,6 +211,7 @@ inline fn Run.ring_before_tick(edit self, load: Workload) {
   spec now = old @ledger.now
   proved require now < load.duration and @is_at(load, now) and @has_alarms_from(now)
   claim @fits(load) and @has_alarms_from(now) and @is_past(load.tick_source, now)
+  claim @has_same_ticks(old self, load)
   claim every index in 0..load.tick_source { @has_reached(load, index, now + 1) }
   claim every index in load.tick_source..load.sources.size {
     @progress(load, index) == (old self).progress(load, index)
@@ -170,7 +233,7 @@ inline fn Run.ring_before_tick(edit self, load: Workload) {
 
   was_in_kernel = @queue.is_in_kernel()
   while @ringing() is some(alarm) and alarm.source < load.tick_source {
-    invariant @fits(load) and @has_alarms_from(now)
+    invariant @fits(load) and @has_alarms_from(now) and @has_same_ticks(old self, load)
     invariant every index in 0..load.tick_source {
       is_firing(load, load.sources[index], @progress(load, index), now)
     }
@@ -208,6 +271,7 @@ inline fn Run.ring(edit self, load: Workload, alarm: Alarm, was_in_kernel: Bool)
   proved require is_at(load, load.sources[alarm.source], @progress(load, alarm.source), alarm.due)
   claim @leaves_others(old self, load, alarm.source)
   claim @has_reached(load, alarm.source, @ledger.now + 1)
+  claim @has_same_ticks(old self, load)
 
   source = load.sources[alarm.source]
   @reset_alarm(load, alarm)
@@ -243,7 +307,12 @@ inline fn Run.tick(edit self, load: Workload) {
   spec now = old @ledger.now
   proved require @fits(load) and now < load.duration and @has_tick_from(load, now)
   proved require @has_alarms_from(now) and @is_past(load.tick_source, now)
-  claim @is_past(load.tick_source + 1, now)
+  claim @is_past(load.tick_source + 1, now) and @keeps_tick()
+  claim @has_ticked(
+    old self,
+    load,
+    if now % load.tick_period == 0 { @holders.needs.mask } else { 0 },
+  )
   claim @leaves_others(old self, load, load.tick_source) and @has_tick_from(load, now + 1)
 
   proof beats(load, now)
@@ -267,13 +336,13 @@ inline fn Run.tick(edit self, load: Workload) {
 
 inline fn Run.fire_timers(edit self, load: Workload) {
   spec now = old @ledger.now
-  proved require @fits(load) and now < load.duration
+  proved require @fits(load) and now < load.duration and @keeps_tick()
   proved require @is_past(load.tick_source + 1, now)
   proved require every index in load.tick_source + 1..load.sources.size {
     @has_reached(load, index, now)
   }
 
-  claim @fits(load)
+  claim @fits(load) and @keeps_tick() and @has_same_ticks(old self, load)
   claim every index in 0..=load.tick_source {
     @progress(load, index) == (old self).progress(load, index)
   }
@@ -296,7 +365,7 @@ inline fn Run.fire_timers(edit self, load: Workload) {
   }
 
   while @ringing() is some(alarm) {
-    invariant @fits(load)
+    invariant @fits(load) and @keeps_tick() and @has_same_ticks(old self, load)
     invariant every index in 0..=load.tick_source {
       @progress(load, index) == (old self).progress(load, index)
     }
@@ -322,6 +391,7 @@ fn Run.fire_timer(edit self, load: Workload, alarm: Alarm) {
   proved require is_at(load, load.sources[alarm.source], @progress(load, alarm.source), alarm.due)
   claim @leaves_others(old self, load, alarm.source)
   claim is_at(load, load.sources[alarm.source], @progress(load, alarm.source), alarm.due + 1)
+  claim @has_same_ticks(old self, load) and if (old self).keeps_tick() { @keeps_tick() }
 
   source = load.sources[alarm.source]
   :fire_on_tick(job, holder) = source.action else panic("the sources are out of order")
@@ -333,7 +403,8 @@ fn Run.fire_timer(edit self, load: Workload, alarm: Alarm) {
 // Runs whatever has the core, until it finishes or the next alarm rings. Returns what the loop
 // lost by that, if anything.
 inline fn Run.advance(edit self, load: Workload) -> Loss? {
-  proved require @ledger.now < load.duration and @is_at(load, @ledger.now + 1)
+  proved require @ledger.now < load.duration and @is_at(load, @ledger.now + 1) and @keeps_tick()
+  claim @has_same_ticks(old self, load) and (old self).needs_no_tick_before(load, @ledger.now)
   claim old @ledger.now < @ledger.now <= load.duration and @is_at(load, @ledger.now)
 
   start = @ledger.now
@@ -344,6 +415,12 @@ inline fn Run.advance(edit self, load: Workload) -> Loss? {
   if @holders.can_stop_tick() { @tickless_time += length }
 
   proof @wait_for_alarm(load, start + 1, start + length)
+  prove every time in start + 1..start + length {
+    if time % load.tick_period == 0 { needed_mask(load, @ledger.lost_to, time) == 0 }
+  } by {
+    @skipped_beat_is_unneeded(load, start + 1, time)
+  }
+
   id = running else {
     @ledger.run_loop(length)
     return none
@@ -355,7 +432,7 @@ inline fn Run.advance(edit self, load: Workload) -> Loss? {
 inline fn Run.run_job(edit self, load: Workload, id: JobId, length: Span) -> Loss? {
   spec end = old @ledger.now + length
   proved require @is_at(load, end)
-  claim @ledger.now == end and @is_at(load, end)
+  claim @ledger.now == end and @is_at(load, end) and @has_same_ticks(old self, load)
 
   start = @ledger.now
   job = load.jobs[id]

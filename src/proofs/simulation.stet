@@ -2,7 +2,7 @@
 part of simulation
 
 // All that a run knows about one source.
-spec data Progress { alarm: Alarm?, lost: Int, waiting: Int, postponed: Int }
+spec data Progress { alarm: Alarm?, lost: Int, waiting: Int, postponed: Int, is_holding: Bool }
 
 spec fn Run.progress(self, load: Workload, index: Int) -> Progress {
   require @fits(load), 0 <= index < load.sources.size
@@ -13,6 +13,9 @@ spec fn Run.progress(self, load: Workload, index: Int) -> Progress {
     lost: @lost_to(source),
     waiting: time_of(@queue.backlog, source.job()),
     postponed: time_of(@queue.backlog, source.postponed_job()),
+    is_holding: source.holder() is some(id)
+      and id < @holders.all.size
+      and @holders.all[id].since is not none,
   }
 }
 
@@ -23,6 +26,7 @@ spec fn Run.fits(self, load: Workload) -> Bool {
     and @queue.postponed_count == load.postponed_count
     and @holders.all.size == load.holders.all.size
     and @alarms.pending.size == load.sources.size
+    and every id, holder in @holders.all { holder.reason == load.holders.all[id].reason }
 }
 
 // Whether `alarm` is for the first time that the source comes due at or after `start`.
@@ -44,6 +48,16 @@ spec fn is_at(load: Workload, source: Source, progress: Progress, start: Int) ->
 
   is_next(load, source, progress.alarm, start)
     and is_accounted(load, source, progress.lost, progress.waiting + progress.postponed, start)
+    and progress.is_holding == should_hold(source, progress.waiting, start)
+}
+
+spec fn should_hold(source: Source, waiting: Int, start: Int) -> Bool {
+  match source.action {
+    :wake(_, _) => waiting > 0
+    :hold(_) => source.schedule.first < start <= (source.schedule.until else start)
+    :fire_on_tick(_, _) => source.next_from(start) is not none
+    :start(_) | :offer(_) | :tick(_) => false
+  }
 }
 
 // Whether the source has handled each event before `time`, and no other.
@@ -188,4 +202,78 @@ proof fn beats(load: Workload, time: Time) {
   spec source = load.sources[load.tick_source]
   claim source.next_from(time) == time.round_up(load.tick_period)
   claim source.next_from(time) == time or source.next_from(time + 1) == source.next_from(time)
+}
+
+// Whether the tick has an alarm, unless nothing holds it.
+spec fn Run.keeps_tick(self) -> Bool {
+  @has_tick_alarm or every holder in @holders.all { holder.since is none }
+}
+
+spec fn Run.has_same_ticks(self, before: Run, load: Workload) -> Bool {
+  every id, job in load.jobs {
+    if job.kind == :tick { @work(id) == before.work(id) }
+  }
+}
+
+// Whether the run has handled each event at `time` that goes before the tick, and no later one.
+spec fn Run.is_before_tick(self, load: Workload, time: Int) -> Bool {
+  @fits(load)
+    and (every index in 0..load.tick_source { @has_reached(load, index, time + 1) })
+    and every index in load.tick_source + 1..load.sources.size { @has_reached(load, index, time) }
+}
+
+// At a beat, a source holds the tick exactly when it needs it.
+proof fn Run.holding_is_need(self, load: Workload, index: Int, time: Int) {
+  require @is_before_tick(load, time), 0 <= index < load.sources.size
+  require time >= 0 and time % load.tick_period == 0
+
+  spec source = load.sources[index]
+  claim @progress(load, index).is_holding == needs_tick(load, @ledger.lost_to, source, time)
+
+  prove time == 0 or after_last_beat(load.tick_period, time) == time - load.tick_period + 1
+  if index < load.tick_source { prove @has_reached(load, index, time + 1) }
+  if index > load.tick_source { prove @has_reached(load, index, time) }
+}
+
+proof fn Run.bit_is_need(self, load: Workload, reason: Reason, time: Int) {
+  require @is_before_tick(load, time), time >= 0 and time % load.tick_period == 0
+  claim ((@holders.needs.mask & reason.bit) != 0)
+    == needs_tick_for(load, @ledger.lost_to, reason, time)
+
+  @holders.mask_has_reason(reason)
+  prove every index, source in load.sources {
+    @progress(load, index).is_holding == needs_tick(load, @ledger.lost_to, source, time)
+  } by {
+    @holding_is_need(load, index, time)
+  }
+
+  prove every source in load.sources {
+    if source.holder() is some(id) {
+      id < @holders.all.size and source.reason() == @holders.all[id].reason
+    }
+  }
+}
+
+proof fn Run.mask_is_need(self, load: Workload, time: Int) {
+  require @is_before_tick(load, time), time >= 0 and time % load.tick_period == 0
+  claim @holders.needs.mask == needed_mask(load, @ledger.lost_to, time)
+
+  @bit_is_need(load, :task, time)
+  @bit_is_need(load, :timer, time)
+  @bit_is_need(load, :profiler, time)
+  @bit_is_need(load, :clock, time)
+}
+
+// If a beat comes before the next alarm, the tick has stopped, and so nothing needs it.
+proof fn Run.skipped_beat_is_unneeded(self, load: Workload, start: Int, time: Int) {
+  require 0 <= start <= time < load.duration, time % load.tick_period == 0
+  require @is_at(load, start), @has_alarms_from(time + 1), @keeps_tick()
+  claim needed_mask(load, @ledger.lost_to, time) == 0
+
+  next_is_earliest(load.sources[load.tick_source].schedule, start, time)
+  prove not @has_tick_alarm
+  @wait_for_alarm(load, start, time)
+  @wait_for_alarm(load, start, time + 1)
+  @mask_is_need(load, time)
+  prove @holders.can_stop_tick()
 }
