@@ -86,6 +86,49 @@ spec fn Run.work(self, job: JobId) -> Int {
   time_of(@ledger.lost_to, job) + time_of(@queue.backlog, job)
 }
 
+// Whether a request that can wait was queued as it should be, if it was sent since `before`.
+spec fn Run.has_received(
+  self,
+  before: Run,
+  load: Workload,
+  source: Source,
+  was_in_kernel: Bool,
+) -> Bool {
+  :offer(offer) = source.action else return true
+  job = load.jobs.get(offer.immediate) else return false
+  waiting = time_of(before.queue.backlog, offer.postponed)
+  postponed = time_of(@queue.backlog, offer.postponed) - waiting
+  immediate =
+    time_of(@queue.backlog, offer.immediate) - time_of(before.queue.backlog, offer.immediate)
+  if not source.schedule.is_due(before.ledger.now) { return postponed == 0 and immediate == 0 }
+  if was_in_kernel { return postponed == 0 and immediate == job.cost }
+
+  // It's only merged with a run that's still wholly to come.
+  immediate == 0 and postponed == if offer.merges and waiting >= job.cost { 0 } else { job.cost }
+}
+
+// Whether the time since `before` went just to `loss`, or to the loop if there's none. Work only
+// leaves the queue by being run.
+spec fn Run.has_lost(self, before: Run, load: Workload, loss: Loss?) -> Bool {
+  if not every id, job in load.jobs { job.kind == :call or @work(id) == before.work(id) } {
+    return false
+  }
+
+  each = loss else return @ledger.lost_to == before.ledger.lost_to
+  each.start == before.ledger.now
+    and each.start + each.length == @ledger.now
+    and each.job < before.ledger.lost_to.size
+    and @ledger.lost_to
+      == before.ledger.lost_to.with_item_at(each.job, before.ledger.lost_to[each.job] + each.length)
+}
+
+// Whether each request that has been sent so far is finished.
+spec fn Run.has_finished_requests(self, load: Workload) -> Bool {
+  every source in load.sources {
+    if source.item() is :request(_, _) { @accounts_for(load, source) and @waiting_for(source) == 0 }
+  }
+}
+
 // Whether the source needs the tick at the beat `time`, if `lost_to` is the work that's been done.
 spec fn needs_tick(load: Workload, lost_to: [Time], source: Source, time: Int) -> Bool {
   match source.item() {
@@ -198,6 +241,10 @@ inline fn Run.ring_alarms(edit self, load: Workload) {
   spec now = old @ledger.now
   proved require now < load.duration and @is_at(load, now)
   claim @is_at(load, now + 1) and @keeps_tick()
+  claim every source in load.sources {
+    @has_received(old self, load, source, (old @queue).is_in_kernel())
+  }
+
   claim @has_ticked(old self, load, (old self).mask_due(load))
 
   proof @alarms_are_ahead(load, now)
@@ -212,6 +259,10 @@ inline fn Run.ring_before_tick(edit self, load: Workload) {
   proved require now < load.duration and @is_at(load, now) and @has_alarms_from(now)
   claim @fits(load) and @has_alarms_from(now) and @is_past(load.tick_source, now)
   claim @has_same_ticks(old self, load)
+  claim every source in load.sources {
+    @has_received(old self, load, source, (old @queue).is_in_kernel())
+  }
+
   claim every index in 0..load.tick_source { @has_reached(load, index, now + 1) }
   claim every index in load.tick_source..load.sources.size {
     @progress(load, index) == (old self).progress(load, index)
@@ -231,11 +282,28 @@ inline fn Run.ring_before_tick(edit self, load: Workload) {
     }
   }
 
+  prove every index in 0..load.tick_source {
+    if load.sources[index].action is :offer(_) and load.sources[index].schedule.is_due(now) {
+      @alarms.pending[index]?.time == now
+    }
+  } by {
+    prove @has_reached(load, index, now)
+    next_is_earliest(load.sources[index].schedule, now, now)
+  }
+
   was_in_kernel = @queue.is_in_kernel()
   while @ringing() is some(alarm) and alarm.source < load.tick_source {
     invariant @fits(load) and @has_alarms_from(now) and @has_same_ticks(old self, load)
     invariant every index in 0..load.tick_source {
       is_firing(load, load.sources[index], @progress(load, index), now)
+    }
+
+    invariant every index in 0..load.tick_source {
+      if @alarms.pending[index]?.time == now {
+        @progress(load, index) == (old self).progress(load, index)
+      } else {
+        @has_received(old self, load, load.sources[index], was_in_kernel)
+      }
     }
 
     invariant every index in load.tick_source..load.sources.size {
@@ -271,6 +339,7 @@ inline fn Run.ring(edit self, load: Workload, alarm: Alarm, was_in_kernel: Bool)
   proved require is_at(load, load.sources[alarm.source], @progress(load, alarm.source), alarm.due)
   claim @leaves_others(old self, load, alarm.source)
   claim @has_reached(load, alarm.source, @ledger.now + 1)
+  claim @has_received(old self, load, load.sources[alarm.source], was_in_kernel)
   claim @has_same_ticks(old self, load)
 
   source = load.sources[alarm.source]
@@ -405,6 +474,22 @@ fn Run.fire_timer(edit self, load: Workload, alarm: Alarm) {
 inline fn Run.advance(edit self, load: Workload) -> Loss? {
   proved require @ledger.now < load.duration and @is_at(load, @ledger.now + 1) and @keeps_tick()
   claim @has_same_ticks(old self, load) and (old self).needs_no_tick_before(load, @ledger.now)
+
+  // Other kernel code only runs once each request that has been sent is finished.
+  claim every id, job in load.jobs {
+    if job.kind is not :postponed | :request and @queue.backlog[id] != (old @queue.backlog)[id] {
+      @has_finished_requests(load)
+    }
+  }
+
+  // The loop only gets time while all that's waiting is postponed, or is its own call.
+  claim if @ledger.loop_time != old @ledger.loop_time {
+    every id, job in load.jobs {
+      job.kind is :postponed | :call or (old @queue.backlog)[id] == 0
+    }
+  }
+
+  claim @has_lost(old self, load, result)
   claim old @ledger.now < @ledger.now <= load.duration and @is_at(load, @ledger.now)
 
   start = @ledger.now
@@ -433,6 +518,9 @@ inline fn Run.run_job(edit self, load: Workload, id: JobId, length: Span) -> Los
   spec end = old @ledger.now + length
   proved require @is_at(load, end)
   claim @ledger.now == end and @is_at(load, end) and @has_same_ticks(old self, load)
+  claim @has_lost(old self, load, result) and (result is none) == (load.jobs[id].kind == :call)
+  claim @queue.backlog == (old @queue.backlog).with_item_at(id, (old @queue.backlog)[id] - length)
+  claim result is none or @ledger.loop_time == old @ledger.loop_time
 
   start = @ledger.now
   job = load.jobs[id]
