@@ -5,6 +5,7 @@ import system
 import ./description
 import ./machine { Machine }
 import ./placement
+import ./promises
 import ./report
 import ./simulation
 import ./timeline
@@ -20,6 +21,21 @@ data Options {
 Options is cli.Cli { file as "FILE", timeline as "-t --timeline" }
 
 fn print_plan(machine: Machine, has_timeline: Bool, write: fn([u8]) fails io.Error) {
+  // Each section is about this machine, and the one placement that was made for it.
+  claim before report.placement_section(shown, placed) {
+    identical(shown, machine) and last placement.place(machine) returned cores and cores == placed
+  }
+
+  claim before report.load_section(shown, placed) {
+    identical(shown, machine) and last placement.place(machine) returned cores and cores == placed
+  }
+
+  claim before report.disturbance_section(load, run) {
+    last placement.place(machine) returned cores
+      and load.is_for(machine, cores)
+      and promises.are_kept(machine, cores, load, run)
+  }
+
   cores = placement.place(machine)
   write(report.placement_section(machine, cores))
 
@@ -31,6 +47,7 @@ fn print_plan(machine: Machine, has_timeline: Bool, write: fn([u8]) fails io.Err
     simulation.simulate(load, _ => {})
   }
 
+  proof promises.keep(machine, cores, load, run)
   write("\n" + report.disturbance_section(load, run))
   write("\n" + report.tick_section(load, run))
   write("\n" + report.backlog_section(load, run))

@@ -26,10 +26,7 @@ pub type Run {
 // Simulates the whole run, and passes each loss to `on_loss` as it happens.
 pub fn simulate<E>(load: Workload, on_loss: fn(Loss) fails E) -> Run {
   proved require load.is_complete()
-  claim if succeeds { result.ledger.now == load.duration }
-  claim if succeeds {
-    every source in load.sources { result.accounts_for(load, source) }
-  }
+  claim if succeeds { result.is_finished(load) }
 
   var run = first_instant(load)
   while run.ledger.now < load.duration {
@@ -38,36 +35,25 @@ pub fn simulate<E>(load: Workload, on_loss: fn(Loss) fails E) -> Run {
     if run.step(load) is some(loss) { on_loss(loss) }
   }
 
-  prove every index, source in load.sources { run.accounts_for(load, source) } by {
-    prove index == load.tick_source or run.has_reached(load, index, load.duration)
-  }
-
+  proof run.all_is_accounted(load)
   run
+}
+
+pub spec fn Run.is_finished(self, load: Workload) -> Bool {
+  @ledger.now == load.duration and every source in load.sources { @accounts_for(load, source) }
 }
 
 // Whether all of the source's work that has come due is either lost time or still waiting.
 pub spec fn Run.accounts_for(self, load: Workload, source: Source) -> Bool {
-  is_accounted(
-    load,
-    source,
-    @lost_to(source),
-    @waiting_for(source),
-    cutoff(load, source, @ledger.now),
-  )
-}
-
-spec fn is_accounted(load: Workload, source: Source, lost: Int, waiting: Int, end: Int) -> Bool {
-  id = source.job() else return true
-  job = load.jobs.get(id) else return false
-  due = source.schedule.times_before(end) * job.cost
-  if job.kind == :call { return lost == 0 }
-  if source.action is :offer(offer) and offer.merges { return lost + waiting <= due }
-  lost + waiting == due
-}
-
-// What the source had due before this has been started, once the run has got to `time`.
-pub spec fn cutoff(load: Workload, source: Source, time: Int) -> Int {
-  if source.action is :fire_on_tick(_, _) { after_last_beat(load.tick_period, time) } else { time }
+  given = @lost_to(source) + @waiting_for(source)
+  match source.item() {
+    :chore(work, :tick_timer) =>
+      given == work.cost_before(after_last_beat(load.tick_period, @ledger.now))
+    :chore(work, _) | :request(work, :at_once | :can_wait) => given == work.cost_before(@ledger.now)
+    :request(work, :merges) => given <= work.cost_before(@ledger.now)  // See `has_received` too.
+    :call(_) => @lost_to(source) == 0
+    :hold(_) | :tick(_, _) => true  // See `has_ticked`.
+  }
 }
 
 // The nanosecond after the last multiple of `period` that's before `time`.
@@ -82,7 +68,7 @@ pub spec fn Run.lost_to(self, source: Source) -> Int {
 }
 
 // All that a job has been given to do, unless it's a call.
-spec fn Run.work(self, job: JobId) -> Int {
+pub spec fn Run.work(self, job: JobId) -> Int {
   time_of(@ledger.lost_to, job) + time_of(@queue.backlog, job)
 }
 
@@ -511,7 +497,9 @@ inline fn Run.advance(edit self, load: Workload) -> Loss? {
     return none
   }
 
-  @run_job(load, id, length)
+  loss = @run_job(load, id, length)
+  proof @all_is_accounted(load)
+  loss
 }
 
 inline fn Run.run_job(edit self, load: Workload, id: JobId, length: Span) -> Loss? {

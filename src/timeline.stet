@@ -9,6 +9,7 @@ const min_column_width = 12
 // Simulates the run, and writes its timeline on the way.
 pub fn simulate<E>(load: Workload, write: fn([u8]) fails E) -> Run {
   proved require load.is_complete()
+  claim if succeeds { result.is_finished(load) }
 
   width = max(min_column_width, micros_text(load.duration).size)
   write("Interruptions\n")

@@ -51,6 +51,14 @@ pub spec fn Workload.is_complete(self) -> Bool {
     }
 }
 
+// Whether it has all that's on the quiet core, with nothing made up or repeated.
+pub spec fn Workload.is_for(self, machine: Machine, cores: [Core]) -> Bool {
+  @is_complete()
+    and @duration == machine.duration
+    and @tick_period == machine.tick_period
+    and is_permutation(@items(), quiet_items(machine, cores))
+}
+
 // What the sources stand for.
 pub spec fn Workload.items(self) -> [Item] { @sources.map(source => source.item()) }
 
@@ -80,11 +88,7 @@ pub spec fn quiet_chores(machine: Machine, cores: [Core], count: Int) -> [Chore]
 // `cores` has the core that each chore was placed on.
 pub fn Workload.new(machine: Machine, cores: [Core]) -> Workload {
   require cores.size == machine.chores.size
-  claim result.is_complete()
-  claim result.duration == machine.duration and result.tick_period == machine.tick_period
-
-  // Nothing is left out, made up or repeated.
-  claim is_permutation(result.items(), quiet_items(machine, cores))
+  claim result.is_for(machine, cores)
 
   requests = machine.requests.filter(request => request.targets.has(machine.quiet_core))
   var load = with_requests(machine, requests)

@@ -42,6 +42,20 @@ spec fn is_alarm_for(load: Workload, source: Source, alarm: Alarm?, due: Int) ->
     and cutoff(load, source, each.time) <= due < cutoff(load, source, each.time + 1)
 }
 
+spec fn is_accounted(load: Workload, source: Source, lost: Int, waiting: Int, end: Int) -> Bool {
+  id = source.job() else return true
+  job = load.jobs.get(id) else return false
+  due = source.schedule.times_before(end) * job.cost
+  if job.kind == :call { return lost == 0 }
+  if source.action is :offer(offer) and offer.merges { return lost + waiting <= due }
+  lost + waiting == due
+}
+
+// What the source had due before this has been started, once the run has got to `time`.
+spec fn cutoff(load: Workload, source: Source, time: Int) -> Int {
+  if source.action is :fire_on_tick(_, _) { after_last_beat(load.tick_period, time) } else { time }
+}
+
 // Whether the source has handled all that came due before `start`, and nothing since.
 spec fn is_at(load: Workload, source: Source, progress: Progress, start: Int) -> Bool {
   opaque
@@ -276,4 +290,13 @@ proof fn Run.skipped_beat_is_unneeded(self, load: Workload, start: Int, time: In
   @wait_for_alarm(load, start, time + 1)
   @mask_is_need(load, time)
   prove @holders.can_stop_tick()
+}
+
+proof fn Run.all_is_accounted(self, load: Workload) {
+  require @is_at(load, @ledger.now)
+  claim every source in load.sources { @accounts_for(load, source) }
+
+  prove every index, source in load.sources { @accounts_for(load, source) } by {
+    prove index == load.tick_source or @has_reached(load, index, @ledger.now)
+  }
 }
