@@ -1,5 +1,5 @@
 // Runs the quiet core from one event to the next, so that quiet time costs nothing to simulate.
-part proofs/simulation
+part simulation_rules, proofs/simulation
 
 import ./alarms { Alarm, Alarms }
 import ./events { Offer, Source }
@@ -8,7 +8,7 @@ import ./ledger { Ledger }
 import ./nanos { Span, Time }
 import ./run_queue { JobId, RunQueue }
 import ./schedule { next_is_earliest }
-import ./tick { Reason, mask_count }
+import ./tick { Reason }
 import ./workload { Workload }
 
 // A stretch of time that the loop lost to one job.
@@ -39,138 +39,7 @@ pub fn simulate<E>(load: Workload, on_loss: fn(Loss) fails E) -> Run {
   run
 }
 
-pub spec fn Run.is_finished(self, load: Workload) -> Bool {
-  @ledger.now == load.duration and every source in load.sources { @accounts_for(load, source) }
-}
-
-// Whether all of the source's work that has come due is either lost time or still waiting.
-pub spec fn Run.accounts_for(self, load: Workload, source: Source) -> Bool {
-  given = @lost_to(source) + @waiting_for(source)
-  match source.item() {
-    :chore(work, :tick_timer) =>
-      given == work.cost_before(after_last_beat(load.tick_period, @ledger.now))
-    :chore(work, _) | :request(work, :at_once | :can_wait) => given == work.cost_before(@ledger.now)
-    :request(work, :merges) => given <= work.cost_before(@ledger.now)  // See `has_received` too.
-    :call(_) => @lost_to(source) == 0
-    :hold(_) | :tick(_, _) => true  // See `has_ticked`.
-  }
-}
-
-// The nanosecond after the last multiple of `period` that's before `time`.
-pub spec fn after_last_beat(period: Span, time: Int) -> Int {
-  opaque
-
-  if time <= 0 { 0 } else { time - (time - 1) % period }
-}
-
-pub spec fn Run.lost_to(self, source: Source) -> Int {
-  time_of(@ledger.lost_to, source.job()) + time_of(@ledger.lost_to, source.postponed_job())
-}
-
-// All that a job has been given to do, unless it's a call.
-pub spec fn Run.work(self, job: JobId) -> Int {
-  time_of(@ledger.lost_to, job) + time_of(@queue.backlog, job)
-}
-
-// Whether a request that can wait was queued as it should be, if it was sent since `before`.
-spec fn Run.has_received(
-  self,
-  before: Run,
-  load: Workload,
-  source: Source,
-  was_in_kernel: Bool,
-) -> Bool {
-  :offer(offer) = source.action else return true
-  job = load.jobs.get(offer.immediate) else return false
-  waiting = time_of(before.queue.backlog, offer.postponed)
-  postponed = time_of(@queue.backlog, offer.postponed) - waiting
-  immediate =
-    time_of(@queue.backlog, offer.immediate) - time_of(before.queue.backlog, offer.immediate)
-  if not source.schedule.is_due(before.ledger.now) { return postponed == 0 and immediate == 0 }
-  if was_in_kernel { return postponed == 0 and immediate == job.cost }
-
-  // It's only merged with a run that's still wholly to come.
-  immediate == 0 and postponed == if offer.merges and waiting >= job.cost { 0 } else { job.cost }
-}
-
-// Whether the time since `before` went just to `loss`, or to the loop if there's none. Work only
-// leaves the queue by being run.
-spec fn Run.has_lost(self, before: Run, load: Workload, loss: Loss?) -> Bool {
-  if not every id, job in load.jobs { job.kind == :call or @work(id) == before.work(id) } {
-    return false
-  }
-
-  each = loss else return @ledger.lost_to == before.ledger.lost_to
-  each.start == before.ledger.now
-    and each.start + each.length == @ledger.now
-    and each.job < before.ledger.lost_to.size
-    and @ledger.lost_to
-      == before.ledger.lost_to.with_item_at(each.job, before.ledger.lost_to[each.job] + each.length)
-}
-
-// Whether each request that has been sent so far is finished.
-spec fn Run.has_finished_requests(self, load: Workload) -> Bool {
-  every source in load.sources {
-    if source.item() is :request(_, _) { @accounts_for(load, source) and @waiting_for(source) == 0 }
-  }
-}
-
-// Whether the source needs the tick at the beat `time`, if `lost_to` is the work that's been done.
-spec fn needs_tick(load: Workload, lost_to: [Time], source: Source, time: Int) -> Bool {
-  match source.item() {
-    :chore(work, :worker) => time_of(lost_to, source.job()) < work.cost_before(time + 1)
-    :chore(work, :tick_timer) => work.schedule.next_from(time - load.tick_period + 1) is not none
-    :hold(hold) => hold.from <= time < (hold.until else time + 1)
-    else => false
-  }
-}
-
-spec fn needs_tick_for(load: Workload, lost_to: [Time], reason: Reason, time: Int) -> Bool {
-  any source in load.sources {
-    source.reason() == reason and needs_tick(load, lost_to, source, time)
-  }
-}
-
-spec fn needed_mask(load: Workload, lost_to: [Time], time: Int) -> Int {
-  opaque
-
-  Reason.all.sum(reason => if needs_tick_for(load, lost_to, reason, time) { reason.bit } else { 0 })
-}
-
-// Whether one tick was queued since `before`, for the reasons in `mask`, or none if that's 0.
-spec fn Run.has_ticked(self, before: Run, load: Workload, mask: Int) -> Bool {
-  :tick(first) = load.sources.get(load.tick_source)?.action else return false
-  every id, job in load.jobs {
-    if job.kind == :tick {
-      @work(id) == before.work(id) + if mask > 0 and id == first + mask - 1 { job.cost } else { 0 }
-    }
-  }
-}
-
-// The reasons that the tick has to run at this instant.
-spec fn Run.mask_due(self, load: Workload) -> Int {
-  if @ledger.now % load.tick_period == 0 {
-    needed_mask(load, @ledger.lost_to, @ledger.now)
-  } else {
-    0
-  }
-}
-
-// Whether nothing needs the tick at any beat after this instant and before `end`.
-spec fn Run.needs_no_tick_before(self, load: Workload, end: Int) -> Bool {
-  every time in @ledger.now + 1..end {
-    if time % load.tick_period == 0 { needed_mask(load, @ledger.lost_to, time) == 0 }
-  }
-}
-
-pub spec fn Run.waiting_for(self, source: Source) -> Int {
-  time_of(@queue.backlog, source.job()) + time_of(@queue.backlog, source.postponed_job())
-}
-
-spec fn time_of(times: [Int], job: JobId?) -> Int {
-  if job is some(id) and id < times.size { times[id] } else { 0 }
-}
-
+// Returns a run that has every source's first alarm set.
 fn first_instant(load: Workload) -> Run {
   proved require load.is_complete()
   claim result.ledger.now == 0 and result.is_at(load, 0)
@@ -208,7 +77,8 @@ fn alarm_for(load: Workload, source: Size, due: Int) -> Alarm? {
   if time < load.duration { Alarm { time, source, due } } else { none }
 }
 
-// Handles this instant, and moves on to the next at which anything happens.
+// Handles this instant, and moves on to the next at which anything happens. It and its parts are
+// inline, which makes a run about a quarter faster.
 inline fn Run.step(edit self, load: Workload) -> Loss? {
   proved require @ledger.now < load.duration and @is_at(load, @ledger.now)
   claim old @ledger.now < @ledger.now <= load.duration and @is_at(load, @ledger.now)
@@ -240,6 +110,7 @@ inline fn Run.ring_alarms(edit self, load: Workload) {
   @fire_timers(load)
 }
 
+// Handles the alarms that go before the tick.
 inline fn Run.ring_before_tick(edit self, load: Workload) {
   spec now = old @ledger.now
   proved require now < load.duration and @is_at(load, now) and @has_alarms_from(now)
@@ -249,41 +120,15 @@ inline fn Run.ring_before_tick(edit self, load: Workload) {
     @has_received(old self, load, source, (old @queue).is_in_kernel())
   }
 
-  claim every index in 0..load.tick_source { @has_reached(load, index, now + 1) }
-  claim every index in load.tick_source..load.sources.size {
-    @progress(load, index) == (old self).progress(load, index)
-  }
+  claim @have_reached(load, 0, load.tick_source, now + 1)
+  claim @leaves_alone(old self, load, load.tick_source, load.sources.size)
 
-  prove every index in 0..load.sources.size {
-    index == load.tick_source or is_firing(load, load.sources[index], @progress(load, index), now)
-  } by {
-    if index != load.tick_source {
-      settle(
-        load,
-        load.sources[index],
-        @progress(load, index),
-        cutoff(load, load.sources[index], now),
-        now,
-      )
-    }
-  }
-
-  prove every index in 0..load.tick_source {
-    if load.sources[index].action is :offer(_) and load.sources[index].schedule.is_due(now) {
-      @alarms.pending[index]?.time == now
-    }
-  } by {
-    prove @has_reached(load, index, now)
-    next_is_earliest(load.sources[index].schedule, now, now)
-  }
-
+  proof @all_are_firing(load, 0, load.tick_source, now)
+  proof @due_requests_ring(load, now)
   was_in_kernel = @queue.is_in_kernel()
   while @ringing() is some(alarm) and alarm.source < load.tick_source {
     invariant @fits(load) and @has_alarms_from(now) and @has_same_ticks(old self, load)
-    invariant every index in 0..load.tick_source {
-      is_firing(load, load.sources[index], @progress(load, index), now)
-    }
-
+    invariant @are_firing(load, 0, load.tick_source, now)
     invariant every index in 0..load.tick_source {
       if @alarms.pending[index]?.time == now {
         @progress(load, index) == (old self).progress(load, index)
@@ -292,9 +137,7 @@ inline fn Run.ring_before_tick(edit self, load: Workload) {
       }
     }
 
-    invariant every index in load.tick_source..load.sources.size {
-      @progress(load, index) == (old self).progress(load, index)
-    }
+    invariant @leaves_alone(old self, load, load.tick_source, load.sources.size)
 
     @ring(load, alarm, was_in_kernel)
     proof alarm_is_ahead(load, load.sources[alarm.source], @progress(load, alarm.source), now + 1)
@@ -319,7 +162,6 @@ inline fn Run.reset_alarm(edit self, load: Workload, alarm: Alarm) {
   @alarms.replace_first(alarm_for(load, alarm.source, due))
 }
 
-// Handles an alarm of the phase before the tick.
 inline fn Run.ring(edit self, load: Workload, alarm: Alarm, was_in_kernel: Bool) {
   proved require @fits(load) and @ringing() == alarm and alarm.source < load.tick_source
   proved require is_at(load, load.sources[alarm.source], @progress(load, alarm.source), alarm.due)
@@ -389,55 +231,30 @@ inline fn Run.tick(edit self, load: Workload) {
   }
 }
 
+// Fires the timers that were waiting for this tick.
 inline fn Run.fire_timers(edit self, load: Workload) {
   spec now = old @ledger.now
+  spec first_timer = load.tick_source + 1
   proved require @fits(load) and now < load.duration and @keeps_tick()
-  proved require @is_past(load.tick_source + 1, now)
-  proved require every index in load.tick_source + 1..load.sources.size {
-    @has_reached(load, index, now)
-  }
+  proved require @is_past(first_timer, now)
+  proved require @have_reached(load, first_timer, load.sources.size, now)
 
   claim @fits(load) and @keeps_tick() and @has_same_ticks(old self, load)
-  claim every index in 0..=load.tick_source {
-    @progress(load, index) == (old self).progress(load, index)
-  }
+  claim @leaves_alone(old self, load, 0, first_timer)
 
-  claim every index in load.tick_source + 1..load.sources.size {
-    @has_reached(load, index, now + 1)
-  }
+  claim @have_reached(load, first_timer, load.sources.size, now + 1)
 
-  prove every index in load.tick_source + 1..load.sources.size {
-    is_firing(load, load.sources[index], @progress(load, index), now)
-  } by {
-    cutoff_grows(load, load.sources[index], now, now + 1)
-    settle(
-      load,
-      load.sources[index],
-      @progress(load, index),
-      cutoff(load, load.sources[index], now),
-      now,
-    )
-  }
-
+  proof @all_are_firing(load, first_timer, load.sources.size, now)
   while @ringing() is some(alarm) {
     invariant @fits(load) and @keeps_tick() and @has_same_ticks(old self, load)
-    invariant every index in 0..=load.tick_source {
-      @progress(load, index) == (old self).progress(load, index)
-    }
+    invariant @leaves_alone(old self, load, 0, first_timer)
 
-    invariant every index in load.tick_source + 1..load.sources.size {
-      is_firing(load, load.sources[index], @progress(load, index), now)
-    }
+    invariant @are_firing(load, first_timer, load.sources.size, now)
 
-    prove is_firing(load, load.sources[alarm.source], @progress(load, alarm.source), now)
+    spec source = load.sources[alarm.source]
+    prove is_firing(load, source, @progress(load, alarm.source), now)
     @fire_timer(load, alarm)
-    proof settle(
-      load,
-      load.sources[alarm.source],
-      @progress(load, alarm.source),
-      alarm.due + 1,
-      now,
-    )
+    proof settle(load, source, @progress(load, alarm.source), alarm.due + 1, now)
   }
 }
 
@@ -486,12 +303,7 @@ inline fn Run.advance(edit self, load: Workload) -> Loss? {
   if @holders.can_stop_tick() { @tickless_time += length }
 
   proof @wait_for_alarm(load, start + 1, start + length)
-  prove every time in start + 1..start + length {
-    if time % load.tick_period == 0 { needed_mask(load, @ledger.lost_to, time) == 0 }
-  } by {
-    @skipped_beat_is_unneeded(load, start + 1, time)
-  }
-
+  proof @skipped_beats_are_unneeded(load, start + length)
   id = running else {
     @ledger.run_loop(length)
     return none
@@ -502,6 +314,7 @@ inline fn Run.advance(edit self, load: Workload) -> Loss? {
   loss
 }
 
+// Gives a job the core. That's lost time, unless it's one of the loop's own calls.
 inline fn Run.run_job(edit self, load: Workload, id: JobId, length: Span) -> Loss? {
   spec end = old @ledger.now + length
   proved require @is_at(load, end)

@@ -113,7 +113,28 @@ spec fn Run.leaves_others(self, before: Run, load: Workload, index: Int) -> Bool
   }
 }
 
-// A timer that's firing may have expired several times since the last tick.
+spec fn Run.leaves_alone(self, before: Run, load: Workload, first: Int, end: Int) -> Bool {
+  require @fits(load), before.fits(load), 0 <= first, end <= load.sources.size
+
+  every index in first..end { @progress(load, index) == before.progress(load, index) }
+}
+
+spec fn Run.have_reached(self, load: Workload, first: Int, end: Int, time: Int) -> Bool {
+  require @fits(load), 0 <= first, end <= load.sources.size
+
+  every index in first..end { @has_reached(load, index, time) }
+}
+
+spec fn Run.are_firing(self, load: Workload, first: Int, end: Int, now: Int) -> Bool {
+  require @fits(load), 0 <= first, end <= load.sources.size
+
+  every index in first..end {
+    is_firing(load, load.sources[index], @progress(load, index), now)
+  }
+}
+
+// Whether the source is either about to ring at `now`, or done with that instant. A timer rings
+// once for each time that it has expired since the last tick.
 spec fn is_firing(load: Workload, source: Source, progress: Progress, now: Int) -> Bool {
   if progress.alarm is some(alarm) and alarm.time <= now {
     alarm.time == now
@@ -129,7 +150,7 @@ proof fn cutoff_grows(load: Workload, source: Source, early: Int, late: Int) {
   claim cutoff(load, source, early) <= cutoff(load, source, late)
 }
 
-// An alarm isn't in the past, and is past any time that it doesn't ring before.
+// No alarm is set for a time that its source has passed.
 proof fn alarm_is_ahead(load: Workload, source: Source, progress: Progress, time: Int) {
   require time >= 0, is_at(load, source, progress, cutoff(load, source, time))
   claim if progress.alarm is some(alarm) { time <= alarm.time < load.duration }
@@ -232,8 +253,8 @@ spec fn Run.has_same_ticks(self, before: Run, load: Workload) -> Bool {
 // Whether the run has handled each event at `time` that goes before the tick, and no later one.
 spec fn Run.is_before_tick(self, load: Workload, time: Int) -> Bool {
   @fits(load)
-    and (every index in 0..load.tick_source { @has_reached(load, index, time + 1) })
-    and every index in load.tick_source + 1..load.sources.size { @has_reached(load, index, time) }
+    and @have_reached(load, 0, load.tick_source, time + 1)
+    and @have_reached(load, load.tick_source + 1, load.sources.size, time)
 }
 
 // At a beat, a source holds the tick exactly when it needs it.
@@ -298,5 +319,42 @@ proof fn Run.all_is_accounted(self, load: Workload) {
 
   prove every index, source in load.sources { @accounts_for(load, source) } by {
     prove index == load.tick_source or @has_reached(load, index, @ledger.now)
+  }
+}
+
+proof fn Run.skipped_beats_are_unneeded(self, load: Workload, end: Int) {
+  require @is_at(load, @ledger.now + 1), end <= load.duration, @has_alarms_from(end), @keeps_tick()
+  claim @needs_no_tick_before(load, end)
+
+  prove every time in @ledger.now + 1..end {
+    if time % load.tick_period == 0 { needed_mask(load, @ledger.lost_to, time) == 0 }
+  } by {
+    @skipped_beat_is_unneeded(load, @ledger.now + 1, time)
+  }
+}
+
+proof fn Run.all_are_firing(self, load: Workload, first: Int, end: Int, now: Int) {
+  require @fits(load), 0 <= first, end <= load.sources.size, 0 <= now < load.duration
+  require @have_reached(load, first, end, now)
+  claim @are_firing(load, first, end, now)
+
+  prove every index in first..end {
+    is_firing(load, load.sources[index], @progress(load, index), now)
+  } by {
+    source = load.sources[index]
+    cutoff_grows(load, source, now, now + 1)
+    settle(load, source, @progress(load, index), cutoff(load, source, now), now)
+  }
+}
+
+proof fn Run.due_requests_ring(self, load: Workload, now: Int) {
+  require @is_at(load, now), now < load.duration
+  claim every index in 0..load.tick_source {
+    if load.sources[index].action is :offer(_) and load.sources[index].schedule.is_due(now) {
+      @alarms.pending[index]?.time == now
+    }
+  } by {
+    prove @has_reached(load, index, now)
+    next_is_earliest(load.sources[index].schedule, now, now)
   }
 }

@@ -1,0 +1,134 @@
+// The words that the simulation's claims use for the rules about lost time, requests and the tick.
+part of simulation
+
+pub spec fn Run.is_finished(self, load: Workload) -> Bool {
+  @ledger.now == load.duration and every source in load.sources { @accounts_for(load, source) }
+}
+
+// Whether all of the source's work that has come due is either lost time or still waiting.
+pub spec fn Run.accounts_for(self, load: Workload, source: Source) -> Bool {
+  given = @lost_to(source) + @waiting_for(source)
+  match source.item() {
+    :chore(work, :tick_timer) =>
+      given == work.cost_before(after_last_beat(load.tick_period, @ledger.now))
+    :chore(work, _) | :request(work, :at_once | :can_wait) => given == work.cost_before(@ledger.now)
+    :request(work, :merges) => given <= work.cost_before(@ledger.now)  // See `has_received` too.
+    :call(_) => @lost_to(source) == 0
+    :hold(_) | :tick(_, _) => true  // See `has_ticked`.
+  }
+}
+
+// The nanosecond after the last multiple of `period` that's before `time`.
+pub spec fn after_last_beat(period: Span, time: Int) -> Int {
+  opaque
+
+  if time <= 0 { 0 } else { time - (time - 1) % period }
+}
+
+// Whether the time since `before` went just to `loss`, or to the loop if there's none. Work only
+// leaves the queue by being run.
+spec fn Run.has_lost(self, before: Run, load: Workload, loss: Loss?) -> Bool {
+  if not every id, job in load.jobs { job.kind == :call or @work(id) == before.work(id) } {
+    return false
+  }
+
+  each = loss else return @ledger.lost_to == before.ledger.lost_to
+  each.start == before.ledger.now
+    and each.start + each.length == @ledger.now
+    and each.job < before.ledger.lost_to.size
+    and @ledger.lost_to
+      == before.ledger.lost_to.with_item_at(each.job, before.ledger.lost_to[each.job] + each.length)
+}
+
+pub spec fn Run.lost_to(self, source: Source) -> Int {
+  time_of(@ledger.lost_to, source.job()) + time_of(@ledger.lost_to, source.postponed_job())
+}
+
+pub spec fn Run.waiting_for(self, source: Source) -> Int {
+  time_of(@queue.backlog, source.job()) + time_of(@queue.backlog, source.postponed_job())
+}
+
+// All that a job has been given to do, unless it's a call.
+pub spec fn Run.work(self, job: JobId) -> Int {
+  time_of(@ledger.lost_to, job) + time_of(@queue.backlog, job)
+}
+
+spec fn time_of(times: [Int], job: JobId?) -> Int {
+  if job is some(id) and id < times.size { times[id] } else { 0 }
+}
+
+// Whether a request that can wait was queued as it should be, if it was sent since `before`.
+spec fn Run.has_received(
+  self,
+  before: Run,
+  load: Workload,
+  source: Source,
+  was_in_kernel: Bool,
+) -> Bool {
+  :offer(offer) = source.action else return true
+  job = load.jobs.get(offer.immediate) else return false
+  waiting = time_of(before.queue.backlog, offer.postponed)
+  postponed = time_of(@queue.backlog, offer.postponed) - waiting
+  immediate =
+    time_of(@queue.backlog, offer.immediate) - time_of(before.queue.backlog, offer.immediate)
+  if not source.schedule.is_due(before.ledger.now) { return postponed == 0 and immediate == 0 }
+  if was_in_kernel { return postponed == 0 and immediate == job.cost }
+
+  // It's only merged with a run that's still wholly to come.
+  immediate == 0 and postponed == if offer.merges and waiting >= job.cost { 0 } else { job.cost }
+}
+
+// Whether each request that has been sent so far is finished.
+spec fn Run.has_finished_requests(self, load: Workload) -> Bool {
+  every source in load.sources {
+    if source.item() is :request(_, _) { @accounts_for(load, source) and @waiting_for(source) == 0 }
+  }
+}
+
+// Whether the source needs the tick at the beat `time`, if `lost_to` is the work that's been done.
+spec fn needs_tick(load: Workload, lost_to: [Time], source: Source, time: Int) -> Bool {
+  match source.item() {
+    :chore(work, :worker) => time_of(lost_to, source.job()) < work.cost_before(time + 1)
+    :chore(work, :tick_timer) => work.schedule.next_from(time - load.tick_period + 1) is not none
+    :hold(hold) => hold.from <= time < (hold.until else time + 1)
+    else => false
+  }
+}
+
+spec fn needs_tick_for(load: Workload, lost_to: [Time], reason: Reason, time: Int) -> Bool {
+  any source in load.sources {
+    source.reason() == reason and needs_tick(load, lost_to, source, time)
+  }
+}
+
+spec fn needed_mask(load: Workload, lost_to: [Time], time: Int) -> Int {
+  opaque
+
+  Reason.all.sum(reason => if needs_tick_for(load, lost_to, reason, time) { reason.bit } else { 0 })
+}
+
+// The reasons that the tick has to run at this instant.
+spec fn Run.mask_due(self, load: Workload) -> Int {
+  if @ledger.now % load.tick_period == 0 {
+    needed_mask(load, @ledger.lost_to, @ledger.now)
+  } else {
+    0
+  }
+}
+
+// Whether one tick was queued since `before`, for the reasons in `mask`, or none if that's 0.
+spec fn Run.has_ticked(self, before: Run, load: Workload, mask: Int) -> Bool {
+  :tick(first) = load.sources.get(load.tick_source)?.action else return false
+  every id, job in load.jobs {
+    if job.kind == :tick {
+      @work(id) == before.work(id) + if mask > 0 and id == first + mask - 1 { job.cost } else { 0 }
+    }
+  }
+}
+
+// Whether nothing needs the tick at any beat after this instant and before `end`.
+spec fn Run.needs_no_tick_before(self, load: Workload, end: Int) -> Bool {
+  every time in @ledger.now + 1..end {
+    if time % load.tick_period == 0 { needed_mask(load, @ledger.lost_to, time) == 0 }
+  }
+}
