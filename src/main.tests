@@ -166,6 +166,78 @@ test "each core's printed load grows by exactly the work that was moved to it" {
   }
 }
 
+// Returns the rows of a section's table in sorted order, with one space between words.
+fn table_of(plan: Str, title: Str) -> List<Text> {
+  rows_of(plan, title)
+    .filter(row => row[0] is not "total" | "The" | "It")
+    .map(row => row.join(" "))
+    .sorted()
+}
+
+// It only covers the short times of a sample machine.
+fn micros(nanos: Int) -> Text { "{nanos / 1000}.{(nanos % 1000).zero_pad(3)}" }
+
+// Turns the model's "irq camera" into a table's "camera irq".
+fn name_and_kind(cause: Str) -> Text {
+  kind = if cause.starts_with("postponed") { "postponed request" } else { cause.cut(' ').0 }
+  "{cause[kind.size + 1..]} {kind}"
+}
+
+test "each printed cause, reason and piece of waiting work agrees with the model" {
+  machine = description.parse(sample_description(u64(each(0..500))))
+  plan = plan_for(machine)
+  expected = model.run_model(machine, placement.place(machine))
+
+  var disturbances = List<Text>()
+  for cause, runs in expected.runs {
+    lost = expected.timeline.count(each => each == cause)
+    if cause != "" {
+      disturbances.push("{name_and_kind(cause)} {runs} {micros(lost)}")
+    }
+  }
+
+  expect table_of(plan, "Disturbances") == disturbances.sorted()
+
+  var reasons = List<Text>()
+  for name, held in expected.held_time {
+    reasons.push("{name} {reason_of(machine, name)} {micros(held)}")
+  }
+
+  expect table_of(plan, "Reasons") == reasons.sorted()
+  expect plan.contains("The tick was stopped for {micros(expected.tickless_time)} us,")
+
+  var left = Map<Text, Int>()
+  for task in expected.ready + expected.postponed {
+    left.get_or_insert("{task.name} {task.kind}", 0) += task.left
+  }
+
+  expect table_of(plan, "Still waiting") == left.map((job, time) => "{job} {micros(time)}").sorted()
+}
+
+fn reason_of(machine: Machine, name: Str) -> Text {
+  if machine.holds.first_where(each => each.name == name) is some(hold) { return hold.reason.name }
+  is_worker = machine.chores.any(chore => chore.work.name == name and chore.kind == :worker)
+  if is_worker { "task" } else { "timer" }
+}
+
+test "the printed timeline agrees with the model, row by row" {
+  machine = description.parse(sample_description(u64(each(0..500))))
+  causes = model.run_model(machine, placement.place(machine)).timeline
+  var rows = List<Text>(), number = 0, start = 0
+  for stretch in causes.chunks_by(cause => cause) {
+    if stretch[0] != "" {
+      if start == 0 or causes[start - 1] == "" { number += 1 }
+      rows.push(
+        "{number} {micros(start)} {micros(stretch.size)} {stretch[0].replace("tick tick", "tick")}"
+      )
+    }
+
+    start += stretch.size
+  }
+
+  expect rows_of(plan_for(machine), "Interruptions").map(row => row.join(" ")) == rows
+}
+
 test "each exit code" with scenarios {
   with_tool(() => {
     expect run_command("bare") == CommandResult { stdout: run_command("", input: header).stdout }

@@ -7,14 +7,15 @@ const priorities: List<Text> = [
 ]
 
 // One run of a piece of work. `order` is its place in the description.
-pub data Task { kind: Text, name: Text, order: Int, left: Int }
+pub data Task { kind: Text, name: Text, order: Int, left: Int, has_begun: Bool = false }
 
 pub data Model {
   // What the loop lost each nanosecond to, as in "irq camera", or "" if it wasn't lost.
   timeline: List<Text> = [],
   ready: List<Task> = [],
   postponed: List<Task> = [],
-  expired: List<Task> = [],  // These timers are waiting for a tick.
+  expired: List<Task> = [],      // These timers are waiting for a tick.
+  runs: Map<Text, Int> = Map(),  // How many times each cause in the timeline began.
   held_time: Map<Text, Int> = Map(),
   tickless_time: Int = 0,
 }
@@ -119,7 +120,10 @@ fn Model.tick(edit self, machine: Machine, needs: Map<Text, Text>) {
 fn Model.run_one_nanosecond(edit self) {
   at = @ready.find_min_by(each => (priority(each.kind), each.order)) else return @timeline.push("")
   edit running = @ready[at]
-  @timeline.push(if running.kind == "call" { "" } else { "{running.kind} {running.name}" })
+  cause = if running.kind == "call" { "" } else { "{running.kind} {running.name}" }
+  if not running.has_begun { @runs.increment(cause) }
+  @timeline.push(cause)
+  running.has_begun = true
   running.left -= 1
   @ready.retain(each => each.left > 0)
 }
