@@ -1,4 +1,6 @@
 import bitset { BitSet }
+import random
+import ./nanos { Span }
 
 const header = "machine cores 4 quiet 3 run 1s tick 1ms tick-cost 4us\n"
 
@@ -88,4 +90,108 @@ test "damaged input is read or refused, and never panics" (position: u16, new_by
   index = Int(position) % input.size
   if new_byte is some(byte) { input[index] = byte } else { input.truncate(index) }
   _ = mistake_in(input)
+}
+
+// The proofs and the model both start from what's been read, so neither would notice a field that
+// was misread. This writes a random machine down, and reads it back.
+test "a machine reads back as it was written" {
+  var rng = random.new(u64(each(0..500)))
+  core_count = rng.between(2, 200)
+  tick_cost = rng.between(1, 9000)
+  var written = Machine {
+    core_count,
+    quiet_core: rng.below(core_count),
+    duration: any_span(edit rng),
+    tick_period: tick_cost + rng.below(9000),
+    tick_cost,
+  }
+
+  var text = line_of(edit rng, "machine", [
+    "cores {core_count}",
+    "quiet {written.quiet_core}",
+    "run {written.duration}ns",
+    "tick {written.tick_period}ns",
+    "tick-cost {tick_cost}ns",
+  ])
+  for i in 0..rng.below(12) { text.add(write_item(edit rng, edit written, "item{i}")) }
+  expect parse(text) == written
+}
+
+// Adds a random item to the machine, and returns its line.
+fn write_item(edit rng: random.Rng, edit written: Machine, name: Str) -> Text {
+  (work, when) = any_work(edit rng, name)
+  numbers = List.filled_by(rng.between(1, 4), _ => Size(rng.below(written.core_count)))
+  cores = BitSet.of(numbers)
+  list = numbers.map(core => "{core}").join(",")
+  match rng.below(7) {
+    0 => {
+      written.calls.push(work)
+      line_of(edit rng, "call {name}", when)
+    }
+    1 => {
+      reason = tick.Reason.all[rng.below(4)]
+      Schedule { first, until, .. } = work.schedule
+      written.holds.push(Hold { name, reason, from: first, until })
+      times = when.filter(field => field.starts_with("at") or field.starts_with("until"))
+      line_of(edit rng, "hold {name}", times + ["for {reason.name}"])
+    }
+    2 | 3 => {
+      urgency = Urgency.all[rng.below(3)]
+      written.requests.push(Request { work, targets: cores, urgency })
+      flags = match urgency {
+        :at_once => ""
+        :can_wait => "can-wait"
+        :merges => "can-wait merges"
+      }
+
+      line_of(edit rng, "request {name}", when + ["to {list}", flags])
+    }
+    else => {
+      kind = ChoreKind.all[rng.below(4)]
+      core = rng.below(written.core_count)
+      is_pinned = rng.chance(0.5)
+      written.chores.push(Chore {
+        work,
+        kind,
+        core,
+        mobility: if is_pinned { :pinned } else { :moves_to(cores) },
+      })
+
+      (keyword, flag) = if kind == :tick_timer { ("timer", "needs-tick") } else { (kind.name, "") }
+      place: Text = if is_pinned { "pinned" } else { "moves-to {list}" }
+      line_of(edit rng, "{keyword} {name}", when + ["on {core}", place, flag])
+    }
+  }
+}
+
+// Returns some work, and the fields that describe it.
+fn any_work(edit rng: random.Rng, name: Str) -> (Work, List<Text>) {
+  cost = any_span(edit rng)
+  var schedule = Schedule {}, when: List<Text> = ["cost {cost}ns"]
+  repeats = rng.chance(0.7)
+  if not repeats or rng.chance(0.5) {
+    schedule.first = any_span(edit rng) - 1
+    when.push("at {schedule.first}ns")
+  }
+
+  if repeats {
+    period = cost + any_span(edit rng) - 1
+    schedule.period = period
+    when.push("every {period}ns")
+  }
+
+  if repeats and rng.chance(0.5) {
+    until = schedule.first + any_span(edit rng)
+    schedule.until = until
+    when.push("until {until}ns")
+  }
+
+  (Work { name, schedule, cost }, when)
+}
+
+fn any_span(edit rng: random.Rng) -> Span { 1 + rng.below(10.pow(rng.below(18))) }
+
+fn line_of(edit rng: random.Rng, start: Str, take parts: List<Text>) -> Text {
+  rng.shuffle(edit parts)
+  "{start} {parts.join(" ")}\n"
 }
