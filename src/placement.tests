@@ -1,4 +1,5 @@
 import bitset { BitSet }
+import random
 import ./machine { Mobility, Work }
 import ./nanos { Span }
 
@@ -58,4 +59,47 @@ test "each other core's change in load" {
     LoadChange { core: 1, before: 4, added: 90, after: 94 },
     LoadChange { core: 2, before: 4, added: 50, after: 54 },
   ]
+}
+
+// Follows README.md, and works each load out afresh. Every piece of work here comes due equally
+// often, so its cost stands for its load.
+fn plain_placement(machine: Machine) -> List<Int> {
+  var cores: List<Int> = machine.chores.map(chore => Int(chore.core))
+  var waiting = List.filled_by(cores.size, i => i).filter(i => cores[i] == machine.quiet_core)
+  while waiting.find_min_by(i => (-machine.chores[i].work.cost, i)) is some(at) {
+    i = waiting[at]
+    waiting.remove(at)
+    :moves_to(allowed) = machine.chores[i].mobility else continue
+    choices = allowed.list().filter(core => core != machine.quiet_core)
+    target = choices.min_by(core => (plain_load(machine, cores, core), core)) else continue
+    cores[i] = target
+  }
+
+  cores
+}
+
+fn plain_load(machine: Machine, cores: [Int], core: Int) -> Int {
+  var load = machine.requests.filter(each => each.targets.has(core)).sum(each => each.work.cost)
+  for i, chore in machine.chores {
+    if cores[i] == core { load += chore.work.cost }
+  }
+
+  load
+}
+
+test "crowded machines are placed as the plain rule says" {
+  var rng = random.new(u64(each(0..500)))
+  var machine = Machine { ..four_cores([]), quiet_core: rng.below(4) }
+  for _ in 0..rng.below(16) {
+    cost = rng.between(1, 5)
+    cores = BitSet.of_words([u64(rng.below(16))])
+    match rng.below(6) {
+      0 => machine.requests.push(Request { work: work(cost), targets: cores, urgency: :can_wait })
+      1 => machine.chores.push(irq(rng.below(4), cost, :pinned))
+      2 => machine.chores.push(irq(rng.below(4), cost, :moves_to(cores)))
+      else => machine.chores.push(irq(machine.quiet_core, cost, :moves_to(cores)))
+    }
+  }
+
+  expect place(machine).map(core => Int(core)) == plain_placement(machine)
 }
