@@ -149,3 +149,23 @@ test "no other kernel code runs until each request that was sent is done" {
     }
   })
 }
+
+// Returns each time that a run reports, in units of `scale` nanoseconds.
+fn scaled_times(text: Str, scale: Int) -> List<(Int, Int)> {
+  described = description.parse(text)
+  load = Workload(described, placement.place(described))
+  run = simulate(load, _ => {})
+  var times: List<Int> = [run.tickless_time, run.ledger.longest_interruption]
+  for id in 0..load.jobs.size {
+    times.extend([run.ledger.lost_to[id], run.queue.backlog[id]])
+  }
+
+  for holder in run.holders.all { times.push(holder.held_time(load.duration)) }
+  times.map(time => (time / scale, time % scale))
+}
+
+// The model can only follow a few hundred nanoseconds, and the proofs don't rule out an overflow.
+test "a run of years is the same as a run of nanoseconds, scaled up" {
+  text = sample_description(u64(each(0..500)))
+  expect scaled_times(text.replace("ns", "000000s"), 10.pow(15)) == scaled_times(text, 1)
+}
