@@ -39,12 +39,6 @@ pub fn Alarms.first(self) -> Alarm? {
     if each is some(alarm) { result is some(first) and not rings_before(alarm, first) }
   }
 
-  proof heap_root_is_minimum(@heap.items(), rings_before)
-  prove if @heap.peek() is some(first) { @heap.items().count_of(first) > 0 }
-  prove every each in @pending {
-    if each is some(alarm) { @heap.items().count_of(alarm) > 0 }
-  }
-
   @heap.peek()
 }
 

@@ -123,13 +123,7 @@ fn loads(machine: Machine, cores: [Core]) -> List<i128> {
     }
 
     demand = request.work.demand(machine.duration)
-    spec earlier = load
     for core in 0..machine.core_count {
-      invariant every other, each in load {
-        each
-          == earlier[other] + if other < core and request.targets.has(other) { demand } else { 0 }
-      }
-
       if request.targets.has(core) { load[core] += demand }
     }
   }
@@ -195,13 +189,6 @@ pub fn load_changes(machine: Machine, cores: [Core]) -> List<LoadChange> {
   var changes = List<LoadChange>()
   for core in 0..machine.core_count {
     invariant changes.size == core - Int(core > machine.quiet_core)
-    invariant every i, change in changes {
-      change.core == i + Int(i >= machine.quiet_core)
-        and change.before == before[change.core]
-        and change.after == after[change.core]
-        and change.added == change.after - change.before
-    }
-
     invariant changes.sum(change => change.added) == moved_below(machine, cores, core, count)
 
     proof gain_is_what_moved(machine, cores, core, count)

@@ -81,10 +81,6 @@ pub proof fn keep(machine: Machine, cores: [Core], load: Workload, run: Run) {
   } by {
     item_has_source(machine, cores, load, source.item())
   }
-
-  prove every id in 0..load.postponed_count {
-    any source in load.sources { source.has_job(id) }
-  }
 }
 
 proof fn chore_is_listed(machine: Machine, cores: [Core], i: Int, count: Int) {

@@ -74,8 +74,6 @@ pub fn RunQueue.running(self) -> JobId? {
     every request in 0..@postponed_count { @backlog[request] == 0 }
   }
 
-  proof heap_root_is_minimum(@postponed.items(), runs_before)
-  proof heap_root_is_minimum(@urgent.items(), runs_before)
   urgent = try @urgent.peek()
   @postponed.peek() else urgent
 }

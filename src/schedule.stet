@@ -77,10 +77,5 @@ pub proof fn skip_gap(schedule: Schedule, start: Int, end: Int) {
   claim schedule.next_from(end) == schedule.next_from(start)
   claim schedule.times_before(end) == schedule.times_before(start)
 
-  if schedule.next_from(end) is some(next) { next_is_earliest(schedule, start, next) }
-  if schedule.next_from(start) is some(next) { next_is_earliest(schedule, end, next) }
-  if start < end {
-    skip_gap(schedule, start, end - 1)
-    if schedule.is_due(end - 1) { next_is_earliest(schedule, start, end - 1) }
-  }
+  if start < end { skip_gap(schedule, start, end - 1) }
 }

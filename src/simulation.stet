@@ -30,6 +30,7 @@ pub fn simulate<E>(load: Workload, on_loss: fn(Loss) fails E) -> Run {
 
   var run = first_instant(load)
   while run.ledger.now < load.duration {
+    // Between steps, each event before the clock has been handled, and none at or after it.
     invariant run.ledger.now <= load.duration and run.is_at(load, run.ledger.now)
 
     if run.step(load) is some(loss) { on_loss(loss) }
@@ -70,10 +71,6 @@ fn alarm_for(load: Workload, source: Size, due: Int) -> Alarm? {
 
   needs_tick = load.sources[source].action is :fire_on_tick(_, _)
   time = if needs_tick { due.round_up(load.tick_period) } else { due }
-  proof if time >= load.duration {
-    cutoff_grows(load, load.sources[source], load.duration, time)
-  }
-
   if time < load.duration { Alarm { time, source, due } } else { none }
 }
 
@@ -127,7 +124,6 @@ inline fn Run.ring_before_tick(edit self, load: Workload) {
   proof @due_requests_ring(load, now)
   was_in_kernel = @queue.is_in_kernel()
   while @ringing() is some(alarm) and alarm.source < load.tick_source {
-    invariant @fits(load) and @has_alarms_from(now) and @has_same_ticks(old self, load)
     invariant @are_firing(load, 0, load.tick_source, now)
     invariant every index in 0..load.tick_source {
       if @alarms.pending[index]?.time == now {
@@ -136,8 +132,6 @@ inline fn Run.ring_before_tick(edit self, load: Workload) {
         @has_received(old self, load, load.sources[index], was_in_kernel)
       }
     }
-
-    invariant @leaves_alone(old self, load, load.tick_source, load.sources.size)
 
     @ring(load, alarm, was_in_kernel)
     proof alarm_is_ahead(load, load.sources[alarm.source], @progress(load, alarm.source), now + 1)
@@ -246,13 +240,10 @@ inline fn Run.fire_timers(edit self, load: Workload) {
 
   proof @all_are_firing(load, first_timer, load.sources.size, now)
   while @ringing() is some(alarm) {
-    invariant @fits(load) and @keeps_tick() and @has_same_ticks(old self, load)
     invariant @leaves_alone(old self, load, 0, first_timer)
-
     invariant @are_firing(load, first_timer, load.sources.size, now)
 
     spec source = load.sources[alarm.source]
-    prove is_firing(load, source, @progress(load, alarm.source), now)
     @fire_timer(load, alarm)
     proof settle(load, source, @progress(load, alarm.source), alarm.due + 1, now)
   }

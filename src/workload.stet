@@ -144,8 +144,6 @@ fn chores_by_priority(machine: Machine, cores: [Core]) -> List<Chore> {
 
   var chores = List<Chore>()
   for i, chore in machine.chores {
-    invariant chores == quiet_chores(machine, cores, i)
-
     if cores[i] == machine.quiet_core { chores.push(chore) }
   }
 

@@ -145,19 +145,10 @@ spec fn is_firing(load: Workload, source: Source, progress: Progress, now: Int) 
   }
 }
 
-proof fn cutoff_grows(load: Workload, source: Source, early: Int, late: Int) {
-  require 0 <= early <= late
-  claim cutoff(load, source, early) <= cutoff(load, source, late)
-}
-
 // No alarm is set for a time that its source has passed.
 proof fn alarm_is_ahead(load: Workload, source: Source, progress: Progress, time: Int) {
   require time >= 0, is_at(load, source, progress, cutoff(load, source, time))
   claim if progress.alarm is some(alarm) { time <= alarm.time < load.duration }
-
-  if progress.alarm is some(alarm) and alarm.time < time {
-    cutoff_grows(load, source, alarm.time + 1, time)
-  }
 }
 
 // Nothing happens to a source until its alarm rings.
@@ -167,15 +158,12 @@ proof fn wait_until(load: Workload, source: Source, progress: Progress, start: I
   require if progress.alarm is some(alarm) { time <= alarm.time }
   claim is_at(load, source, progress, cutoff(load, source, time))
 
-  cutoff_grows(load, source, time, progress.alarm?.time else load.duration)
   source.skip_gap(start, cutoff(load, source, time))
 }
 
 proof fn wait_until_due(load: Workload, source: Source, progress: Progress, start: Int) {
   require is_at(load, source, progress, start)
   claim if progress.alarm is some(alarm) { is_at(load, source, progress, alarm.due) }
-
-  if progress.alarm is some(alarm) { source.skip_gap(start, alarm.due) }
 }
 
 proof fn settle(load: Workload, source: Source, progress: Progress, start: Int, now: Int) {
@@ -183,10 +171,6 @@ proof fn settle(load: Workload, source: Source, progress: Progress, start: Int, 
     cutoff(load, source, now) <= start <= cutoff(load, source, now + 1)
   require is_at(load, source, progress, start)
   claim is_firing(load, source, progress, now)
-
-  if progress.alarm is some(alarm) and alarm.time < now {
-    cutoff_grows(load, source, alarm.time + 1, now)
-  }
 
   wait_until_due(load, source, progress, start)
   if progress.alarm?.time != now { wait_until(load, source, progress, start, now + 1) }
@@ -222,12 +206,9 @@ proof fn Run.wait_for_alarm(self, load: Workload, start: Int, end: Int) {
     index == load.tick_source or @has_reached(load, index, end)
   } by {
     if index != load.tick_source {
-      cutoff_grows(load, source, start, end)
       wait_until(load, source, @progress(load, index), cutoff(load, source, start), end)
     }
   }
-
-  if @has_tick_alarm { load.sources[load.tick_source].skip_gap(start, end) }
 }
 
 // The tick comes due at each multiple of its period.
@@ -306,20 +287,14 @@ proof fn Run.skipped_beat_is_unneeded(self, load: Workload, start: Int, time: In
   claim needed_mask(load, @ledger.lost_to, time) == 0
 
   next_is_earliest(load.sources[load.tick_source].schedule, start, time)
-  prove not @has_tick_alarm
   @wait_for_alarm(load, start, time)
   @wait_for_alarm(load, start, time + 1)
   @mask_is_need(load, time)
-  prove @holders.can_stop_tick()
 }
 
 proof fn Run.all_is_accounted(self, load: Workload) {
   require @is_at(load, @ledger.now)
   claim every source in load.sources { @accounts_for(load, source) }
-
-  prove every index, source in load.sources { @accounts_for(load, source) } by {
-    prove index == load.tick_source or @has_reached(load, index, @ledger.now)
-  }
 }
 
 proof fn Run.skipped_beats_are_unneeded(self, load: Workload, end: Int) {
@@ -342,7 +317,6 @@ proof fn Run.all_are_firing(self, load: Workload, first: Int, end: Int, now: Int
     is_firing(load, load.sources[index], @progress(load, index), now)
   } by {
     source = load.sources[index]
-    cutoff_grows(load, source, now, now + 1)
     settle(load, source, @progress(load, index), cutoff(load, source, now), now)
   }
 }
@@ -354,7 +328,6 @@ proof fn Run.due_requests_ring(self, load: Workload, now: Int) {
       @alarms.pending[index]?.time == now
     }
   } by {
-    prove @has_reached(load, index, now)
     next_is_earliest(load.sources[index].schedule, now, now)
   }
 }
