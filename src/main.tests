@@ -94,6 +94,14 @@ test "a loop that never gets its core" with scenarios {
   })
 }
 
+test "a timer that expires after the last tick neither runs nor waits" with scenarios {
+  items = "timer late on 2 at 9.5ms cost 1us pinned needs-tick"
+  with_tool(() => {
+    expect not section("Disturbances", items).contains("late")
+    expect section("Still waiting", items) == "Still waiting at the end\n  none"
+  })
+}
+
 test "the timeline names the causes of each interruption, in order" with scenarios {
   items = """
     request patch to 2 at 1ms cost 9us can-wait
