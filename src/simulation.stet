@@ -44,6 +44,7 @@ pub fn simulate<E>(load: Workload, on_loss: fn(Loss) fails E) -> Run {
 fn first_instant(load: Workload) -> Run {
   proved require load.is_complete()
   claim result.ledger.now == 0 and result.is_at(load, 0)
+  claim every job in 0..load.jobs.size { result.work(job) == 0 }
 
   var alarms = Alarms(load.sources.size)
   for index, source in load.sources {
