@@ -71,17 +71,36 @@ Fields come in any order, and `#` starts a comment. See [examples/mirror.txt](ex
 
 ## What's proved, and what's tested
 
-These are proved, for every input:
+The proofs start from the machine as it was read, and end at the numbers that the report is given.
+They hold for every machine, in any run that finishes.
 
-- Placement never moves pinned work. It only moves work off the quiet core, to a core that the work
-  is allowed on, and leaves only what has nowhere to go.
-- The mask says that the tick can stop exactly when nothing is holding it. That workers and timers
-  hold it at the right times, and that the simulated tick obeys the mask, is only tested.
-- The run queue never picks other kernel code while a postponed request is unfinished, and
-  postponing a request doesn't enter the kernel. Which requests are postponed is only tested.
-- The listed disturbances and the loop's own time add up to exactly the time simulated, which is the
-  whole run. That each loss is charged to the right cause is only tested.
+- **Placement.** Pinned work never moves. Other work only moves off the quiet core, to a core that
+  it's allowed on, and only what has nowhere to go is left. The order in which work moves, and so
+  which core it gets, is only tested.
+- **The tick.** At each multiple of its period, one tick is queued if a worker has unfinished work,
+  a `needs-tick` timer has yet to fire or a `hold` is in force. It's charged to just those reasons,
+  and there are no other ticks. How long the tick was stopped, and how long each thing held it, are
+  only tested.
+- **Requests.** Only a `can-wait` request is postponed, and it is exactly when the quiet core is
+  outside the kernel. None is dropped: each one that's sent is either lost time or still waiting at
+  the end. The exception is `merges`, where a repeat can join a whole run that's still to come. No
+  other kernel code runs, not even the loop's calls, until every request that's been sent is done.
+- **Lost time.** The listed disturbances and the loop's own time add up to exactly the run. For each
+  irq, timer and worker that's on the quiet core, the time charged to it plus what's still waiting
+  is exactly the cost of each time that it came due, or for a `needs-tick` timer, each time up to
+  the run's last tick. Nothing is simulated that wasn't described, and the loop's calls are never
+  charged. The loop gets no time while any work is waiting, apart from postponed requests and its
+  own calls. The order within a kind of work, the time that calls take, the number and length of
+  the interruptions, and the timeline are only tested.
+- **Added load.** Each other core gains exactly the cost of the work that was moved to it, and those
+  gains add up to the work that left the quiet core. Its load afterward is its ticks, its irqs,
+  timers and workers, and the requests that are sent to it.
 
-The simulation is tested against a separate model that steps one nanosecond at a time, on 2,000
-random machines. Reading the description, the choice among allowed cores, the load figures and the
-printed text are only tested. Ranges and overflow are checked at run time where they aren't proved.
+The claims' words are defined in [src/promises.stet](src/promises.stet),
+[src/simulation_rules.stet](src/simulation_rules.stet) and [src/placement.stet](src/placement.stet).
+
+Reading the description and printing the plan are only tested. Random machines are written down and
+read back, and placement is compared with a plain version of its rule. The simulation is compared
+with a separate model that steps one nanosecond at a time, on 2,000 random machines, and so are its
+printed rows on 500 of them. That a run finishes is only tested too, on runs of up to 10^9 s. Ranges
+and overflow are checked at run time where they aren't proved.
