@@ -170,8 +170,14 @@ fn with_requests(machine: Machine, requests: [Request]) -> Workload {
   claim result.items() == requests.map(request => Item.request(request.work, request.urgency))
   claim result.offer_count == result.postponed_count and result.can_add(:request)
 
-  jobs = requests.filter(can_wait).map(request => job_for(request.work, :postponed))
-  spec postponed = jobs
+  jobs: List<Job> = requests.filter_map(request => if can_wait(request) {
+    job_for(request.work, :postponed)
+  } else {
+    none
+  })
+
+  spec postponed = requests.filter(can_wait).map(request => job_for(request.work, :postponed))
+  prove jobs == postponed
   var load = Workload {
     duration: machine.duration,
     tick_period: machine.tick_period,
@@ -185,7 +191,6 @@ fn with_requests(machine: Machine, requests: [Request]) -> Workload {
     invariant load.postponed_count == postponed.size and postponed.is_prefix_of(load.jobs)
 
     prove requests[..done + 1].filter(can_wait).is_prefix_of(requests.filter(can_wait))
-    prove if can_wait(request) { requests.filter(can_wait)[load.offer_count] == request }
     load.add_request(request)
   }
 
