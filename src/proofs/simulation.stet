@@ -287,7 +287,6 @@ proof fn Run.skipped_beat_is_unneeded(self, load: Workload, start: Int, time: In
   claim needed_mask(load, @ledger.lost_to, time) == 0
 
   next_is_earliest(load.sources[load.tick_source].schedule, start, time)
-  @wait_for_alarm(load, start, time)
   @wait_for_alarm(load, start, time + 1)
   @mask_is_need(load, time)
 }
