@@ -94,11 +94,21 @@ test "a loop that never gets its core" with scenarios {
   })
 }
 
-test "a timer that expires after the last tick neither runs nor waits" with scenarios {
-  items = "timer late on 2 at 9.5ms cost 1us pinned needs-tick"
+test "a timer that expires after the last tick hasn't run, and is still waiting" with scenarios {
+  // The last tick is at 9 ms. It fires `poll` for the fifth time, which leaves three more.
+  items = """
+    timer late on 2 at 9.5ms cost 1us pinned needs-tick
+    timer poll on 2 at 8ms every 250us cost 10us pinned needs-tick
+    timer next-run on 2 at 10ms cost 1us pinned needs-tick
+    """
   with_tool(() => {
     expect not section("Disturbances", items).contains("late")
-    expect section("Still waiting", items) == "Still waiting at the end\n  none"
+    expect section("Still waiting", items) == """
+      Still waiting at the end
+        name  kind   left (us)
+        late  timer      1.000
+        poll  timer     30.000
+      """
   })
 }
 
