@@ -36,6 +36,12 @@ fn print_plan(machine: Machine, has_timeline: Bool, write: fn([u8]) fails io.Err
       and promises.are_kept(machine, cores, load, run)
   }
 
+  claim before report.backlog_section(load, run) {
+    last placement.place(machine) returned cores
+      and load.is_for(machine, cores)
+      and promises.are_kept(machine, cores, load, run)
+  }
+
   cores = placement.place(machine)
   write(report.placement_section(machine, cores))
 

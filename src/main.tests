@@ -225,7 +225,7 @@ test "each printed cause, reason and piece of waiting work agrees with the model
   expect plan.contains("The tick was stopped for {micros(expected.tickless_time)} us,")
 
   var left = Map<Text, Int>()
-  for task in expected.ready + expected.postponed {
+  for task in expected.ready + expected.postponed + expected.expired {
     left.get_or_insert("{task.name} {task.kind}", 0) += task.left
   }
 

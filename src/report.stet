@@ -80,9 +80,11 @@ pub fn tick_section(load: Workload, run: Run) -> Text {
 
 // Lists the work that was postponed or unfinished when the run ended.
 pub fn backlog_section(load: Workload, run: Run) -> Text {
+  proved require load.is_complete() and run.is_finished(load)
+
   var rows = List<List<Text>>()
-  for id, job in load.jobs {
-    left = run.queue.backlog[id]
+  for id, left in run.work_left(load) {
+    job = load.jobs[id]
     if left > 0 { rows.push([job.name, job.kind.label, micros_text(left)]) }
   }
 

@@ -6,7 +6,7 @@ import ./events { Offer, Source }
 import ./holders { Holders }
 import ./ledger { Ledger }
 import ./nanos { Span, Time }
-import ./run_queue { JobId, RunQueue }
+import ./run_queue { Backlog, JobId, RunQueue }
 import ./schedule { next_is_earliest }
 import ./tick { Reason }
 import ./workload { Workload }
@@ -38,6 +38,14 @@ pub fn simulate<E>(load: Workload, on_loss: fn(Loss) fails E) -> Run {
 
   proof run.all_is_accounted(load)
   run
+}
+
+// Returns the work that each job had waiting when the run ended.
+pub fn Run.work_left(self, load: Workload) -> List<Backlog> {
+  proved require load.is_complete() and @is_finished(load)
+  claim @is_all_that_is_left(load, result)
+
+  @queue.backlog
 }
 
 // Returns a run that has every source's first alarm set.

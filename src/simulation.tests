@@ -114,10 +114,11 @@ fn check_against_model(text: Str) {
     expect holder.held_time(described.duration) == (expected.held_time.get(holder.name) else 0)
   }
 
+  left = run.work_left(load)
   for id, job in load.jobs {
     expect run.ledger.lost_to[id] == timeline.count(cause => cause == "{job.kind.label} {job.name}")
-    expect run.queue.backlog[id]
-      == (expected.ready + expected.postponed)
+    expect left[id]
+      == (expected.ready + expected.postponed + expected.expired)
         .filter(task => task.kind == job.kind.label and task.name == job.name)
         .sum(task => task.left)
   }
@@ -156,9 +157,7 @@ fn scaled_times(text: Str, scale: Int) -> List<(Int, Int)> {
   load = Workload(described, placement.place(described))
   run = simulate(load, _ => {})
   var times: List<Int> = [run.tickless_time, run.ledger.longest_interruption]
-  for id in 0..load.jobs.size {
-    times.extend([run.ledger.lost_to[id], run.queue.backlog[id]])
-  }
+  for id, left in run.work_left(load) { times.extend([run.ledger.lost_to[id], left]) }
 
   for holder in run.holders.all { times.push(holder.held_time(load.duration)) }
   times.map(time => (time / scale, time % scale))

@@ -2,7 +2,26 @@
 part of simulation
 
 pub spec fn Run.is_finished(self, load: Workload) -> Bool {
-  @ledger.now == load.duration and every source in load.sources { @accounts_for(load, source) }
+  @ledger.now == load.duration
+    and @queue.backlog.size == load.jobs.size
+    and every source in load.sources { @accounts_for(load, source) }
+}
+
+// Whether `left` has all of each chore's work that came due and wasn't run, whatever it's waiting
+// for, and just the queued work of any other job.
+pub spec fn Run.is_all_that_is_left(self, load: Workload, left: [Int]) -> Bool {
+  left.size == load.jobs.size and every source in load.sources {
+    every id in 0..left.size {
+      if source.has_job(id) {
+        left[id]
+          == if source.item() is :chore(work, _) {
+            work.cost_before(load.duration) - time_of(@ledger.lost_to, id)
+          } else {
+            time_of(@queue.backlog, id)
+          }
+      }
+    }
+  }
 }
 
 // Whether all of the source's work that has come due is either lost time or still waiting.
