@@ -25,7 +25,7 @@
 - Work that comes due again before it's done queues up. None is skipped, apart from merged requests.
 - Postponed requests that don't merge pile up and run together, which can make the longest
   interruption longer. Those that are left at the end are listed as waiting, and aren't lost time.
-- A `needs-tick` timer that expires after the run's last tick never fires, and isn't listed as waiting.
+- A `needs-tick` timer that expires after the run's last tick never fires, and is listed as waiting.
 - A request that can wait counts as postponed if it arrives at the very instant of a kernel entry.
 - An interruption lasts until the loop gets the core back, so one can have several causes.
 - Ties in placement go to the work that was described first, and to the lowest core.

@@ -87,11 +87,11 @@ They hold for every machine, in any run that finishes.
   other kernel code runs, not even the loop's calls, until every request that's been sent is done.
 - **Lost time.** The listed disturbances and the loop's own time add up to exactly the run. For each
   irq, timer and worker that's on the quiet core, the time charged to it plus what's still waiting
-  is exactly the cost of each time that it came due, or for a `needs-tick` timer, each time up to
-  the run's last tick. Nothing is simulated that wasn't described, and the loop's calls are never
-  charged. The loop gets no time while any work is waiting, apart from postponed requests and its
-  own calls. The order within a kind of work, the time that calls take, the number and length of
-  the interruptions, and the timeline are only tested.
+  is exactly the cost of each time that it came due. Nothing is simulated that wasn't described,
+  and the loop's calls are never charged. The loop gets no time while any work is waiting, apart
+  from postponed requests, timers that wait for a tick, and its own calls. The order within a kind
+  of work, the time that calls take, the number and length of the interruptions, and the timeline
+  are only tested.
 - **Added load.** Each other core gains exactly the cost of the work that was moved to it, and those
   gains add up to the work that left the quiet core. Its load afterward is its ticks, its irqs,
   timers and workers, and the requests that are sent to it.

@@ -12,7 +12,7 @@ pub spec fn are_kept(machine: Machine, cores: [Core], load: Workload, run: Run) 
     and postpones_only_with_leave(machine, load)
 }
 
-// All that a chore on the quiet core had due is either charged to its name or still waiting.
+// All that a chore on the quiet core had due is either charged to its name or queued.
 spec fn has_every_chore(machine: Machine, cores: [Core], load: Workload, run: Run) -> Bool {
   every i, chore in machine.chores {
     if cores.get(i) == machine.quiet_core { has_chore(machine, load, run, chore) }
@@ -20,7 +20,7 @@ spec fn has_every_chore(machine: Machine, cores: [Core], load: Workload, run: Ru
 }
 
 spec fn has_chore(machine: Machine, load: Workload, run: Run, chore: Chore) -> Bool {
-  // A timer that expires after the run's last tick never fires.
+  // A timer that expires after the run's last tick never fires. `Run.work_left` accounts for it.
   end = if chore.kind == :tick_timer {
     after_last_beat(machine.tick_period, machine.duration)
   } else {

@@ -40,12 +40,32 @@ pub fn simulate<E>(load: Workload, on_loss: fn(Loss) fails E) -> Run {
   run
 }
 
-// Returns the work that each job had waiting when the run ended.
+// Returns the work that each job had waiting when the run ended. A timer that expired after the
+// last tick was never queued, but it's waiting too.
 pub fn Run.work_left(self, load: Workload) -> List<Backlog> {
   proved require load.is_complete() and @is_finished(load)
   claim @is_all_that_is_left(load, result)
 
-  @queue.backlog
+  last_tick = (load.duration - 1) / load.tick_period * load.tick_period
+  prove last_tick + 1 == after_last_beat(load.tick_period, load.duration)
+  var left = @queue.backlog
+  for done, source in load.sources {
+    invariant left.size == load.jobs.size
+    invariant every i, each in load.sources {
+      every id in 0..left.size {
+        if each.has_job(id) {
+          left[id] == if i < done { @not_run(load, each, id) } else { @queue.backlog[id] }
+        }
+      }
+    }
+
+    :fire_on_tick(job, _) = source.action else continue
+    expired = source.schedule.count_before(load.duration)
+    fired = source.schedule.count_before(last_tick + 1)
+    left[job] += (expired - fired) * load.jobs[job].cost
+  }
+
+  left
 }
 
 // Returns a run that has every source's first alarm set.

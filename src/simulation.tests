@@ -96,6 +96,19 @@ test "a request isn't postponed while the core is in the kernel" {
     == ["52+2 tlb"]
 }
 
+test "a timer can expire for the whole of the longest run, and be left waiting" {
+  (when, left) = each(
+    ("every 1ns cost 1ns", 10.pow(18) - 1),
+    ("every 999999999s cost 999999999s", 2 * 999_999_999 * 10.pow(9)),
+  )
+  described = description.parse("""
+    machine cores 2 quiet 1 run 1000000000s tick 1000000000s tick-cost 1ns
+    timer late on 1 at 1ns {when} pinned needs-tick
+    """)
+  load = Workload(described, placement.place(described))
+  expect simulate(load, _ => {}).work_left(load).filter(time => time > 0) == [left]
+}
+
 fn check_against_model(text: Str) {
   described = description.parse(text)
   cores = placement.place(described)

@@ -7,24 +7,23 @@ pub spec fn Run.is_finished(self, load: Workload) -> Bool {
     and every source in load.sources { @accounts_for(load, source) }
 }
 
-// Whether `left` has all of each chore's work that came due and wasn't run, whatever it's waiting
-// for, and just the queued work of any other job.
 pub spec fn Run.is_all_that_is_left(self, load: Workload, left: [Int]) -> Bool {
   left.size == load.jobs.size and every source in load.sources {
     every id in 0..left.size {
-      if source.has_job(id) {
-        left[id]
-          == if source.item() is :chore(work, _) {
-            work.cost_before(load.duration) - time_of(@ledger.lost_to, id)
-          } else {
-            time_of(@queue.backlog, id)
-          }
-      }
+      if source.has_job(id) { left[id] == @not_run(load, source, id) }
     }
   }
 }
 
-// Whether all of the source's work that has come due is either lost time or still waiting.
+// For a chore, this is all that came due and wasn't run, whatever it's waiting for. For any other
+// job of the source, it's what's queued.
+spec fn Run.not_run(self, load: Workload, source: Source, job: JobId) -> Int {
+  :chore(work, _) = source.item() else return time_of(@queue.backlog, job)
+  work.cost_before(load.duration) - time_of(@ledger.lost_to, job)
+}
+
+// Whether all of the source's work that has come due is either lost time or queued. A timer that
+// needs the tick is only queued by one.
 pub spec fn Run.accounts_for(self, load: Workload, source: Source) -> Bool {
   given = @lost_to(source) + @waiting_for(source)
   match source.item() {
