@@ -85,6 +85,11 @@ test "only a comment may have bytes that aren't UTF-8" {
   expect mistake_in(concat([header, "irq caf", [u8(0xe9)]])) == "2: the line isn't UTF-8"
 }
 
+test "a comment that ends with a lone CR doesn't hide the next line" {
+  expect mistake_in(header + "# The camera\rirq camera on 3 every 2ms cost 5us pinned\n")
+    == "2: a line has to end with LF or CR LF, and this one has another kind of break"
+}
+
 test "damaged input is read or refused, and never panics" (position: u16, new_byte: u8?) {
   var input = concat([header, every_kind])
   index = Int(position) % input.size
