@@ -1,6 +1,7 @@
 import bitset { BitSet }
 import random
 import ./nanos { Span }
+import ./samples { sample_description }
 
 const header = "machine cores 4 quiet 3 run 1s tick 1ms tick-cost 4us\n"
 
@@ -88,6 +89,23 @@ test "only a comment may have bytes that aren't UTF-8" {
 test "a comment that ends with a lone CR doesn't hide the next line" {
   expect mistake_in(header + "# The camera\rirq camera on 3 every 2ms cost 5us pinned\n")
     == "2: a line has to end with LF or CR LF, and this one has another kind of break"
+}
+
+// The endings are all that Unicode says must break a line.
+test "however its lines end, a description is read whole or refused" {
+  ending = each("\n", "\r\n", "\r", "\u{b}", "\u{c}", "\u{85}", "\u{2028}", "\u{2029}")
+  seed = u64(each(0..100))
+  plain = sample_description(seed)
+  var rng = random.new(seed), text = ""
+  for line in plain.lines() {
+    text.add(line)
+    if rng.chance(0.5) { text.add(" # a comment") }
+    text.add(if rng.chance(0.5) { ending } else { "\n" })
+  }
+
+  if ending.ends_with("\n") or mistake_in(text) == "no mistake" {
+    expect parse(text) == parse(plain)
+  }
 }
 
 test "damaged input is read or refused, and never panics" (position: u16, new_byte: u8?) {
