@@ -19,6 +19,7 @@
 
 ## Other rules
 - A machine has from 2 to 8,192 cores: one to do the housekeeping, up to the most that Linux allows.
+- Lines end with LF or CR LF. Any other break within a line is refused, even in a comment.
 - A time is a whole number of nanoseconds, up to 1,000,000,000 s. A finer one is refused, not rounded.
 - A cost can't be zero, or longer than its period, since no core could keep up with that.
 - Nothing comes due at `until` itself, or at the instant that the run ends.

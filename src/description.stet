@@ -8,6 +8,9 @@ pub data Mistake { line_number: Int, message: Text }
 
 const byte_order_mark: [u8; 3] = [0xef, 0xbb, 0xbf]
 
+// An editor may start a new line at any of these, but a comment would run on past it.
+const other_line_breaks: List<Text> = ["\r", "\u{b}", "\u{c}", "\u{85}", "\u{2028}", "\u{2029}"]
+
 pub fn parse(input: [u8]) -> Machine {
   var parser = Parser {}, line_number = 0
   for line in (input.strip_prefix(byte_order_mark) else input).split('\n') {
@@ -24,6 +27,10 @@ type Parser { machine: Machine? = none, names: Set<Text> = Set() }
 type Keyword = irq | timer | worker | request | call | hold
 
 fn Parser.add_line(edit self, line: [u8]) {
+  if other_line_breaks.any(each => line.trim().contains(each)) {
+    fail problem("a line has to end with LF or CR LF, and this one has another kind of break")
+  }
+
   (before_comment, _) = line.cut('#')
   text = before_comment.utf8() else fail problem("the line isn't UTF-8")
   words = text.words().list()
