@@ -78,20 +78,20 @@ They hold for every machine, in any run that finishes.
   it's allowed on, and only what has nowhere to go is left. The order in which work moves, and so
   which core it gets, is only tested.
 - **The tick.** At each multiple of its period, one tick is queued if a worker has unfinished work,
-  a `needs-tick` timer has yet to fire or a `hold` is in force. It's charged to just those reasons,
-  and there are no other ticks. How long the tick was stopped, and how long each thing held it, are
-  only tested.
+  a `needs-tick` timer has yet to fire or a `hold` is in force. There are no other ticks, and each
+  mix of reasons is counted apart. The name that a mix is listed under, how long the tick was
+  stopped, and how long each thing held it are only tested.
 - **Requests.** Only a `can-wait` request is postponed, and it is exactly when the quiet core is
   outside the kernel. None is dropped: each one that's sent is either lost time or still waiting at
   the end. The exception is `merges`, where a repeat can join a whole run that's still to come. No
   other kernel code runs, not even the loop's calls, until every request that's been sent is done.
+  That a call enters the kernel at all, and when and for how long, is only tested.
 - **Lost time.** The listed disturbances and the loop's own time add up to exactly the run. For each
   irq, timer and worker that's on the quiet core, the time charged to it plus what's still waiting
   is exactly the cost of each time that it came due. Nothing is simulated that wasn't described,
   and the loop's calls are never charged. The loop gets no time while any work is waiting, apart
   from postponed requests, timers that wait for a tick, and its own calls. The order within a kind
-  of work, the time that calls take, the number and length of the interruptions, and the timeline
-  are only tested.
+  of work, the number and length of the interruptions, and the timeline are only tested.
 - **Added load.** Each other core gains exactly the cost of the work that was moved to it, and those
   gains add up to the work that left the quiet core. Its load afterward is its ticks, its irqs,
   timers and workers, and the requests that are sent to it.
