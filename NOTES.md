@@ -3,6 +3,13 @@
 ## Open questions
 - **Should work move to a core that has no room for it?** The spec says to relocate what can be
   relocated, so it moves, and the report marks that core as overloaded.
+- **Should placement look for a plan that overloads no core?** It places the heaviest work first and
+  never goes back. So 60% of work that may go anywhere can take core 0, and 50% that may only go
+  there then overloads it, while core 1 is idle. Placing work with fewer choices first would avoid
+  that case.
+- **Should a flag be refused as a name?** Any word can be a name. So `timer needs-tick on 3 …`,
+  whose name was forgotten, is planned as an ordinary timer called `needs-tick`, which doesn't hold
+  the tick.
 - **Which kernel code depends on a postponed request?** The spec doesn't say how a user would tell
   us, so all of it does, apart from other requests.
 - **Are the loop's own system calls lost time?** We say no, since the loop asked for them. The
