@@ -256,6 +256,20 @@ test "the printed timeline agrees with the model, row by row" {
   expect rows_of(plan_for(machine), "Interruptions").map(row => row.join(" ")) == rows
 }
 
+test "a line whose name was left out gets no plan" with scenarios {
+  (line, word) = each(
+    ("timer needs-tick on 3 every 10ms cost 3us pinned", "needs-tick"),
+    ("request merges can-wait to all every 10ms cost 3us", "merges"),
+    ("irq pinned on 3 every 10ms cost 3us moves-to all", "pinned"),
+    ("irq on 3 every 10ms cost 3us pinned", "on"),
+  )
+  input = "machine cores 4 quiet 3 run 100ms tick 1ms tick-cost 4us\n{line}\n"
+  stderr = "quiet-core: line 2: the name is missing, and the field '{word}' is in its place\n"
+  with_tool(() => {
+    expect run_command("", input: input) == CommandResult { exit_code: 1, stderr }
+  })
+}
+
 test "each exit code" with scenarios {
   with_tool(() => {
     expect run_command("bare") == CommandResult { stdout: run_command("", input: header).stdout }
