@@ -140,6 +140,14 @@ test "a machine reads back as it was written" {
   expect parse(text) == written
 }
 
+test "any line without its name is refused, whatever the order of its fields" {
+  var rng = random.new(u64(each(0..1000))), written = parse(header)
+  line = write_item(edit rng, edit written, name: "")
+  first_field = line.words().list()[1]
+  expect mistake_in(header + line)
+    == "2: the name is missing, and the field '{first_field}' is in its place"
+}
+
 // Adds a random item to the machine, and returns its line.
 fn write_item(edit rng: random.Rng, edit written: Machine, name: Str) -> Text {
   (work, when) = any_work(edit rng, name)
@@ -161,13 +169,13 @@ fn write_item(edit rng: random.Rng, edit written: Machine, name: Str) -> Text {
     2 | 3 => {
       urgency = Urgency.all[rng.below(3)]
       written.requests.push(Request { work, targets: cores, urgency })
-      flags = match urgency {
-        :at_once => ""
-        :can_wait => "can-wait"
-        :merges => "can-wait merges"
+      flags: List<Text> = match urgency {
+        :at_once => []
+        :can_wait => ["can-wait"]
+        :merges => ["can-wait", "merges"]
       }
 
-      line_of(edit rng, "request {name}", when + ["to {list}", flags])
+      line_of(edit rng, "request {name}", when + ["to {list}"] + flags)
     }
     else => {
       kind = ChoreKind.all[rng.below(4)]
