@@ -7,9 +7,6 @@
   never goes back. So 60% of work that may go anywhere can take core 0, and 50% that may only go
   there then overloads it, while core 1 is idle. Placing work with fewer choices first would avoid
   that case.
-- **Should a flag be refused as a name?** Any word can be a name. So `timer needs-tick on 3 …`,
-  whose name was forgotten, is planned as an ordinary timer called `needs-tick`, which doesn't hold
-  the tick.
 - **Which kernel code depends on a postponed request?** The spec doesn't say how a user would tell
   us, so all of it does, apart from other requests.
 - **Are the loop's own system calls lost time?** We say no, since the loop asked for them. The
@@ -23,10 +20,14 @@
    before the quiet core runs any other kernel code.
 5. The disturbances that are listed add up to exactly the time that my loop lost.
 6. The load that's added to the other cores is exactly the work that left the quiet core.
+7. If I leave out a line's name, the description is refused, whatever the kind of line and the order
+   of its fields.
 
 ## Other rules
 - A machine has from 2 to 8,192 cores: one to do the housekeeping, up to the most that Linux allows.
 - Lines end with LF or CR LF. Any other break within a line is refused, even in a comment.
+- A missing name is reported ahead of any mistake in that line's fields, with the word that stood
+  in its place.
 - A time is a whole number of nanoseconds, up to 1,000,000,000 s. A finer one is refused, not rounded.
 - A cost can't be zero, or longer than its period, since no core could keep up with that.
 - Nothing comes due at `until` itself, or at the instant that the run ends.

@@ -26,6 +26,10 @@ type Parser { machine: Machine? = none, names: Set<Text> = Set() }
 // The words that can begin a line, after the first.
 type Keyword = irq | timer | worker | request | call | hold
 
+// Every field that can follow a name. One of them takes the name's place if it's left out.
+const item_fields: List<Text> =
+  ["on", "to", "for", "every", "at", "until", "cost", "moves-to"] + fields.flags
+
 fn Parser.add_line(edit self, line: [u8]) {
   if other_line_breaks.any(each => line.trim().contains(each)) {
     fail problem("a line has to end with LF or CR LF, and this one has another kind of break")
@@ -45,6 +49,10 @@ fn Parser.add_line(edit self, line: [u8]) {
     else fail problem("expected machine, irq, timer, worker, request, call or hold, not '{first}'")
   edit machine = @machine else fail problem("the 'machine' line has to come first")
   name = words.get(1) else fail problem("the name is missing")
+  if item_fields.any(field => field == name) {
+    fail problem("the name is missing, and the field '{name}' is in its place")
+  }
+
   if name.chars.any(c => c.is_unsafe_to_print()) { fail problem("the name can't be printed") }
   if @names.has(name) { fail problem("the name '{name}' is already used") }
   @names.add(name)

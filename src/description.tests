@@ -81,6 +81,20 @@ test "mistakes about an item" {
   expect mistake_in("{header}hold taken for task\n{line}") == "3: {message}"
 }
 
+test "no field can be a name on any kind of line, and that's said before any other mistake" {
+  keyword = each(Keyword.all).name
+  words = "on to for every at until cost moves-to pinned needs-tick can-wait merges".words().list()
+  word = each(words)
+  rest = each("", "for task", "at 0s cost 1us", "on 9 on 9 nonsense")
+  expect mistake_in("{header}{keyword} {word} {rest}")
+    == "2: the name is missing, and the field '{word}' is in its place"
+}
+
+test "any other word is a good name" {
+  name = each("pinned-camera", "Merges", "tick", "clock", "total", "cores", "all", "irq", "o")
+  expect parse("{header}hold {name} for clock").holds[0].name == name
+}
+
 test "only a comment may have bytes that aren't UTF-8" {
   expect mistake_in(concat([header, "# caf", [u8(0xe9)]])) == "no mistake"
   expect mistake_in(concat([header, "irq caf", [u8(0xe9)]])) == "2: the line isn't UTF-8"

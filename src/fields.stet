@@ -9,7 +9,7 @@ pub data Problem { message: Text }
 pub fn problem(take message: Text) -> Problem { Problem { message } }
 
 // These stand alone. Any other field is followed by its value.
-const flags: List<Text> = ["pinned", "needs-tick", "can-wait", "merges"]
+pub const flags: List<Text> = ["pinned", "needs-tick", "can-wait", "merges"]
 
 // Reading a field removes it, so that whatever is left at the end can be refused.
 pub type Fields { unread: Map<Text, Text> }

@@ -270,6 +270,30 @@ test "a line whose name was left out gets no plan" with scenarios {
   })
 }
 
+test "names that are only like fields are planned as usual" {
+  input = """
+    machine cores 4 quiet 3 run 100ms tick 1ms tick-cost 4us
+    irq pinned-camera on 3 every 20ms at 3ms cost 2us pinned
+    timer tick on 3 every 50ms cost 3us moves-to all
+    request Merges to all at 1ms cost 1us can-wait
+    hold clock for clock at 90ms until 92ms
+    """
+  plan = plan_for(description.parse(input))
+  expect table_of(plan, "Placement") == [
+    "Merges request postponed to the next kernel entry",
+    "pinned-camera irq stays: it's pinned",
+    "tick timer moved to core 0",
+  ]
+
+  expect table_of(plan, "Disturbances") == [
+    "Merges postponed request 1 1.000",
+    "pinned-camera irq 5 10.000",
+    "tick for clock tick 2 8.000",
+  ]
+
+  expect table_of(plan, "Reasons") == ["clock clock 2,000.000"]
+}
+
 test "each exit code" with scenarios {
   with_tool(() => {
     expect run_command("bare") == CommandResult { stdout: run_command("", input: header).stdout }
