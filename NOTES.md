@@ -1,16 +1,7 @@
 # Notes
 
 ## Open questions
-- **Should work move to a core that has no room for it?** The spec says to relocate what can be
-  relocated, so it moves, and the report marks that core as overloaded.
-- **Should placement look for a plan that overloads no core?** It places the heaviest work first and
-  never goes back. So 60% of work that may go anywhere can take core 0, and 50% that may only go
-  there then overloads it, while core 1 is idle. Placing work with fewer choices first would avoid
-  that case.
-- **Which kernel code depends on a postponed request?** The spec doesn't say how a user would tell
-  us, so all of it does, apart from other requests.
-- **Are the loop's own system calls lost time?** We say no, since the loop asked for them. The
-  postponed requests that such a call sets off are lost time.
+None.
 
 ## Rules that must always hold
 1. My pinned work is never moved, and other work only goes to a core that I allowed.
@@ -22,6 +13,8 @@
 6. The load that's added to the other cores is exactly the work that left the quiet core.
 7. If I leave out a line's name, the description is refused, whatever the kind of line and the order
    of its fields.
+8. No work chooses its core until all the work that has only one core to go to is counted in that
+   core's load.
 
 ## Other rules
 - A machine has from 2 to 8,192 cores: one to do the housekeeping, up to the most that Linux allows.
@@ -37,6 +30,13 @@
 - A `needs-tick` timer that expires after the run's last tick never fires, and is listed as waiting.
 - A request that can wait counts as postponed if it arrives at the very instant of a kernel entry.
 - An interruption lasts until the loop gets the core back, so one can have several causes.
+- All kernel code, other than requests, depends on every postponed request.
+- The loop's own calls aren't lost time. The postponed requests that they set off are.
+- Work has one core to go to if its `moves-to` has just one besides the quiet core, however often
+  that one is listed. Having two choices gives no lead over having three.
+- Work moves even to a core that has no room, and that core is marked overloaded.
+- The Placement rows are in the order of the description, with requests last, whichever work was
+  placed first.
 - Ties in placement go to the work that was described first, and to the lowest core.
 - The other cores aren't simulated. A core's load is the whole cost of all that comes due on it
   during the run, with a tick that never stops. Sending a request costs nothing.
