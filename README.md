@@ -60,8 +60,10 @@ Fields come in any order, and `#` starts a comment. See [examples/mirror.txt](ex
 
 ## How the plan is made
 
-- **Placement.** Work leaves the quiet core heaviest first, each for the least loaded core that it's
-  allowed on. Work on the other cores stays there.
+- **Placement.** Work that has only one core to go to leaves the quiet core first. The rest follows
+  heaviest first, each for the least loaded core that it's allowed on. Work on the other cores stays
+  there. It doesn't search for a better plan, so a core can still be overloaded where another plan
+  would avoid it. To steer that, narrow `moves-to`.
 - **The tick.** Each reason is a bit in one mask. A worker sets `task` from when it wakes until it's
   done. A `needs-tick` timer sets `timer` from the start of the run until it last fires. The tick
   runs at each multiple of its period at which the mask isn't empty.

@@ -53,6 +53,43 @@ test "the load shows what was added, and a core that can't keep up" with scenari
   })
 }
 
+test "work with one core to go to is placed first, and the rows keep their order" with scenarios {
+  items = """
+    worker reduce on 2 every 10ms cost 6ms moves-to 0-1
+    worker archive on 2 every 10ms cost 5ms moves-to 0
+    """
+  with_tool(() => {
+    expect section("Placement", items) == """
+      Placement
+        name     kind    decision
+        reduce   worker  moved to core 1
+        archive  worker  moved to core 0
+      """
+    expect section("Load", items) == """
+      Load on the other cores
+        core  added (us)   before     added     after
+           0   5,000.000  0.4000%  50.0000%  50.4000%
+           1   6,000.000  0.4000%  60.0000%  60.4000%
+      """
+  })
+}
+
+test "work with one core to go to moves even if that core has no room" with scenarios {
+  items = """
+    worker reduce on 2 every 10ms cost 7ms moves-to all
+    worker archive on 2 every 10ms cost 5ms moves-to 0
+    worker compress on 2 every 10ms cost 6ms moves-to 0,2
+    """
+  with_tool(() => {
+    expect section("Load", items) == """
+      Load on the other cores
+        core  added (us)   before      added      after
+           0  11,000.000  0.4000%  110.0000%  110.4000%  OVERLOADED
+           1   7,000.000  0.4000%   70.0000%   70.4000%
+      """
+  })
+}
+
 const mirror: [u8] = embed "../examples/mirror.txt"
 const mirror_plan: [u8] = embed "../test/golden/mirror.out"
 

@@ -4,8 +4,9 @@ part proofs/placement
 import ./machine { Chore, Core, Machine, Request }
 import ./schedule { Schedule }
 
-// Returns the core for each of the machine's chores. The heaviest chore leaves the quiet core
-// first, and each goes to the least loaded core that it's allowed on.
+// Returns the core for each of the machine's chores. Those that have only one core to go to leave
+// the quiet core first. The rest follow heaviest first, each to the least loaded core that it's
+// allowed on.
 pub fn place(machine: Machine) -> List<Core> {
   claim result.size == machine.chores.size
 
@@ -22,7 +23,7 @@ pub fn place(machine: Machine) -> List<Core> {
     if result[i] == machine.quiet_core { is_stuck(machine, chore) }
   }
 
-  var cores = first_cores(machine)
+  var cores = after_forced_moves(machine)
   var load = loads(machine, cores)
   order = heaviest_first(machine)
   for done, i in order {
@@ -30,8 +31,8 @@ pub fn place(machine: Machine) -> List<Core> {
       if cores[placed] == machine.quiet_core { is_stuck(machine, machine.chores[placed]) }
     }
 
+    if cores[i] != machine.quiet_core { continue }
     chore = machine.chores[i]
-    if chore.core != machine.quiet_core { continue }
     target = destination(machine, chore, load) else continue
     cores[i] = target
     load[target] += chore.work.demand(machine.duration)
@@ -60,6 +61,29 @@ spec fn is_stuck(machine: Machine, chore: Chore) -> Bool {
 
 // Returns the core that each chore is on before anything is moved.
 fn first_cores(machine: Machine) -> List<Core> { machine.chores.map(chore => chore.core) }
+
+// Returns the core that each chore is on once those that have only one core to go to have left the
+// quiet core.
+fn after_forced_moves(machine: Machine) -> List<Core> {
+  machine.chores.map(chore => {
+    if chore.core != machine.quiet_core { return chore.core }
+    only_choice(machine, chore) else chore.core
+  })
+}
+
+// Returns the core that a chore can leave the quiet core for, if there's exactly one.
+fn only_choice(machine: Machine, chore: Chore) -> Core? {
+  first = try next_choice(machine, chore, 0)
+  if next_choice(machine, chore, first + 1) is none { first } else { none }
+}
+
+// Returns the lowest core from `start` on that a chore can leave the quiet core for.
+fn next_choice(machine: Machine, chore: Chore, start: Int) -> Core? {
+  :moves_to(allowed) = chore.mobility else return none
+  var core = try allowed.first_from(start)
+  if core == machine.quiet_core { core = try allowed.first_from(core + 1) }
+  if core < machine.core_count { core } else { none }
+}
 
 // Returns the chores' positions. Chores of the same weight stay in the order they were written.
 fn heaviest_first(machine: Machine) -> List<Size> {

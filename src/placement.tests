@@ -45,6 +45,27 @@ test "work goes to a busy core if that's the only one allowed" {
   expect place(four_cores([irq(1, 100), irq(3, 5, :moves_to(BitSet.of([1])))])) == [1, 1]
 }
 
+fn moves_to(cores: [Size]) -> Mobility { :moves_to(BitSet.of(cores)) }
+
+test "work with one core to go to is placed first, whether or not a core would be overloaded" {
+  (heavy, light) = each((Span(60), Span(50)), (Span(2), Span(1)))
+  machine = four_cores([irq(3, heavy, moves_to([0, 1])), irq(3, light, moves_to([0]))])
+  expect place(machine) == [1, 0]
+}
+
+test "neither the quiet core nor a core that's listed twice is another choice" {
+  machine = four_cores([irq(3, 30), irq(3, 2, moves_to([0, 0, 3])), irq(3, 1, moves_to([1, 2, 3]))])
+  expect place(machine) == [1, 0, 2]
+}
+
+test "two choices give no lead over three" {
+  expect place(four_cores([irq(3, 1, moves_to([0, 1])), irq(3, 2)])) == [1, 0]
+}
+
+test "work on another core stays there, even if it has one core to go to" {
+  expect place(four_cores([irq(1, 5, moves_to([0])), irq(3, 1)])) == [1, 0]
+}
+
 test "a request loads each target once, even if it's named twice" {
   targets = BitSet.of([0, 1, 1])
   machine = four_cores([irq(3, 1)], [Request { work: work(2), targets, urgency: :at_once }])
@@ -66,16 +87,23 @@ test "each other core's change in load" {
 fn plain_placement(machine: Machine) -> List<Int> {
   var cores: List<Int> = machine.chores.map(chore => Int(chore.core))
   var waiting = List.filled_by(cores.size, i => i).filter(i => cores[i] == machine.quiet_core)
-  while waiting.find_min_by(i => (-machine.chores[i].work.cost, i)) is some(at) {
-    i = waiting[at]
-    waiting.remove(at)
-    :moves_to(allowed) = machine.chores[i].mobility else continue
-    choices = allowed.list().filter(core => core != machine.quiet_core)
+  waiting.sort_by(i => {
+    chore = machine.chores[i]
+    (plain_choices(machine, chore).size != 1, -chore.work.cost, i)
+  })
+
+  for i in waiting {
+    choices = plain_choices(machine, machine.chores[i])
     target = choices.min_by(core => (plain_load(machine, cores, core), core)) else continue
     cores[i] = target
   }
 
   cores
+}
+
+fn plain_choices(machine: Machine, chore: Chore) -> List<Size> {
+  :moves_to(allowed) = chore.mobility else return []
+  allowed.list().filter(core => core != machine.quiet_core)
 }
 
 fn plain_load(machine: Machine, cores: [Int], core: Int) -> Int {
