@@ -78,8 +78,9 @@ The proofs start from the machine as it was read, and end at the numbers that th
 They hold for every machine, in any run that finishes.
 
 - **Placement.** Pinned work never moves. Other work only moves off the quiet core, to a core that
-  it's allowed on, and only what has nowhere to go is left. The order in which work moves, and so
-  which core it gets, is only tested.
+  it's allowed on, and only what has nowhere to go is left. Work that has a choice takes the least
+  loaded core that it's allowed on, or the lowest of several. That load counts all the work that has
+  no choice, and the work with a choice that's heavier, or as heavy and described first.
 - **The tick.** At each multiple of its period, one tick is queued if a worker has unfinished work,
   a `needs-tick` timer has yet to fire or a `hold` is in force. There are no other ticks, and each
   mix of reasons is counted apart. The name that a mix is listed under, how long the tick was

@@ -23,6 +23,11 @@ pub fn place(machine: Machine) -> List<Core> {
     if result[i] == machine.quiet_core { is_stuck(machine, chore) }
   }
 
+  // Work that has a choice takes the least loaded core, once all the work that has none is counted.
+  claim every i in 0..machine.chores.size {
+    if has_choice(machine, i) { took_least_loaded(machine, result, i) }
+  }
+
   var cores = after_forced_moves(machine)
   var load = loads(machine, cores)
   order = heaviest_first(machine)
@@ -31,9 +36,16 @@ pub fn place(machine: Machine) -> List<Core> {
       if cores[placed] == machine.quiet_core { is_stuck(machine, machine.chores[placed]) }
     }
 
+    invariant is_under_way(machine, cores, order[done..])
+    invariant every core, each in load {
+      if core != machine.quiet_core { each == core_load(machine, cores, core) }
+    }
+
     if cores[i] != machine.quiet_core { continue }
     chore = machine.chores[i]
     target = destination(machine, chore, load) else continue
+    proof move_adds_load(machine, cores, i, target)
+    proof move_next(machine, cores, order[done..], target)
     cores[i] = target
     load[target] += chore.work.demand(machine.duration)
   }
@@ -59,12 +71,57 @@ spec fn is_stuck(machine: Machine, chore: Chore) -> Bool {
   every core in 0..machine.core_count { not may_go(machine, chore, core) }
 }
 
+// Whether chore `i` began on the quiet core, and has two or more cores to go to.
+spec fn has_choice(machine: Machine, i: Int) -> Bool {
+  machine.chores.get(i) is some(chore)
+    and chore.core == machine.quiet_core
+    and any low in 0..machine.core_count {
+      may_go(machine, chore, low)
+        and any high in low + 1..machine.core_count { may_go(machine, chore, high) }
+    }
+}
+
+// Whether chore `a` is heavier than `b`, or is as heavy and was described first.
+spec fn outranks(machine: Machine, a: Int, b: Int) -> Bool {
+  cost_of(machine, a) > cost_of(machine, b)
+    or (cost_of(machine, a) == cost_of(machine, b) and a < b)
+}
+
+// The load on `core` when chore `i` chooses. It leaves out only the work that chooses later.
+spec fn load_seen_by(machine: Machine, cores: [Core], i: Int, core: Int) -> Int {
+  tick_load(machine)
+    + request_load(machine.requests, machine.duration, core)
+    + range_list(0, machine.chores.size).sum(other => {
+      is_there_first = not has_choice(machine, other) or outranks(machine, other, i)
+      if cores.get(other) == core and is_there_first { cost_of(machine, other) } else { 0 }
+    })
+}
+
+// Whether chore `i` is on the least loaded core that it could go to, or the lowest of several.
+spec fn took_least_loaded(machine: Machine, cores: [Core], i: Int) -> Bool {
+  machine.chores.get(i) is some(chore)
+    and cores.get(i) is some(chosen)
+    and every core in 0..machine.core_count {
+      if may_go(machine, chore, core) {
+        (load_seen_by(machine, cores, i, chosen), chosen)
+          <= (load_seen_by(machine, cores, i, core), core)
+      }
+    }
+}
+
 // Returns the core that each chore is on before anything is moved.
 fn first_cores(machine: Machine) -> List<Core> { machine.chores.map(chore => chore.core) }
 
 // Returns the core that each chore is on once those that have only one core to go to have left the
 // quiet core.
 fn after_forced_moves(machine: Machine) -> List<Core> {
+  claim is_allowed(machine, result)
+  claim every i, chore in machine.chores {
+    if chore.core == machine.quiet_core {
+      (result[i] == machine.quiet_core) == (is_stuck(machine, chore) or has_choice(machine, i))
+    }
+  }
+
   machine.chores.map(chore => {
     if chore.core != machine.quiet_core { return chore.core }
     only_choice(machine, chore) else chore.core
@@ -79,6 +136,9 @@ fn only_choice(machine: Machine, chore: Chore) -> Core? {
 
 // Returns the lowest core from `start` on that a chore can leave the quiet core for.
 fn next_choice(machine: Machine, chore: Chore, start: Int) -> Core? {
+  claim if result is some(core) { core >= start and may_go(machine, chore, core) }
+  claim every core in start..(result else machine.core_count) { not may_go(machine, chore, core) }
+
   :moves_to(allowed) = chore.mobility else return none
   var core = try allowed.first_from(start)
   if core == machine.quiet_core { core = try allowed.first_from(core + 1) }
@@ -89,6 +149,7 @@ fn next_choice(machine: Machine, chore: Chore, start: Int) -> Core? {
 fn heaviest_first(machine: Machine) -> List<Size> {
   claim every i in result { i < machine.chores.size }
   claim every i in 0..machine.chores.size { result.has(i) }
+  claim is_ranked(machine, result)
 
   weights = machine.chores.map(chore => chore.work.demand(machine.duration))
   var order: List<Size> = List.filled_by(weights.size, i => i)

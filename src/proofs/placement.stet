@@ -35,3 +35,96 @@ proof fn all_moved_below(machine: Machine, cores: [Core], count: Int) {
     if has_left(machine, cores, i) { cost_of(machine, i) } else { 0 }
   })
 }
+
+spec fn core_load(machine: Machine, cores: [Core], core: Int) -> Int {
+  tick_load(machine)
+    + chore_load(machine, cores, core, machine.chores.size)
+    + request_load(machine.requests, machine.duration, core)
+}
+
+spec fn is_ranked(machine: Machine, order: [Size]) -> Bool {
+  every late in 0..order.size {
+    every early in 0..late { not outranks(machine, order[late], order[early]) }
+  }
+}
+
+// Each chore that has chosen its core chose well, and ahead of those that are `waiting`.
+spec fn is_under_way(machine: Machine, cores: [Core], waiting: [Size]) -> Bool {
+  every i, core in cores {
+    if has_choice(machine, i) and core != machine.quiet_core {
+      took_least_loaded(machine, cores, i)
+        and every later in waiting { not outranks(machine, later, i) }
+    }
+  }
+}
+
+proof fn move_adds_load(machine: Machine, cores: [Core], i: Int, target: Core) {
+  require 0 <= i < cores.size == machine.chores.size, cores[i] == machine.quiet_core
+  claim every core in 0..machine.core_count {
+    if core != machine.quiet_core {
+      core_load(machine, cores.with_item_at(i, target), core)
+        == core_load(machine, cores, core) + if core == target { cost_of(machine, i) } else { 0 }
+    }
+  }
+}
+
+proof fn move_next(machine: Machine, cores: [Core], waiting: [Size], target: Core) {
+  require cores.size == machine.chores.size, waiting.size > 0, waiting[0] < cores.size
+
+  spec i = waiting[0]
+
+  require cores[i] == machine.quiet_core, has_choice(machine, i)
+  require is_ranked(machine, waiting), is_under_way(machine, cores, waiting)
+  require may_go(machine, machine.chores[i], target)
+  require every core in 0..machine.core_count {
+    if may_go(machine, machine.chores[i], core) {
+      (core_load(machine, cores, target), target) <= (core_load(machine, cores, core), core)
+    }
+  }
+
+  claim is_under_way(machine, cores.with_item_at(i, target), waiting[1..])
+
+  spec moved = cores.with_item_at(i, target)
+  prove every core in 0..machine.core_count {
+    if core != machine.quiet_core {
+      load_seen_by(machine, cores, i, core) == core_load(machine, cores, core)
+    }
+  } by {
+    sees_whole_load(machine, cores, i, core)
+  }
+
+  prove every other in 0..cores.size {
+    if not outranks(machine, i, other) {
+      every core in 0..machine.core_count {
+        load_seen_by(machine, moved, other, core) == load_seen_by(machine, cores, other, core)
+      }
+    }
+  } by {
+    later_move_is_unseen(machine, cores, other, i, target)
+  }
+
+  prove took_least_loaded(machine, moved, i)
+  prove every other, core in cores {
+    if has_choice(machine, other) and core != machine.quiet_core {
+      took_least_loaded(machine, moved, other)
+    }
+  } by {
+    prove not outranks(machine, i, other) and took_least_loaded(machine, cores, other)
+  }
+}
+
+proof fn sees_whole_load(machine: Machine, cores: [Core], i: Int, core: Int) {
+  require every other, each in cores {
+    if each == core and has_choice(machine, other) { outranks(machine, other, i) }
+  }
+
+  claim load_seen_by(machine, cores, i, core) == core_load(machine, cores, core)
+}
+
+proof fn later_move_is_unseen(machine: Machine, cores: [Core], i: Int, later: Int, target: Core) {
+  require 0 <= later < cores.size, has_choice(machine, later), not outranks(machine, later, i)
+  claim every core in 0..machine.core_count {
+    load_seen_by(machine, cores.with_item_at(later, target), i, core)
+      == load_seen_by(machine, cores, i, core)
+  }
+}
