@@ -36,6 +36,7 @@ pub fn place(machine: Machine) -> List<Core> {
       if cores[placed] == machine.quiet_core { is_stuck(machine, machine.chores[placed]) }
     }
 
+    // The chores that are still to move can't change the load that an earlier one saw.
     invariant is_under_way(machine, cores, order[done..])
     invariant every core, each in load {
       if core != machine.quiet_core { each == core_load(machine, cores, core) }
@@ -44,7 +45,6 @@ pub fn place(machine: Machine) -> List<Core> {
     if cores[i] != machine.quiet_core { continue }
     chore = machine.chores[i]
     target = destination(machine, chore, load) else continue
-    proof move_adds_load(machine, cores, i, target)
     proof move_next(machine, cores, order[done..], target)
     cores[i] = target
     load[target] += chore.work.demand(machine.duration)

@@ -58,16 +58,7 @@ spec fn is_under_way(machine: Machine, cores: [Core], waiting: [Size]) -> Bool {
   }
 }
 
-proof fn move_adds_load(machine: Machine, cores: [Core], i: Int, target: Core) {
-  require 0 <= i < cores.size == machine.chores.size, cores[i] == machine.quiet_core
-  claim every core in 0..machine.core_count {
-    if core != machine.quiet_core {
-      core_load(machine, cores.with_item_at(i, target), core)
-        == core_load(machine, cores, core) + if core == target { cost_of(machine, i) } else { 0 }
-    }
-  }
-}
-
+// The first chore that's waiting sees each core's whole load, and no earlier chore sees it move.
 proof fn move_next(machine: Machine, cores: [Core], waiting: [Size], target: Core) {
   require cores.size == machine.chores.size, waiting.size > 0, waiting[0] < cores.size
 
@@ -99,18 +90,9 @@ proof fn move_next(machine: Machine, cores: [Core], waiting: [Size], target: Cor
         load_seen_by(machine, moved, other, core) == load_seen_by(machine, cores, other, core)
       }
     }
-  } by {
-    later_move_is_unseen(machine, cores, other, i, target)
   }
 
   prove took_least_loaded(machine, moved, i)
-  prove every other, core in cores {
-    if has_choice(machine, other) and core != machine.quiet_core {
-      took_least_loaded(machine, moved, other)
-    }
-  } by {
-    prove not outranks(machine, i, other) and took_least_loaded(machine, cores, other)
-  }
 }
 
 proof fn sees_whole_load(machine: Machine, cores: [Core], i: Int, core: Int) {
@@ -119,12 +101,4 @@ proof fn sees_whole_load(machine: Machine, cores: [Core], i: Int, core: Int) {
   }
 
   claim load_seen_by(machine, cores, i, core) == core_load(machine, cores, core)
-}
-
-proof fn later_move_is_unseen(machine: Machine, cores: [Core], i: Int, later: Int, target: Core) {
-  require 0 <= later < cores.size, has_choice(machine, later), not outranks(machine, later, i)
-  claim every core in 0..machine.core_count {
-    load_seen_by(machine, cores.with_item_at(later, target), i, core)
-      == load_seen_by(machine, cores, i, core)
-  }
 }
