@@ -23,6 +23,15 @@ expect_line 'It was interrupted 64,800,000 times, for at most 4.000 us.'
 } | "$PROGRAM" > out
 test "$(grep -c ' 1,000.000  0.4000%  0.1000%  0.5000%$' out)" = 8191
 
+# Each even core has work that can only go there, and the heavier work fills in around it.
+{
+  echo 'machine cores 8192 quiet 8191 run 1s tick 1ms tick-cost 4us'
+  seq 4095 | sed 's/.*/worker free& on 8191 every 10ms cost 6ms moves-to all/'
+  seq 0 2 8190 | sed 's/.*/worker bound& on 8191 every 10ms cost 5ms moves-to &,8191/'
+} | "$PROGRAM" > out
+test "$(grep -c '[02468]  500,000.000  0.4000%  50.0000%  50.4000%$' out)" = 4096
+test "$(grep -c '[13579]  600,000.000  0.4000%  60.0000%  60.4000%$' out)" = 4095
+
 # Each piece of work takes almost the longest time, and the load doesn't fit in 64 bits.
 huge='every 999999999s cost 999999999s'
 {
