@@ -47,7 +47,7 @@ Fields come in any order, and `#` starts a comment. See [examples/mirror.txt](ex
 
 | Word | Meaning |
 |-|-|
-| NAME | Any word but `on`, `to`, `for`, `every`, `at`, `until`, `cost`, `moves-to`, `pinned`, `needs-tick`, `can-wait` and `merges`, so that a line whose name was left out is refused |
+| NAME | Any printable word but `on`, `to`, `for`, `every`, `at`, `until`, `cost`, `moves-to`, `pinned`, `needs-tick`, `can-wait` and `merges`, so that a line whose name was left out is refused |
 | TIME | A number and one of `ns`, `us`, `ms`, `s`, `min` and `h`, such as `1.5ms` |
 | CORES | `all`, or a list such as `0-2,5`. Cores are numbered from 0 |
 | WHEN | `at TIME` for once, or `every TIME [at TIME] [until TIME]`, which starts at 0 if there's no `at` |
