@@ -15,6 +15,11 @@ None.
    of its fields.
 8. No work chooses its core until all the work that has only one core to go to is counted in that
    core's load.
+9. A counted update is missed exactly when it has less than its cost in free time between coming due
+   and its deadline.
+10. The times listed under Missed updates add up to exactly the time that wasn't free within those
+    updates' windows, from due time to deadline.
+11. Neither a `loop` line nor `--compare` changes anything in the other sections.
 
 ## Other rules
 - A machine has from 2 to 8,192 cores: one to do the housekeeping, up to the most that Linux allows.
@@ -41,4 +46,10 @@ None.
 - The other cores aren't simulated. A core's load is the whole cost of all that comes due on it
   during the run, with a tick that never stops. Sending a request costs nothing.
 - A core is marked overloaded if its load is longer than the run. The exit code is still 0.
+- The `loop` line has no name, like the `machine` line, so `loop` and `within` are still good names.
+- The loop's `until` has to be later than its `at`, as for other work.
+- An update whose deadline is the very end of the run is counted. One whose deadline is later isn't,
+  even if it had already finished. If none is counted, the loop "missed 0 of 0".
+- A missed update's causes are all that had the core in its window, even once it was sure to miss.
+- Without the plan, a `needs-tick` timer still waits for a tick, and calls still aren't lost time.
 - Times are printed exactly. Percentages are rounded, so they may not add up in the last place.
