@@ -1,6 +1,8 @@
 // Reads the text that describes a machine. README.md gives the format.
 import ./fields { Fields, parse_core, parse_cores, problem }
-import ./machine { Chore, ChoreKind, CoreCount, Hold, Machine, Mobility, Request, Urgency, Work }
+import ./machine {
+  Chore, ChoreKind, ControlLoop, CoreCount, Hold, Machine, Mobility, Request, Urgency, Work,
+}
 import ./schedule { Schedule }
 import ./tick
 
@@ -23,7 +25,7 @@ pub fn parse(input: [u8]) -> Machine {
 
 type Parser { machine: Machine? = none, names: Set<Text> = Set() }
 
-// The words that can begin a line, after the first.
+// The words that can begin a line that has a name.
 type Keyword = irq | timer | worker | request | call | hold
 
 // Every field that can follow a name. One of them takes the name's place if it's left out.
@@ -45,9 +47,17 @@ fn Parser.add_line(edit self, line: [u8]) {
     return
   }
 
-  keyword = Keyword.from_name(first)
-    else fail problem("expected machine, irq, timer, worker, request, call or hold, not '{first}'")
-  edit machine = @machine else fail problem("the 'machine' line has to come first")
+  if first == "loop" {
+    edit machine = @machine else fail machine_comes_first()
+    if machine.control_loop is not none { fail problem("there's already a 'loop' line") }
+    machine.control_loop = read_loop(words[1..])
+    return
+  }
+
+  keyword = Keyword.from_name(first) else fail problem(
+    "expected machine, loop, irq, timer, worker, request, call or hold, not '{first}'"
+  )
+  edit machine = @machine else fail machine_comes_first()
   name = words.get(1) else fail problem("the name is missing")
   if item_fields.any(field => field == name) {
     fail problem("the name is missing, and the field '{name}' is in its place")
@@ -58,6 +68,8 @@ fn Parser.add_line(edit self, line: [u8]) {
   @names.add(name)
   add_item(edit machine, keyword, name, words[2..])
 }
+
+fn machine_comes_first() -> fields.Problem { problem("the 'machine' line has to come first") }
 
 fn read_machine(words: [Str]) -> Machine {
   var line = Fields(words)
@@ -82,6 +94,23 @@ fn read_machine(words: [Str]) -> Machine {
 
 fn bad_count(word: Str) -> fields.Problem {
   problem("'cores' needs a number from 2 to {machine.max_cores}, not '{word}'")
+}
+
+fn read_loop(words: [Str]) -> ControlLoop {
+  var line = Fields(words)
+  period = line.span("every")
+  first = line.optional_time("at") else 0
+  until = line.optional_time("until")
+  cost = line.span("cost")
+  within = line.optional_time("within") else period
+  line.finish()
+  if within > period { fail problem("'within' is longer than 'every'") }
+  if cost > within {
+    fail problem("'cost' is longer than 'within', which is at most 'every'")
+  }
+
+  if until is some(end) and end <= first { fail problem("'until' has to be later than 'at'") }
+  ControlLoop { schedule: Schedule { first, period, until }, cost, within }
 }
 
 fn add_item(edit machine: Machine, keyword: Keyword, name: Str, words: [Str]) {

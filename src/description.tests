@@ -17,6 +17,7 @@ const every_kind = """
   request barrier to 3 at 1s cost 1us
   call log every 100ms cost 8us
   hold perf for profiler at 1ms until 2ms
+  loop within 500us cost 300us until 1s at 2ms every 1ms
   """
 
 test "every kind of line" {
@@ -33,6 +34,17 @@ test "every kind of line" {
   expect read.calls
     == [Work { name: "log", schedule: Schedule { period: 100_000_000 }, cost: 8000 }]
   expect read.holds == [Hold { name: "perf", reason: :profiler, from: 1_000_000, until: 2_000_000 }]
+
+  updates = Schedule { first: 2_000_000, period: 1_000_000, until: 1_000_000_000 }
+  expect read.control_loop == ControlLoop { schedule: updates, cost: 300_000, within: 500_000 }
+}
+
+test "the loop is optional, starts at 0, and has its whole period unless it says otherwise" {
+  expect parse(header).control_loop is none
+
+  line = each("loop every 9ns cost 9ns", "loop every 9ns cost 9ns within 9ns at 0s")
+  expect parse(header + line).control_loop
+    == ControlLoop { schedule: Schedule { period: 9 }, cost: 9, within: 9 }
 }
 
 test "a file that was saved on Windows" {
@@ -63,7 +75,7 @@ test "mistakes about the machine" {
 
 test "mistakes about an item" {
   (line, message) = each(
-    ("nmi a", "expected machine, irq, timer, worker, request, call or hold, not 'nmi'"),
+    ("nmi a", "expected machine, loop, irq, timer, worker, request, call or hold, not 'nmi'"),
     ("irq", "the name is missing"),
     ("irq a\u{1b}b", "the name can't be printed"),
     ("irq taken", "the name 'taken' is already used"),
@@ -81,6 +93,29 @@ test "mistakes about an item" {
   expect mistake_in("{header}hold taken for task\n{line}") == "3: {message}"
 }
 
+test "mistakes about the loop" {
+  expect mistake_in("loop every 1ms cost 1us") == "1: the 'machine' line has to come first"
+  expect mistake_in(header + "loop every 1ms cost 1us\n".repeat(2))
+    == "3: there's already a 'loop' line"
+
+  too_costly = "'cost' is longer than 'within', which is at most 'every'"
+  (line, message) = each(
+    ("loop", "'every' is missing"),
+    ("loop at 1ms cost 1us", "'every' is missing"),
+    ("loop every 1ms within 1us", "'cost' is missing"),
+    ("loop every 0s cost 1us", "'every' can't be zero"),
+    ("loop every 1ms cost 0s", "'cost' can't be zero"),
+    ("loop every 1ms cost 300us within 1001us", "'within' is longer than 'every'"),
+    ("loop every 1ms cost 301us within 300us", too_costly),
+    ("loop every 1ms cost 1001us", too_costly),
+    ("loop every 1ms cost 1us within 0s", too_costly),
+    ("loop every 1ms cost 1us at 1s until 1s", "'until' has to be later than 'at'"),
+    ("loop every 1ms cost 1us pinned", "'pinned' doesn't belong on this line"),
+    ("call a every 1ms cost 1us within 1ms", "'within' doesn't belong on this line"),
+  )
+  expect mistake_in(header + line) == "2: {message}"
+}
+
 test "no field can be a name on any kind of line, and that's said before any other mistake" {
   keyword = each(Keyword.all).name
   words = "on to for every at until cost moves-to pinned needs-tick can-wait merges".words().list()
@@ -91,7 +126,19 @@ test "no field can be a name on any kind of line, and that's said before any oth
 }
 
 test "any other word is a good name" {
-  name = each("pinned-camera", "Merges", "tick", "clock", "total", "cores", "all", "irq", "o")
+  name = each(
+    "pinned-camera",
+    "Merges",
+    "tick",
+    "clock",
+    "total",
+    "cores",
+    "all",
+    "irq",
+    "o",
+    "loop",
+    "within",
+  )
   expect parse("{header}hold {name} for clock").holds[0].name == name
 }
 
@@ -151,6 +198,7 @@ test "a machine reads back as it was written" {
     "tick-cost {tick_cost}ns",
   ])
   for i in 0..rng.below(12) { text.add(write_item(edit rng, edit written, "item{i}")) }
+  if rng.chance(0.5) { text.add(write_loop(edit rng, edit written)) }
   expect parse(text) == written
 }
 
@@ -207,6 +255,15 @@ fn write_item(edit rng: random.Rng, edit written: Machine, name: Str) -> Text {
       line_of(edit rng, "{keyword} {name}", when + ["on {core}", place, flag])
     }
   }
+}
+
+// Gives the machine a random loop, and returns its line, or nothing if the draw doesn't repeat.
+fn write_loop(edit rng: random.Rng, edit written: Machine) -> Text {
+  (work, when) = any_work(edit rng, "")
+  period = work.schedule.period else return ""
+  within = rng.between(work.cost, period)
+  written.control_loop = ControlLoop { schedule: work.schedule, cost: work.cost, within }
+  line_of(edit rng, "loop", when + ["within {within}ns"])
 }
 
 // Returns some work, and the fields that describe it.

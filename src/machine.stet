@@ -48,6 +48,11 @@ pub data Request { work: Work, targets: BitSet, urgency: Urgency }
 pub data Hold { name: Text, reason: tick.Reason, from: Time, until: Time? }
   where if until is some(end) { from < end }
 
+// The loop's updates. Each needs `cost` of free time in its window, which lasts from when it comes
+// due until its deadline, `within` later. No two windows overlap.
+pub data ControlLoop { schedule: Schedule, cost: Span, within: Span }
+  where schedule.period is some(period) and cost <= within <= period
+
 pub data Machine {
   core_count: CoreCount,
   quiet_core: Core,
@@ -58,4 +63,5 @@ pub data Machine {
   requests: List<Request> = [],
   calls: List<Work> = [],  // These are the control loop's own system calls.
   holds: List<Hold> = [],
+  control_loop: ControlLoop? = none,
 } where quiet_core < core_count
