@@ -39,6 +39,16 @@ pub fn Schedule.after(self, due: Time) -> Int? {
   if @until is some(until) and next >= until { none } else { next }
 }
 
+// Returns the first time that the work comes due at or after `start`, if there is one.
+pub fn Schedule.first_from(self, start: Time) -> Int? {
+  claim result == @next_from(start)
+
+  if start <= @first { return @first }
+  period = try @period
+  next = @first + (start - @first).round_up(period)
+  if @until is some(until) and next >= until { none } else { next }
+}
+
 // Counts the times that the work comes due before `end`.
 pub fn Schedule.count_before(self, end: Time) -> Time {
   claim result == @times_before(end)
