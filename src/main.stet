@@ -55,6 +55,7 @@ fn print_plan(machine: Machine, has_timeline: Bool, write: fn([u8]) fails io.Err
 
   proof promises.keep(machine, cores, load, run)
   write("\n" + report.disturbance_section(load, run))
+  if run.updates is some(updates) { write("\n" + report.missed_section(load, updates)) }
   write("\n" + report.tick_section(load, run))
   write("\n" + report.backlog_section(load, run))
   write("\n" + report.load_section(machine, cores))

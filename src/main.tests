@@ -10,8 +10,10 @@ fn with_tool(scene: fn()) {
 }
 
 // Returns the section of the plan that begins with `title`.
-fn section(title: Str, items: Str) -> Text {
-  ran = run_command("--timeline", input: header + items)
+fn section(title: Str, items: Str) -> Text { section_for(title, header + items, "--timeline") }
+
+fn section_for(title: Str, input: Str, arguments: Str = "") -> Text {
+  ran = run_command(arguments, input: input)
   expect ran.exit_code == 0 and ran.stderr == ""
   found = ran.stdout.split_text("\n\n").first_where(part => part.starts_with(title))
   (found else panic("there's no such section")).trim_end()
@@ -348,5 +350,132 @@ test "a reader that goes away ends the tool with 141" with scenarios {
     process = start_command("bare")
     process.close_output()
     expect process.wait_for_exit(1m) == 141
+  })
+}
+
+const busy_mirror = """
+  machine cores 4 quiet 3 run 20ms tick 1ms tick-cost 4us
+  loop every 1ms cost 300us within 500us
+  irq network on 3 every 250us cost 6us moves-to all
+  worker writeback on 3 at 12ms cost 3ms moves-to all
+  worker vmstat on 3 at 5ms cost 1.4ms pinned
+  request tlb-flush to all every 7ms cost 4us can-wait merges
+  call telemetry every 10ms at 6ms cost 20us
+  """
+
+test "missed updates are listed with their causes, worst first" with scenarios {
+  with_tool(() => {
+    expect section_for("Missed", busy_mirror) == """
+      Missed updates
+        cause          kind               updates  took (us)
+        vmstat         worker                   2    900.000
+        telemetry      call                     1     20.000
+        tick for task  tick                     2      8.000
+        tlb-flush      postponed request        1      4.000
+        total                                        932.000
+        The loop missed 2 of 20, at most 2 in a row. The first was due at 5,000.000 us.
+        The slowest that was on time took 324.000 us.
+      """
+  })
+}
+
+test "one nanosecond makes an update miss" with scenarios {
+  input = """
+    machine cores 2 quiet 1 run 40us tick 10us tick-cost 1us
+    irq just-fits on 1 at 11us cost 2us pinned
+    irq too-long on 1 at 21us cost 2001ns pinned
+    irq after-it on 1 at 33us cost 6us pinned
+    loop within 5us cost 3us every 10us
+    """
+  with_tool(() => {
+    expect section_for("Missed", input) == """
+      Missed updates
+        cause     kind  updates  took (us)
+        too-long  irq         1      2.001
+        total                        2.001
+        The loop missed 1 of 4, at most 1 in a row. The first was due at 20.000 us.
+        The slowest that was on time took 5.000 us.
+      """
+  })
+}
+
+test "the loop's own calls delay an update, and come last in a tie" with scenarios {
+  input = """
+    machine cores 2 quiet 1 run 8ms tick 1ms tick-cost 10us
+    loop every 1ms cost 900us
+    call save every 4ms at 1ms cost 200us
+    request flush to 1 at 4500us cost 400us can-wait
+    """
+  with_tool(() => {
+    expect section_for("Missed", input) == """
+      Missed updates
+        cause  kind               updates  took (us)
+        flush  postponed request        1    400.000
+        save   call                     2    400.000
+        total                                800.000
+        The loop missed 2 of 8, at most 1 in a row. The first was due at 1,000.000 us.
+        The slowest that was on time took 900.000 us.
+      """
+  })
+}
+
+test "an update whose deadline is after the run isn't counted" with scenarios {
+  input = """
+    machine cores 2 quiet 1 run 10ms tick 1ms tick-cost 10us
+    loop every 2ms at 1500us cost 100us within 600us
+    irq early on 1 at 0us cost 1550us pinned
+    irq late on 1 at 9400us cost 600us pinned
+    """
+  with_tool(() => {
+    expect section_for("Missed", input) == """
+      Missed updates
+        none
+        The loop missed 0 of 4.
+        The slowest that was on time took 150.000 us.
+      """
+    expect section("Missed", "loop every 1s cost 1us") == """
+      Missed updates
+        none
+        The loop missed 0 of 0.
+      """
+  })
+}
+
+test "there's no slowest update if none was on time" with scenarios {
+  with_tool(() => {
+    expect section("Missed", "loop every 1us cost 1ns\ncall stuck at 0s cost 1s") == """
+      Missed updates
+        cause  kind  updates   took (us)
+        stuck  call   10,000  10,000.000
+        total                 10,000.000
+        The loop missed 10,000 of 10,000, at most 10,000 in a row. The first was due at 0.000 us.
+      """
+  })
+}
+
+test "a whole night at 2,000 updates a second" with scenarios {
+  input = """
+    machine cores 2 quiet 1 run 12h tick 4ms tick-cost 4us
+    worker vmstat on 1 every 10s at 5s cost 1.1ms pinned
+    loop every 500us cost 200us within 400us
+    """
+  with_tool(() => {
+    expect section_for("Missed", input) == """
+      Missed updates
+        cause          kind    updates      took (us)
+        vmstat         worker    8,640  3,438,720.000
+        tick for task  tick      4,320     17,280.000
+        total                           3,456,000.000
+        The loop missed 8,640 of 86,400,000, at most 2 in a row. The first was due at 5,000,000.000 us.
+        The slowest that was on time took 304.000 us.
+      """
+  })
+}
+
+test "a loop that can't be met gets no plan" with scenarios {
+  stderr = "quiet-core: line 2: 'within' is longer than 'every'\n"
+  with_tool(() => {
+    expect run_command("", input: header + "loop every 1ms cost 300us within 1001us")
+      == CommandResult { exit_code: 1, stderr }
   })
 }

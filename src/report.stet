@@ -5,6 +5,7 @@ import ./machine { Chore, Core, Machine, Urgency }
 import ./nanos { micros_text, percent_text }
 import ./placement
 import ./simulation { Run }
+import ./updates { Updates }
 import ./workload { Workload }
 
 // Lists the chores that began on the quiet core, and where each one is now, and then the
@@ -57,6 +58,33 @@ pub fn disturbance_section(load: Workload, run: Run) -> Text {
   if lost > 0 {
     text.add("  It was interrupted {ledger.interruption_count.with_noun("time", "times")},")
     text.add(" for at most {micros_text(ledger.longest_interruption)} us.\n")
+  }
+
+  text
+}
+
+pub fn missed_section(load: Workload, updates: Updates) -> Text {
+  causes = updates.causes()
+  var rows = List<List<Text>>()
+  for cause in causes {
+    job = load.jobs[cause.job]
+    rows.push([job.name, job.kind.label, cause.updates.with_commas(), micros_text(cause.took)])
+  }
+
+  total = causes.sum(cause => cause.took)
+  if total > 0 { rows.push(["total", "", "", micros_text(total)]) }
+
+  headings: List<Text> = ["cause", "kind", "updates", "took (us)"]
+  var text = table_text("Missed updates", headings, rows, [:left, :left, :right, :right])
+  text.add("  The loop missed {updates.missed.with_commas()} of {updates.counted.with_commas()}")
+  if updates.first_missed is some(due) {
+    text.add(", at most {updates.most_in_a_row.with_commas()} in a row.")
+    text.add(" The first was due at {micros_text(due)} us")
+  }
+
+  text.add(".\n")
+  if updates.slowest is some(time) {
+    text.add("  The slowest that was on time took {micros_text(time)} us.\n")
   }
 
   text

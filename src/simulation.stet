@@ -9,6 +9,7 @@ import ./nanos { Span, Time }
 import ./run_queue { Backlog, JobId, RunQueue }
 import ./schedule { next_is_earliest }
 import ./tick { Reason }
+import ./updates { Updates }
 import ./workload { Workload }
 
 // A stretch of time that the loop lost to one job.
@@ -19,6 +20,7 @@ pub type Run {
   pub readonly queue: RunQueue,
   pub readonly holders: Holders,
   pub readonly tickless_time: Time = 0,
+  pub readonly updates: Updates?,  // It's none if no loop was described.
   alarms: Alarms,
   has_tick_alarm: Bool = true,
 }
@@ -88,6 +90,7 @@ fn first_instant(load: Workload) -> Run {
     ledger: Ledger(load.jobs.size),
     queue: RunQueue(load.postponed_count, load.jobs.size),
     holders: load.holders,
+    updates: load.control_loop.map(each => Updates(each, load.jobs.size)),
     alarms,
   }
 }
@@ -321,6 +324,7 @@ inline fn Run.advance(edit self, load: Workload) -> Loss? {
   var length = (@alarms.first()?.time else load.duration) - start
   if running is some(id) { length = min(length, @queue.backlog[id]) }
   if @holders.can_stop_tick() { @tickless_time += length }
+  if edit @updates is some(updates) { updates.pass(running, length) }
 
   proof @wait_for_alarm(load, start + 1, start + length)
   proof @skipped_beats_are_unneeded(load, start + length)

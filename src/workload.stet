@@ -1,7 +1,7 @@
 // What's left for the quiet core after placement, laid out for the simulation.
 import ./events { Action, Item, Job, Kind, Offer, Source, are_apart, kind_of, phase }
 import ./holders { HolderId, Holders }
-import ./machine { Chore, Core, Hold, Machine, Request, Work }
+import ./machine { Chore, ControlLoop, Core, Hold, Machine, Request, Work }
 import ./nanos { Span }
 import ./run_queue { JobId }
 import ./schedule { Schedule }
@@ -10,6 +10,7 @@ import ./tick
 pub type Workload {
   pub readonly duration: Span,
   pub readonly tick_period: Span,
+  pub readonly control_loop: ControlLoop?,
   pub readonly jobs: List<Job> = [],        // These are in order of priority.
   pub readonly sources: List<Source> = [],  // These are in order of phase.
   pub readonly holders: Holders = Holders(),
@@ -181,6 +182,7 @@ fn with_requests(machine: Machine, requests: [Request]) -> Workload {
   var load = Workload {
     duration: machine.duration,
     tick_period: machine.tick_period,
+    control_loop: machine.control_loop,
     postponed_count: jobs.size,
     jobs,
   }
