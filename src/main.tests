@@ -1,7 +1,7 @@
 // These tests run the real main on a simulated machine.
 import server/scenarios { CommandResult, run_command, start_command }
 import ./model
-import ./samples { sample_description }
+import ./samples { sample_description, sample_loop }
 
 const header = "machine cores 3 quiet 2 run 10ms tick 1ms tick-cost 4us\n"
 
@@ -478,4 +478,44 @@ test "a loop that can't be met gets no plan" with scenarios {
     expect run_command("", input: header + "loop every 1ms cost 300us within 1001us")
       == CommandResult { exit_code: 1, stderr }
   })
+}
+
+// Returns the lines under Missed updates, with one space between words.
+fn missed_lines(updates: [model.Update]) -> List<Text> {
+  missed = updates.filter(update => update.took is none)
+  var lines = model.blame(missed)
+    .map(cause => "{cause.name} {cause.kind} {cause.updates} {micros(cause.took)}")
+  if missed.first() is some(first) {
+    lines.push("total {micros(missed.sum(update => update.delayed_by.size))}")
+    lines.push(
+      "The loop missed {missed.size} of {updates.size}, "
+        + "at most {model.most_missed_in_a_row(updates)} in a row. "
+        + "The first was due at {micros(first.due)} us."
+    )
+  } else {
+    lines.push("The loop missed 0 of {updates.size}.")
+  }
+
+  if updates.filter_map(update => update.took).max() is some(slowest) {
+    lines.push("The slowest that was on time took {micros(slowest)} us.")
+  }
+
+  lines
+}
+
+test "the printed missed updates agree with the model, line by line" {
+  seed = u64(each(0..2000))
+  machine = description.parse(sample_description(seed) + sample_loop(seed))
+  control_loop = machine.control_loop else panic("there's no loop")
+  updates = model.run_model(machine, placement.place(machine)).updates(control_loop)
+  expect rows_of(plan_for(machine), "Missed").map(row => row.join(" ")) == missed_lines(updates)
+}
+
+test "a loop line adds its section after Disturbances, and changes no other" {
+  seed = u64(each(0..500))
+  text = sample_description(seed)
+  var sections =
+    plan_for(description.parse(text + sample_loop(seed))).split_text("\n\n").map(part => "{part}")
+  expect sections[2].starts_with("Disturbances") and sections.remove(3).starts_with("Missed")
+  expect sections.join("\n\n") == plan_for(description.parse(text))
 }

@@ -1,6 +1,6 @@
 // A slow and obvious quiet core, written from README.md. It steps through a run one nanosecond at
 // a time, and calls none of the program's code.
-import ./machine { Machine, Work }
+import ./machine { ControlLoop, Machine, Work }
 
 const priorities: List<Text> = [
   "postponed request", "request", "tick", "irq", "timer", "worker", "call",
@@ -12,6 +12,7 @@ pub data Task { kind: Text, name: Text, order: Int, left: Int, has_begun: Bool =
 pub data Model {
   // What the loop lost each nanosecond to, as in "irq camera", or "" if it wasn't lost.
   timeline: List<Text> = [],
+  on_core: List<Task?> = [],  // What had the core in each nanosecond, calls too.
   ready: List<Task> = [],
   postponed: List<Task> = [],
   expired: List<Task> = [],      // These timers are waiting for a tick.
@@ -118,7 +119,13 @@ fn Model.tick(edit self, machine: Machine, needs: Map<Text, Text>) {
 }
 
 fn Model.run_one_nanosecond(edit self) {
-  at = @ready.find_min_by(each => (priority(each.kind), each.order)) else return @timeline.push("")
+  at = @ready.find_min_by(each => (priority(each.kind), each.order)) else {
+    @timeline.push("")
+    @on_core.push(none)
+    return
+  }
+
+  @on_core.push(@ready[at])
   edit running = @ready[at]
   cause = if running.kind == "call" { "" } else { "{running.kind} {running.name}" }
   if not running.has_begun { @runs.increment(cause) }
@@ -131,3 +138,53 @@ fn Model.run_one_nanosecond(edit self) {
 fn priority(kind: Str) -> Int {
   priorities.find_where(each => each == kind) else panic("no such kind")
 }
+
+// An update that was counted. `took` is from due to finished, and is none if it was missed.
+pub data Update { due: Int, took: Int?, delayed_by: List<Task> }
+
+pub fn Model.updates(self, control_loop: ControlLoop) -> List<Update> {
+  work = Work { name: "update", schedule: control_loop.schedule, cost: control_loop.cost }
+  var updates = List<Update>()
+  for due in 0..@on_core.size {
+    deadline = due + control_loop.within
+    if not is_due(work, due) or deadline > @on_core.size { continue }
+    var update = Update { due, took: none, delayed_by: [] }, left: Int = work.cost
+    for now in due..deadline {
+      if @on_core[now] is some(busy) {
+        update.delayed_by.push(busy)
+      } else {
+        left -= 1
+        if left == 0 { update.took = now + 1 - due }
+      }
+    }
+
+    updates.push(update)
+  }
+
+  updates
+}
+
+pub fn most_missed_in_a_row(updates: [Update]) -> Int {
+  updates.split_where(update => update.took is not none).map(row => row.size).max() else 0
+}
+
+pub data Blame { name: Text, kind: Text, order: Int, updates: Int, took: Int }
+
+// Returns the causes of these missed updates, in the order that they're printed.
+pub fn blame(missed: [Update]) -> List<Blame> {
+  nanoseconds = missed.flat_map(update => update.delayed_by)
+  var found = List<Blame>()
+  for cause in nanoseconds {
+    found.push_unique(Blame {
+      name: cause.name,
+      kind: cause.kind,
+      order: cause.order,
+      updates: missed.count(update => update.delayed_by.any(each => is_same_cause(each, cause))),
+      took: nanoseconds.count(each => is_same_cause(each, cause)),
+    })
+  }
+
+  found.sorted_by(each => (-each.took, priority(each.kind), each.order))
+}
+
+fn is_same_cause(a: Task, b: Task) -> Bool { a.kind == b.kind and a.name == b.name }

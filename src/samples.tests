@@ -11,6 +11,19 @@ pub fn sample_description(seed: u64) -> Text {
   text
 }
 
+// A `loop` line to go with it. Short periods put several updates in one interruption, and long
+// ones put several interruptions in one update.
+pub fn sample_loop(seed: u64) -> Text {
+  var rng = random.new(~seed)
+  period = 1 + rng.below(if rng.chance(0.5) { 4 } else { 30 })
+  within = 1 + rng.below(period)
+  at = rng.below(20)
+  "loop every {period}ns cost {1 + rng.below(within)}ns "
+    + one_of(edit rng, ["", "within {within}ns ", "within {within}ns "])
+    + one_of(edit rng, ["", "at {at}ns", "at {at}ns until {at + 1 + rng.below(120)}ns"])
+    + "\n"
+}
+
 fn sample_item(edit rng: random.Rng, name: Str) -> Text {
   work = sample_work(edit rng)
   cores = one_of(edit rng, ["all", "all", "0", "1-2", "0,2"])

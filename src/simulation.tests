@@ -1,7 +1,7 @@
 import ./description
 import ./model { run_model }
 import ./placement
-import ./samples { sample_description }
+import ./samples { sample_description, sample_loop }
 
 // Lists each loss as "start+length name", on a machine whose core 1 is the quiet one.
 fn losses(items: Str) -> List<Text> {
@@ -173,11 +173,17 @@ fn scaled_times(text: Str, scale: Int) -> List<(Int, Int)> {
   for id, left in run.work_left(load) { times.extend([run.ledger.lost_to[id], left]) }
 
   for holder in run.holders.all { times.push(holder.held_time(load.duration)) }
+  if run.updates is some(updates) {
+    times.extend([updates.first_missed else 0, updates.slowest else 0])
+    times.extend(updates.causes().map(cause => Int(cause.took)))
+  }
+
   times.map(time => (time / scale, time % scale))
 }
 
 // The model can only follow a few hundred nanoseconds, and the proofs don't rule out an overflow.
 test "a run of years is the same as a run of nanoseconds, scaled up" {
-  text = sample_description(u64(each(0..500)))
+  seed = u64(each(0..500))
+  text = sample_description(seed) + each("", sample_loop(seed))
   expect scaled_times(text.replace("ns", "000000s"), 10.pow(15)) == scaled_times(text, 1)
 }
