@@ -2,6 +2,7 @@
 import cli
 import io
 import system
+import ./baseline
 import ./description
 import ./machine { Machine }
 import ./placement
@@ -16,11 +17,19 @@ import ./workload { Workload }
 data Options {
   file: cli.File?,
   timeline: Bool,  // also list every interruption, with its causes
+  compare: Bool,   // also say what the plan changed
 }
 
-Options is cli.Cli { file as "FILE", timeline as "-t --timeline" }
+Options is cli.Cli {
+  file as "FILE", timeline as "-t --timeline", compare as "-c --compare"
+}
 
-fn print_plan(machine: Machine, has_timeline: Bool, write: fn([u8]) fails io.Error) {
+fn print_plan(
+  machine: Machine,
+  has_timeline: Bool,
+  has_comparison: Bool,
+  write: fn([u8]) fails io.Error,
+) {
   // Each section is about this machine, and the one placement that was made for it.
   claim before report.placement_section(shown, placed) {
     identical(shown, machine) and last placement.place(machine) returned cores and cores == placed
@@ -59,6 +68,10 @@ fn print_plan(machine: Machine, has_timeline: Bool, write: fn([u8]) fails io.Err
   write("\n" + report.tick_section(load, run))
   write("\n" + report.backlog_section(load, run))
   write("\n" + report.load_section(machine, cores))
+  if has_comparison {
+    before = simulation.simulate(baseline.workload(machine), _ => {})
+    write("\n" + report.comparison_section(before, run))
+  }
 }
 
 // Prints the message on standard error, with any control characters escaped, and returns the code.
@@ -76,7 +89,7 @@ fn main() -> u8 {
     return report_error(1, "line {e.line_number}: {e.message}")
   }
 
-  io.with_stdout(write => print_plan(machine, options.timeline, write)) catch e {
+  io.with_stdout(write => print_plan(machine, options.timeline, options.compare, write)) catch e {
     return report_error(3, "the output is incomplete: {e}")
   }
 

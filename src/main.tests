@@ -172,9 +172,9 @@ test "the timeline names the causes of each interruption, in order" with scenari
   })
 }
 
-fn plan_for(machine: Machine) -> Text {
+fn plan_for(machine: Machine, has_comparison: Bool = false) -> Text {
   var printed = List<u8>()
-  print_plan(machine, has_timeline: true, bytes => printed.extend(bytes))
+  print_plan(machine, has_timeline: true, has_comparison, bytes => printed.extend(bytes))
   printed.utf8_lossy()
 }
 
@@ -518,4 +518,109 @@ test "a loop line adds its section after Disturbances, and changes no other" {
     plan_for(description.parse(text + sample_loop(seed))).split_text("\n\n").map(part => "{part}")
   expect sections[2].starts_with("Disturbances") and sections.remove(3).starts_with("Missed")
   expect sections.join("\n\n") == plan_for(description.parse(text))
+}
+
+test "the comparison has the run with no plan beside the planned one" with scenarios {
+  with_tool(() => {
+    expect section_for("What", busy_mirror, "--compare") == """
+      What the plan changed
+        measure             before      after
+        lost (us)        4,972.000  1,416.000
+        interruptions           63          2
+        longest (us)     3,098.000  1,412.000
+        missed updates           5          2
+        missed in a row          3          2
+      """
+  })
+}
+
+test "the comparison shows a plan that made things worse" with scenarios {
+  input = """
+    machine cores 2 quiet 1 run 100ms tick 1ms tick-cost 4us
+    loop every 1ms cost 300us within 500us
+    request tlb to all every 200us at 100us cost 6us can-wait
+    call telemetry every 40ms at 40ms cost 20us
+    """
+  with_tool(() => {
+    expect section_for("Missed", input, "-c") == """
+      Missed updates
+        cause      kind               updates  took (us)
+        tlb        postponed request        4  1,364.000
+        tlb        request                  2     72.000
+        telemetry  call                     2     40.000
+        total                                  1,476.000
+        The loop missed 4 of 100, at most 2 in a row. The first was due at 40,000.000 us.
+        The slowest that was on time took 300.000 us.
+      """
+    expect section_for("What", input, "-c") == """
+      What the plan changed
+        measure             before      after
+        lost (us)        3,400.000  2,436.000
+        interruptions          600          2
+        longest (us)         6.000  1,236.000
+        missed updates           0          4
+        missed in a row          0          2
+      """
+  })
+}
+
+test "with no loop the comparison has three rows, and the timeline is the plan's" with scenarios {
+  input = """
+    machine cores 2 quiet 1 run 4ms tick 1ms tick-cost 10us
+    timer poll on 1 at 1500us cost 30us moves-to 0 needs-tick
+    irq encoder on 1 at 2500us cost 20us pinned
+    request flush to 1 every 1ms at 200us cost 10us can-wait merges
+    """
+  with_tool(() => {
+    expect section_for("Interruptions", input, "-t --compare") == """
+      Interruptions
+          number       at (us)     lost (us)  cause
+               1     2,500.000        10.000  postponed request flush
+               1     2,510.000        20.000  irq encoder
+      """
+    expect section_for("What", input, "-t --compare") == """
+      What the plan changed
+        measure         before   after
+        lost (us)      130.000  30.000
+        interruptions        9       1
+        longest (us)    40.000  30.000
+      """
+  })
+}
+
+// With no plan, this run would have 10^18 ticks.
+test "the run with no plan is only simulated if it's asked for" with scenarios {
+  input = "machine cores 2 quiet 1 run 1000000000s tick 1ns tick-cost 1ns"
+  with_tool(() => {
+    expect section_for("Disturbances", input).contains("lost 0.0000%")
+  })
+}
+
+// Returns one column of the comparison.
+fn measures(machine: Machine, run: model.Model) -> List<Text> {
+  interruptions =
+    run.timeline.split_where(cause => cause == "").map(part => part.size).filter(n => n > 0)
+  var column: List<Text> = [
+    micros(interruptions.sum()),
+    "{interruptions.size}",
+    micros(interruptions.max() else 0),
+  ]
+  control_loop = machine.control_loop else return column
+  updates = run.updates(control_loop)
+  column.push("{updates.count(update => update.took is none)}")
+  column.push("{model.most_missed_in_a_row(updates)}")
+  column
+}
+
+test "the comparison agrees with the model, comes last and changes no other section" {
+  seed = u64(each(0..500))
+  machine = description.parse(sample_description(seed) + each("", sample_loop(seed)))
+  plan = plan_for(machine, has_comparison: true)
+  expect plan.cut_text("\nWhat the plan changed\n").0 == plan_for(machine)
+
+  rows = rows_of(plan, "What")
+  before = model.run_model(machine, machine.chores.map(chore => Int(chore.core)), has_plan: false)
+  after = model.run_model(machine, placement.place(machine))
+  expect rows.map(row => "{row[row.size - 2]}") == measures(machine, before)
+  expect rows.map(row => "{row[row.size - 1]}") == measures(machine, after)
 }

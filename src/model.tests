@@ -10,6 +10,8 @@ const priorities: List<Text> = [
 pub data Task { kind: Text, name: Text, order: Int, left: Int, has_begun: Bool = false }
 
 pub data Model {
+  has_plan: Bool,  // Without one, no request waits, and the tick never stops.
+
   // What the loop lost each nanosecond to, as in "irq camera", or "" if it wasn't lost.
   timeline: List<Text> = [],
   on_core: List<Task?> = [],  // What had the core in each nanosecond, calls too.
@@ -21,8 +23,8 @@ pub data Model {
   tickless_time: Int = 0,
 }
 
-pub fn run_model(machine: Machine, cores: [Int]) -> Model {
-  var model = Model {}
+pub fn run_model(machine: Machine, cores: [Int], has_plan: Bool = true) -> Model {
+  var model = Model { has_plan }
   for now in 0..machine.duration {
     model.receive_requests(machine, now)
     for i, chore in machine.chores {
@@ -67,7 +69,7 @@ fn Model.receive_requests(edit self, machine: Machine, now: Int) {
   for i, request in machine.requests {
     is_ours = request.targets.has(machine.quiet_core)
     if not is_ours or not is_due(request.work, now) { continue }
-    if is_in_kernel or request.urgency == :at_once {
+    if is_in_kernel or request.urgency == :at_once or not @has_plan {
       @ready.push(task("request", request.work, i))
     } else if request.urgency == :can_wait or not @postponed.any(each => each.order == i) {
       @postponed.push(task("postponed request", request.work, i))
@@ -105,7 +107,7 @@ fn is_due_later(work: Work, now: Int) -> Bool {
 }
 
 fn Model.tick(edit self, machine: Machine, needs: Map<Text, Text>) {
-  if needs.is_empty() { return }
+  if @has_plan and needs.is_empty() { return }
   var reasons = List<Text>(), order = 0
   for bit, reason in ["task", "timer", "profiler", "clock"] {
     if not needs.values().has(reason) { continue }

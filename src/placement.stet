@@ -110,7 +110,7 @@ spec fn took_least_loaded(machine: Machine, cores: [Core], i: Int) -> Bool {
 }
 
 // Returns the core that each chore is on before anything is moved.
-fn first_cores(machine: Machine) -> List<Core> { machine.chores.map(chore => chore.core) }
+pub fn first_cores(machine: Machine) -> List<Core> { machine.chores.map(chore => chore.core) }
 
 // Returns the core that each chore is on once those that have only one core to go to have left the
 // quiet core.

@@ -2,7 +2,7 @@
 import unicode { Align }
 import ./events { kind_of }
 import ./machine { Chore, Core, Machine, Urgency }
-import ./nanos { micros_text, percent_text }
+import ./nanos { Time, micros_text, percent_text }
 import ./placement
 import ./simulation { Run }
 import ./updates { Updates }
@@ -139,6 +139,29 @@ pub fn load_section(machine: Machine, cores: [Core]) -> Text {
 
   headings: List<Text> = ["core", "added (us)", "before", "added", "after"]
   table_text("Load on the other cores", headings, rows, [Align.right; 5])
+}
+
+pub fn comparison_section(before: Run, after: Run) -> Text {
+  var rows: List<List<Text>> = [
+    time_row("lost (us)", before.ledger.lost_time(), after.ledger.lost_time()),
+    count_row("interruptions", before.ledger.interruption_count, after.ledger.interruption_count),
+    time_row("longest (us)", before.ledger.longest_interruption, after.ledger.longest_interruption),
+  ]
+  if before.updates is some(unplanned) and after.updates is some(planned) {
+    rows.push(count_row("missed updates", unplanned.missed, planned.missed))
+    rows.push(count_row("missed in a row", unplanned.most_in_a_row, planned.most_in_a_row))
+  }
+
+  headings: List<Text> = ["measure", "before", "after"]
+  table_text("What the plan changed", headings, rows, [:left, :right, :right])
+}
+
+fn time_row(measure: Str, before: Time, after: Time) -> List<Text> {
+  [measure, micros_text(before), micros_text(after)]
+}
+
+fn count_row(measure: Str, before: Int, after: Int) -> List<Text> {
+  [measure, before.with_commas(), after.with_commas()]
 }
 
 fn table_text(
