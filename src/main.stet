@@ -45,6 +45,13 @@ fn print_plan(
       and promises.are_kept(machine, cores, load, run)
   }
 
+  claim before report.missed_section(_, updates) {
+    machine.control_loop == updates.control_loop
+      and updates.is_exact_at(machine.duration)
+      and last report.disturbance_section(_, run) returned _
+      and identical(run.updates, updates)
+  }
+
   claim before report.backlog_section(load, run) {
     last placement.place(machine) returned cores
       and load.is_for(machine, cores)

@@ -9,7 +9,7 @@ import ./nanos { Span, Time }
 import ./run_queue { Backlog, JobId, RunQueue }
 import ./schedule { next_is_earliest }
 import ./tick { Reason }
-import ./updates { Updates }
+import ./updates { Updates, continues }
 import ./workload { Workload }
 
 // A stretch of time that the loop lost to one job.
@@ -34,6 +34,7 @@ pub fn simulate<E>(load: Workload, on_loss: fn(Loss) fails E) -> Run {
   while run.ledger.now < load.duration {
     // Between steps, each event before the clock has been handled, and none at or after it.
     invariant run.ledger.now <= load.duration and run.is_at(load, run.ledger.now)
+    invariant run.has_judged_updates(load)
 
     if run.step(load) is some(loss) { on_loss(loss) }
   }
@@ -73,7 +74,7 @@ pub fn Run.work_left(self, load: Workload) -> List<Backlog> {
 // Returns a run that has every source's first alarm set.
 fn first_instant(load: Workload) -> Run {
   proved require load.is_complete()
-  claim result.ledger.now == 0 and result.is_at(load, 0)
+  claim result.ledger.now == 0 and result.is_at(load, 0) and result.has_judged_updates(load)
   claim every job in 0..load.jobs.size { result.work(job) == 0 }
 
   var alarms = Alarms(load.sources.size)
@@ -110,7 +111,9 @@ fn alarm_for(load: Workload, source: Size, due: Int) -> Alarm? {
 // inline, which makes a run about a quarter faster.
 inline fn Run.step(edit self, load: Workload) -> Loss? {
   proved require @ledger.now < load.duration and @is_at(load, @ledger.now)
+  proved require @has_judged_updates(load)
   claim old @ledger.now < @ledger.now <= load.duration and @is_at(load, @ledger.now)
+  claim @has_judged_updates(load)
 
   // The tick runs at each beat at which something needs it, for just those reasons, and at no other
   // time.
@@ -299,6 +302,7 @@ fn Run.fire_timer(edit self, load: Workload, alarm: Alarm) {
 // lost by that, if anything.
 inline fn Run.advance(edit self, load: Workload) -> Loss? {
   proved require @ledger.now < load.duration and @is_at(load, @ledger.now + 1) and @keeps_tick()
+  proved require @has_judged_updates(load)
   claim @has_same_ticks(old self, load) and (old self).needs_no_tick_before(load, @ledger.now)
 
   // Other kernel code only runs once each request that has been sent is finished.
@@ -313,6 +317,12 @@ inline fn Run.advance(edit self, load: Workload) -> Loss? {
     every id, job in load.jobs {
       job.kind is :postponed | :call or (old @queue.backlog)[id] == 0
     }
+  }
+
+  // The time is free for an update exactly if the core is outside the kernel.
+  claim @has_judged_updates(load)
+  claim if @updates is some(updates) and old @updates is some(earlier) {
+    continues(updates.was_free, earlier.was_free, not (old @queue).is_in_kernel())
   }
 
   claim @has_lost(old self, load, result)

@@ -4,7 +4,14 @@ part of simulation
 pub spec fn Run.is_finished(self, load: Workload) -> Bool {
   @ledger.now == load.duration
     and @queue.backlog.size == load.jobs.size
+    and @has_judged_updates(load)
     and every source in load.sources { @accounts_for(load, source) }
+}
+
+// Whether each update whose deadline has come is counted by the rules, if there's a loop.
+pub spec fn Run.has_judged_updates(self, load: Workload) -> Bool {
+  updates = @updates else return load.control_loop is none
+  load.control_loop == updates.control_loop and updates.is_exact_at(@ledger.now)
 }
 
 pub spec fn Run.is_all_that_is_left(self, load: Workload, left: [Int]) -> Bool {

@@ -1,8 +1,11 @@
 // Judges the control loop's updates against their deadlines. It's told what has the quiet core as
 // the run goes on, and has no say in that.
+part update_rules, proofs/updates
+
 import ./machine { ControlLoop }
 import ./nanos { Span, Time }
 import ./run_queue { JobId }
+import ./schedule { next_is_earliest, skip_gap }
 import ./window { Window }
 
 // How many missed updates a job took time from, and how much in all.
@@ -15,7 +18,8 @@ pub type Updates {
   pub readonly missed: Time = 0,
   pub readonly most_in_a_row: Time = 0,
   pub readonly first_missed: Time? = none,  // It's when that update was due.
-  pub readonly slowest: Time? = none,       // It only covers those that were on time.
+  pub readonly slowest: Time? = none,  // It only covers those that were on time.
+  pub readonly was_free: ProofOnly<List<Bool>> = proof_only([]),  // It has each nanosecond so far.
   by_job: List<Cause>,
   in_a_row: Time = 0,
   now: Time = 0,
@@ -27,6 +31,8 @@ pub type Updates {
 }
 
 pub fn Updates.new(control_loop: ControlLoop, job_count: Size) -> Updates {
+  claim result.control_loop == control_loop and result.is_exact_at(0)
+
   Updates {
     control_loop,
     by_job: List.filled_by(job_count, job => Cause { job }),
@@ -37,6 +43,8 @@ pub fn Updates.new(control_loop: ControlLoop, job_count: Size) -> Updates {
 
 // Lists the jobs that took any time from a missed update, worst first.
 pub fn Updates.causes(self) -> List<Cause> {
+  claim result.sum(cause => cause.took) == @time_taken()
+
   var found = @by_job.filter(cause => cause.took > 0)
   found.sort_by_int(cause => -cause.took)
   found
@@ -45,16 +53,43 @@ pub fn Updates.causes(self) -> List<Cause> {
 // Lets time pass while a job has the core, or while it's free if there's none. That takes no longer
 // for a billion updates than for three.
 pub fn Updates.pass(edit self, running: JobId?, length: Span) {
+  proved require @is_exact_at(@was_free.size)
+  claim @is_exact_at((old @was_free).size + length) and @control_loop == old @control_loop
+  claim continues(@was_free, old @was_free, running is none)
+
   start = @now
   @now += length
+  @was_free = proof_only(@was_free + range_list(0, length).map(_ => running is none))
+  spec var done = start - @control_loop.within + 1
+  proof verdicts_are_kept(@control_loop, @was_free, old @was_free, done)
+  proof free_time_is_kept(@was_free, old @was_free, @due else start, start)
   while @due is some(due) and due < @now {
+    invariant start < done + @control_loop.within <= @now + 1
+    invariant @has_counted(done) and @is_waiting(done, start)
+
     deadline = due + @control_loop.within
+    proof add_stretch(@was_free, due, max(start, due), min(@now, deadline), running is none)
     @fill_window(running, due, max(start, due), min(@now, deadline))
-    if @now < deadline { return }
+    if @now < deadline { break }
 
     // All the windows that lie wholly in this stretch are alike.
-    @count_alike(due, if start <= due { @now - @control_loop.within + 1 } else { due + 1 })
+    end = if start <= due { @now - @control_loop.within + 1 } else { due + 1 }
+    proof @skip_to(done, due)
+    prove are_alike(@control_loop, @was_free, due, end, @window.free_time) by {
+      prove every time in max(start, due)..end {
+        free_time(@was_free, time, time + @control_loop.within)
+          == if running is none { @control_loop.within } else { 0 }
+      } by {
+        add_stretch(@was_free, time, time, time + @control_loop.within, running is none)
+      }
+    }
+
+    @count_alike(due, end)
+    proof if @due is some(next) { windows_are_apart(@control_loop, due, next) }
+    spec done = end
   }
+
+  proof @skip_to(done, @now - @control_loop.within + 1)
 }
 
 fn Updates.fill_window(edit self, running: JobId?, due: Time, start: Time, end: Time) {
@@ -65,6 +100,12 @@ fn Updates.fill_window(edit self, running: JobId?, due: Time, start: Time, end: 
 
 // Counts the updates that come due from `due` up to `end`, which all fare as this window's did.
 fn Updates.count_alike(edit self, due: Time, end: Time) {
+  proved require due < end and @has_counted(due) and @has_window(due, due + @control_loop.within)
+  proved require are_alike(@control_loop, @was_free, due, end, @window.free_time)
+  claim @has_counted(end) and @due == @control_loop.schedule.next_from(end)
+  claim @window.free_time == 0 and @window.busy_time() == 0
+
+  proof add_alike(@control_loop, @was_free, due, end, @window.free_time)
   count = @control_loop.schedule.count_before(end) - @counted
   @counted += count
   if @window.free_time >= @control_loop.cost {
@@ -75,7 +116,10 @@ fn Updates.count_alike(edit self, due: Time, end: Time) {
     @in_a_row += count
     @most_in_a_row = max(@most_in_a_row, @in_a_row)
     @first_missed = @first_missed else due
-    for share in @window.shares {
+    for at, share in @window.shares {
+      invariant @time_taken()
+        == (old self).time_taken() + count * @window.shares[..at].sum(each => each.time)
+
       edit cause = @by_job[share.job]
       cause.updates += count
       cause.took += count * share.time

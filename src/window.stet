@@ -15,8 +15,13 @@ pub type Window {
 
 pub fn Window.new(job_count: Size) -> Window { Window { positions: List.filled(job_count, 0) } }
 
+pub spec fn Window.busy_time(self) -> Int { @shares.sum(share => share.time) }
+
 // Adds time that went to a job, or that was free if there's none.
 pub fn Window.add(edit self, running: JobId?, time: Span) {
+  claim @free_time == old @free_time + if running is none { time } else { 0 }
+  claim @busy_time() == (old self).busy_time() + if running is none { 0 } else { time }
+
   job = running else {
     @free_time += time
     return

@@ -57,6 +57,7 @@ pub spec fn Workload.is_for(self, machine: Machine, cores: [Core]) -> Bool {
   @is_complete()
     and @duration == machine.duration
     and @tick_period == machine.tick_period
+    and @control_loop == machine.control_loop
     and is_permutation(@items(), quiet_items(machine, cores))
 }
 
@@ -159,8 +160,8 @@ spec fn Workload.can_add(self, kind: Kind) -> Bool {
 
 spec fn Workload.has_added(self, before: Workload, item: Item) -> Bool {
   @items() == before.items() + [item]
-    and (@duration, @tick_period, @postponed_count)
-      == (before.duration, before.tick_period, before.postponed_count)
+    and (@duration, @tick_period, @control_loop, @postponed_count)
+      == (before.duration, before.tick_period, before.control_loop, before.postponed_count)
 }
 
 fn can_wait(request: Request) -> Bool { request.urgency != :at_once }
@@ -168,6 +169,7 @@ fn can_wait(request: Request) -> Bool { request.urgency != :at_once }
 // Returns a workload that has just these requests.
 fn with_requests(machine: Machine, requests: [Request]) -> Workload {
   claim result.duration == machine.duration and result.tick_period == machine.tick_period
+  claim result.control_loop == machine.control_loop
   claim result.items() == requests.map(request => Item.request(request.work, request.urgency))
   claim result.offer_count == result.postponed_count and result.can_add(:request)
 
