@@ -4,6 +4,7 @@ part of updates
 
 spec fn free_time(was_free: [Bool], start: Int, end: Int) -> Int {
   decreases end - start
+  claim 0 <= result <= max(end - start, 0)
 
   if end <= start { return 0 }
   free_time(was_free, start, end - 1) + Int(was_free.get(end - 1) == true)
@@ -50,6 +51,14 @@ pub spec fn Updates.is_exact_at(self, now: Int) -> Bool {
     and @was_free.size == now
     and @has_counted(now - @control_loop.within + 1)
     and @is_waiting(now - @control_loop.within + 1, now)
+}
+
+// The harm: a miss that has no cause to mend, or more blame than the kernel had time for.
+pub proof fn Updates.blame_is_fair(self, now: Int) {
+  require @is_exact_at(now)
+  claim @missed <= @time_taken() <= now - free_time(@was_free, 0, now)
+
+  blame_is_bounded(@control_loop, @was_free, now - @control_loop.within + 1, now)
 }
 
 // Whether `was_free` only adds to `earlier`, and all that it adds is `is_free`.

@@ -89,3 +89,41 @@ proof fn windows_are_apart(control_loop: ControlLoop, due: Int, later: Int) {
   require control_loop.schedule.is_due(due), control_loop.schedule.is_due(later), due < later
   claim due + control_loop.within <= later
 }
+
+proof fn split_free_time(was_free: [Bool], start: Int, middle: Int, end: Int) {
+  require start <= middle <= end
+  decreases end - middle
+  claim free_time(was_free, start, end)
+    == free_time(was_free, start, middle) + free_time(was_free, middle, end)
+
+  if middle < end { split_free_time(was_free, start, middle, end - 1) }
+}
+
+// `limit` is at or after the deadline of each update that comes due before `end`.
+proof fn blame_is_bounded(control_loop: ControlLoop, was_free: [Bool], end: Int, limit: Int) {
+  require limit >= 0
+  require every due in 0..end {
+    if control_loop.schedule.is_due(due) { due + control_loop.within <= limit }
+  }
+
+  decreases end
+  claim missed_before(control_loop, was_free, end)
+    <= taken_before(control_loop, was_free, end)
+    <= limit - free_time(was_free, 0, limit)
+
+  if end <= 0 { return }
+  spec last = end - 1
+  if control_loop.schedule.is_due(last) {
+    prove every due in 0..last {
+      if control_loop.schedule.is_due(due) { due + control_loop.within <= last }
+    } by {
+      if control_loop.schedule.is_due(due) { windows_are_apart(control_loop, due, last) }
+    }
+
+    blame_is_bounded(control_loop, was_free, last, last)
+    split_free_time(was_free, 0, last, limit)
+    split_free_time(was_free, last, last + control_loop.within, limit)
+  } else {
+    blame_is_bounded(control_loop, was_free, last, limit)
+  }
+}
