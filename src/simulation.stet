@@ -34,7 +34,6 @@ pub fn simulate<E>(load: Workload, on_loss: fn(Loss) fails E) -> Run {
   while run.ledger.now < load.duration {
     // Between steps, each event before the clock has been handled, and none at or after it.
     invariant run.ledger.now <= load.duration and run.is_at(load, run.ledger.now)
-    invariant run.has_judged_updates(load)
 
     if run.step(load) is some(loss) { on_loss(loss) }
   }

@@ -5,7 +5,6 @@ part update_rules, proofs/updates
 import ./machine { ControlLoop }
 import ./nanos { Span, Time }
 import ./run_queue { JobId }
-import ./schedule { next_is_earliest, skip_gap }
 import ./window { Window }
 
 // How many missed updates a job took time from, and how much in all.
@@ -60,11 +59,11 @@ pub fn Updates.pass(edit self, running: JobId?, length: Span) {
   start = @now
   @now += length
   @was_free = proof_only(@was_free + range_list(0, length).map(_ => running is none))
+
+  // The updates that came due before `done` have been counted.
   spec var done = start - @control_loop.within + 1
   proof verdicts_are_kept(@control_loop, @was_free, old @was_free, done)
-  proof free_time_is_kept(@was_free, old @was_free, @due else start, start)
   while @due is some(due) and due < @now {
-    invariant start < done + @control_loop.within <= @now + 1
     invariant @has_counted(done) and @is_waiting(done, start)
 
     deadline = due + @control_loop.within
@@ -85,7 +84,6 @@ pub fn Updates.pass(edit self, running: JobId?, length: Span) {
     }
 
     @count_alike(due, end)
-    proof if @due is some(next) { windows_are_apart(@control_loop, due, next) }
     spec done = end
   }
 

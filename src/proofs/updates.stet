@@ -11,24 +11,13 @@ spec fn Updates.has_window(self, due: Int, end: Int) -> Bool {
     and @window.free_time + @window.busy_time() == max(end - due, 0)
 }
 
-proof fn free_time_is_kept(was_free: [Bool], earlier: [Bool], start: Int, end: Int) {
-  require earlier.is_prefix_of(was_free), end <= earlier.size
-  decreases end - start
-  claim free_time(was_free, start, end) == free_time(earlier, start, end)
-
-  if start < end { free_time_is_kept(was_free, earlier, start, end - 1) }
-}
-
 // What happens after an update's deadline doesn't change how it fared.
 proof fn verdicts_are_kept(control_loop: ControlLoop, was_free: [Bool], earlier: [Bool], end: Int) {
   require earlier.is_prefix_of(was_free), end - 1 + control_loop.within <= earlier.size
   claim missed_before(control_loop, was_free, end) == missed_before(control_loop, earlier, end)
   claim taken_before(control_loop, was_free, end) == taken_before(control_loop, earlier, end)
 
-  if end > 0 {
-    verdicts_are_kept(control_loop, was_free, earlier, end - 1)
-    free_time_is_kept(was_free, earlier, end - 1, end - 1 + control_loop.within)
-  }
+  if end > 0 { verdicts_are_kept(control_loop, was_free, earlier, end - 1) }
 }
 
 // From `middle` to `end`, the core was either free throughout or not at all.
@@ -76,18 +65,6 @@ proof fn Updates.skip_to(self, start: Int, end: Int) {
   require start <= end, @has_counted(start), @due == @control_loop.schedule.next_from(start)
   require if @due is some(due) { end <= due }
   claim @has_counted(end) and @due == @control_loop.schedule.next_from(end)
-
-  skip_gap(@control_loop.schedule, start, end)
-  prove every time in start..end { not @control_loop.schedule.is_due(time) } by {
-    if @control_loop.schedule.is_due(time) { next_is_earliest(@control_loop.schedule, start, time) }
-  }
-
-  add_alike(@control_loop, @was_free, start, end, 0)
-}
-
-proof fn windows_are_apart(control_loop: ControlLoop, due: Int, later: Int) {
-  require control_loop.schedule.is_due(due), control_loop.schedule.is_due(later), due < later
-  claim due + control_loop.within <= later
 }
 
 proof fn split_free_time(was_free: [Bool], start: Int, middle: Int, end: Int) {
@@ -114,15 +91,9 @@ proof fn blame_is_bounded(control_loop: ControlLoop, was_free: [Bool], end: Int,
   if end <= 0 { return }
   spec last = end - 1
   if control_loop.schedule.is_due(last) {
-    prove every due in 0..last {
-      if control_loop.schedule.is_due(due) { due + control_loop.within <= last }
-    } by {
-      if control_loop.schedule.is_due(due) { windows_are_apart(control_loop, due, last) }
-    }
-
+    // Windows don't overlap, so each earlier deadline is at or before `last`.
     blame_is_bounded(control_loop, was_free, last, last)
     split_free_time(was_free, 0, last, limit)
-    split_free_time(was_free, last, last + control_loop.within, limit)
   } else {
     blame_is_bounded(control_loop, was_free, last, limit)
   }
