@@ -7,7 +7,7 @@ nanosecond. It changes nothing on a real machine.
 
     stet build -o tmp/quiet-core
     tmp/quiet-core examples/mirror.txt
-    tmp/quiet-core --timeline examples/mirror.txt
+    tmp/quiet-core --timeline --compare examples/mirror.txt
 
 With no file, it reads standard input. It prints the placement, the remaining disturbances, the
 reasons that the tick kept running, the work that's still waiting at the end, and the load on the
@@ -30,14 +30,59 @@ other cores. `--timeline` also lists every interruption with its causes. Here's 
 
 It exits with 1 for a mistake in the description, with 2 for a bad option or a file that can't be
 read, and with 3 if output was lost. It simulates about 40 million events a second, so a 12-hour
-night with 5,000 events a second takes about 6 s.
+night with 5,000 events a second takes about 6 s. A loop at 2,000 updates a second adds a few seconds
+to that at most.
+
+## Missed updates
+
+If you describe the loop's updates with a `loop` line, this section follows Disturbances:
+
+    Missed updates
+      cause          kind               updates  took (us)
+      vmstat         worker                   6  2,378.000
+      tick for task  tick                     4     16.000
+      tlb-flush      postponed request        2      6.000
+      total                                      2,400.000
+      The loop missed 6 of 20,000, at most 3 in a row. The first was due at 2,500,000.000 us.
+      The slowest that was on time took 224.000 us.
+
+Each update needs `cost` of free time in its window, from when it's due until its deadline. Time is
+free when the quiet core is outside the kernel, so the loop's own calls delay an update, though they
+aren't lost time. An update that finishes exactly at its deadline is on time. One that's unfinished
+then is missed and abandoned, and never delays the next. One whose deadline is after the end of the
+run isn't counted. Updates don't enter the kernel or need the tick, and a miss doesn't change the
+exit code.
+
+Each cause that had the core in a missed update's window gets a row, with how many missed updates it
+took time from, and how much in all. The most time comes first, and ties go by priority. The slowest
+is measured from due to finished, and is left out if no update was on time.
+
+## What the plan changed
+
+`--compare`, or `-c`, adds a last section:
+
+    What the plan changed
+      measure               before      after
+      lost (us)        448,327.000  6,463.000
+      interruptions         39,343        744
+      longest (us)       9,785.000  1,511.000
+      missed updates           346          6
+      missed in a row           20          3
+
+"Before" is a second run of the same description with no plan: nothing moves, no request is postponed
+or merged, and the tick runs at every multiple of its period. That run has many more events, so it
+can take much longer to simulate. "After" is the run that the other sections and the timeline
+describe. It can be worse, as when postponed requests pile up and run together. The last two rows
+need a `loop` line.
 
 ## Describing a machine
 
-The `machine` line comes first, and each other line describes one thing, under a name of its own.
-Fields come in any order, and `#` starts a comment. See [examples/mirror.txt](examples/mirror.txt).
+The `machine` line comes first, and there may be one `loop` line. Each other line describes one
+thing, under a name of its own. Fields come in any order, and `#` starts a comment. See
+[examples/mirror.txt](examples/mirror.txt).
 
     machine cores COUNT quiet CORE run TIME tick TIME tick-cost TIME
+    loop    every TIME [at TIME] [until TIME] cost TIME [within TIME]
     irq     NAME on CORE   WHEN cost TIME  PLACE
     timer   NAME on CORE   WHEN cost TIME  PLACE [needs-tick]
     worker  NAME on CORE   WHEN cost TIME  PLACE
@@ -52,7 +97,8 @@ Fields come in any order, and `#` starts a comment. See [examples/mirror.txt](ex
 | CORES | `all`, or a list such as `0-2,5`. Cores are numbered from 0 |
 | WHEN | `at TIME` for once, or `every TIME [at TIME] [until TIME]`, which starts at 0 if there's no `at` |
 | PLACE | `pinned`, or `moves-to CORES` |
-| `cost` | The time that one run takes, including the way into the kernel and out |
+| `cost` | The time that one run takes, including the way into the kernel and out. For the loop, it's the free time that one update needs, and is at most `within` |
+| `within` | How long after an update is due its deadline comes. It's at most `every`, which is the default |
 | `needs-tick` | The timer has no interrupt of its own, and fires on the first tick at or after it expires |
 | `can-wait` | The request can be postponed. With `merges`, one run stands for all the repeats that waited |
 | `call` | A system call that the loop makes. It enters the kernel, but isn't lost time |
@@ -96,15 +142,26 @@ They hold for every machine, in any run that finishes.
   and the loop's calls are never charged. The loop gets no time while any work is waiting, apart
   from postponed requests, timers that wait for a tick, and its own calls. The order within a kind
   of work, the number and length of the interruptions, and the timeline are only tested.
+- **Missed updates.** The number counted is exactly the updates whose deadline is within the run.
+  The number missed is exactly those of them that had less than their cost in free time. The listed
+  times add up to exactly the time that wasn't free in those updates' windows. So a miss always has
+  a cause, and the total is never more than the core's time in the kernel. How that total is split
+  among the causes, the rows' order and counts, the misses in a row, the first miss and the slowest
+  update are only tested.
 - **Added load.** Each other core gains exactly the cost of the work that was moved to it, and those
   gains add up to the work that left the quiet core. Its load afterward is its ticks, its irqs,
   timers and workers, and the requests that are sent to it.
 
 The claims' words are defined in [src/promises.stet](src/promises.stet),
-[src/simulation_rules.stet](src/simulation_rules.stet) and [src/placement.stet](src/placement.stet).
+[src/simulation_rules.stet](src/simulation_rules.stet),
+[src/update_rules.stet](src/update_rules.stet) and [src/placement.stet](src/placement.stet).
 
 Reading the description and printing the plan are only tested. Random machines are written down and
 read back, and placement is compared with a plain version of its rule. The simulation is compared
 with a separate model that steps one nanosecond at a time, on 2,000 random machines, and so are its
 printed rows on 500 of them. That a run finishes is only tested too, on runs of up to 10^9 s. Ranges
 and overflow are checked at run time where they aren't proved.
+
+What the plan changed is only tested, and so is the rule that neither a `loop` line nor `--compare`
+changes any other section. Both are tried on 500 random machines, where the model also runs with no
+plan. Missed updates is compared with the model line by line, on 2,000.

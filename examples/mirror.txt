@@ -1,5 +1,6 @@
 # A four-core machine whose last core runs a mirror-control loop.
 machine cores 4 quiet 3 run 10s tick 1ms tick-cost 4us
+loop every 500us cost 200us within 400us
 
 irq     encoder    on 3  every 20ms at 3ms   cost 2us    pinned
 irq     network    on 3  every 250us         cost 6us    moves-to all

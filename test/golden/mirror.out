@@ -23,6 +23,15 @@ Disturbances
   The loop ran for 9,993,537.000 us and lost 0.0646% of the run.
   It was interrupted 744 times, for at most 1,511.000 us.
 
+Missed updates
+  cause          kind               updates  took (us)
+  vmstat         worker                   6  2,378.000
+  tick for task  tick                     4     16.000
+  tlb-flush      postponed request        2      6.000
+  total                                      2,400.000
+  The loop missed 6 of 20,000, at most 3 in a row. The first was due at 2,500,000.000 us.
+  The slowest that was on time took 224.000 us.
+
 Reasons to keep ticking
   name     reason      held (us)
   warm-up  timer      50,000.000
