@@ -42,3 +42,31 @@ huge='every 999999999s cost 999999999s'
 } | "$PROGRAM" --timeline > out
 expect_line 'total 1,000,000,000,000,000.000'
 expect_line '0 23,999,999,976,000,000.000 400.0000% 2400.0000% 2800.0000% OVERLOADED'
+
+# A whole night at 2,000 updates a second. The tick makes every other one miss, with a plan or not.
+"$PROGRAM" --compare > out <<END
+machine cores 4 quiet 3 run 12h tick 1ms tick-cost 4us
+loop every 500us cost 397us within 400us
+hold perf for profiler
+END
+expect_line 'tick for profiler tick 43,200,000 172,800,000.000'
+expect_line 'The loop missed 43,200,000 of 86,400,000, at most 1 in a row. The first was due at 0.000 us.'
+expect_line 'missed updates 43,200,000 43,200,000'
+
+# One update with 100,000 causes, and then a million that have one each.
+{
+  echo 'machine cores 2 quiet 1 run 1000001s tick 1s tick-cost 4us'
+  echo 'loop every 1s cost 1s'
+  echo 'call log every 1s at 1s cost 1us'
+  seq 100000 | sed 's/.*/irq irq& on 1 at &us cost 1ns pinned/'
+} | "$PROGRAM" > out
+expect_line 'log call 1,000,000 1,000,000.000'
+expect_line 'total 1,000,100.000'
+
+# An update in every nanosecond of the longest run.
+"$PROGRAM" --compare > out <<END
+machine cores 2 quiet 1 run 1000000000s tick 1000000000s tick-cost 1000000000s
+loop every 1ns cost 1ns
+END
+expect_line 'The loop missed 0 of 1,000,000,000,000,000,000.'
+expect_line 'missed in a row 1,000,000,000,000,000,000 0'
