@@ -30,8 +30,8 @@ other cores. `--timeline` also lists every interruption with its causes. Here's 
 
 It exits with 1 for a mistake in the description, with 2 for a bad option or a file that can't be
 read, and with 3 if output was lost. It simulates about 40 million events a second, so a 12-hour
-night with 5,000 events a second takes about 6 s. A loop at 2,000 updates a second adds a few seconds
-to that at most.
+night with 5,000 events a second takes about 6 s. A loop at 2,000 updates a second adds a few
+seconds to that.
 
 ## Missed updates
 
@@ -69,11 +69,11 @@ is measured from due to finished, and is left out if no update was on time.
       missed updates           346          6
       missed in a row           20          3
 
-"Before" is a second run of the same description with no plan: nothing moves, no request is postponed
-or merged, and the tick runs at every multiple of its period. That run has many more events, so it
-can take much longer to simulate. "After" is the run that the other sections and the timeline
-describe. It can be worse, as when postponed requests pile up and run together. The last two rows
-need a `loop` line.
+"Before" is a second run of the same description with no plan: nothing moves, no request is
+postponed or merged, and the tick runs at every multiple of its period. That run has every tick and
+all the work that was moved, so it can take much longer to simulate. "After" is the run that the
+other sections and the timeline describe. It can be worse, as when postponed requests pile up and
+run together. The last two rows need a `loop` line.
 
 ## Describing a machine
 
