@@ -1,12 +1,17 @@
 # Notes
 
 ## Open questions
-None.
+- Should `--shield` also skip a tick that a task or a timer needs? Its ticket says to skip the ticks
+  in an update's window, but only offers to give up a profiler sample or the clock's upkeep, and
+  SPEC.md says that the tick stops only when no task or timer needs it (rule 3). So such a tick
+  still runs, and can make an update miss. If it were skipped, a `needs-tick` timer would fire late,
+  and never at all under a loop whose windows cover every tick.
 
 ## Rules that must always hold
 1. My pinned work is never moved, and other work only goes to a core that I allowed.
 2. Everything that can leave the quiet core does, and nothing is moved onto it.
 3. The tick is stopped only while no task or timer needs it, and it's stopped whenever nothing does.
+   The shield never skips a tick that's held for `task` or `timer`, even by a `hold` line.
 4. A request is postponed only if I said that it can wait. It's never dropped, and it finishes
    before the quiet core runs any other kernel code.
 5. The disturbances that are listed add up to exactly the time that my loop lost.
@@ -19,7 +24,11 @@ None.
    and its deadline.
 10. The times listed under Missed updates add up to exactly the time that wasn't free within those
     updates' windows, from due time to deadline.
-11. Neither a `loop` line nor `--compare` changes anything in the other sections.
+11. `--compare` changes nothing in the other sections. Nor does a `loop` line, without `--shield`.
+12. A tick that comes due outside every update's window is never skipped.
+13. The number of skipped ticks that I'm told is exactly those that were held and came due, but were
+    skipped.
+14. Without `--shield`, no tick is skipped, and the plan doesn't mention the shield.
 
 ## Other rules
 - A machine has from 2 to 8,192 cores: one to do the housekeeping, up to the most that Linux allows.
@@ -52,4 +61,8 @@ None.
   even if it had already finished. If none is counted, the loop "missed 0 of 0".
 - A missed update's causes are all that had the core in its window, even once it was sure to miss.
 - Without the plan, a `needs-tick` timer still waits for a tick, and calls still aren't lost time.
+- The shield skips a tick even if the core is already in the kernel for something else.
+- The last update's window is shielded up to its deadline, even if that's after the loop's `until`.
+- A tick that the shield has to let through is listed under all its reasons, as in `task+profiler`.
+- With `--shield`, a mistake in the description is reported ahead of a missing `loop` line.
 - Times are printed exactly. Percentages are rounded, so they may not add up in the last place.
