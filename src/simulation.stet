@@ -20,7 +20,8 @@ pub type Run {
   pub readonly queue: RunQueue,
   pub readonly holders: Holders,
   pub readonly tickless_time: Time = 0,
-  pub readonly updates: Updates?,  // It's none if no loop was described.
+  pub readonly skipped_ticks: Time = 0,  // These were held and came due, but were shielded.
+  pub readonly updates: Updates?,        // It's none if no loop was described.
   alarms: Alarms,
   has_tick_alarm: Bool = true,
 }
@@ -226,8 +227,8 @@ fn Run.receive(edit self, load: Workload, offer: Offer, was_in_kernel: Bool) {
   if not (offer.merges and has_whole_run) { @start(load, offer.postponed) }
 }
 
-// Runs the tick if it's due and something holds it. A tick that had stopped starts again in step
-// with its old beat.
+// Runs the tick if it's due and something holds it, unless the shield skips it. A tick that had
+// stopped starts again in step with its old beat.
 inline fn Run.tick(edit self, load: Workload) {
   spec now = old @ledger.now
   proved require @fits(load) and now < load.duration and @has_tick_from(load, now)
@@ -252,7 +253,11 @@ inline fn Run.tick(edit self, load: Workload) {
   if alarm.source != load.tick_source { return }
   if is_held {
     @reset_alarm(load, alarm)
-    @start(load, load.tick_job(@holders.needs.mask))
+    if load.skips_tick(@holders.needs.mask, @ledger.now) {
+      @skipped_ticks += 1
+    } else {
+      @start(load, load.tick_job(@holders.needs.mask))
+    }
   } else {
     @alarms.replace_first(none)
     @has_tick_alarm = false

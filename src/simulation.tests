@@ -4,10 +4,10 @@ import ./placement
 import ./samples { sample_description, sample_loop }
 
 // Lists each loss as "start+length name", on a machine whose core 1 is the quiet one.
-fn losses(items: Str) -> List<Text> {
+fn losses(items: Str, has_shield: Bool = false) -> List<Text> {
   described =
     description.parse("machine cores 2 quiet 1 run 100ns tick 10ns tick-cost 1ns\n{items}")
-  load = Workload(described, placement.place(described))
+  load = Workload(described, placement.place(described), has_shield)
   var found = List<Text>()
   _ = simulate(load, loss => found.push("{loss.start}+{loss.length} {load.jobs[loss.job].name}"))
   found
@@ -107,6 +107,37 @@ test "a timer can expire for the whole of the longest run, and be left waiting" 
     """)
   load = Workload(described, placement.place(described))
   expect simulate(load, _ => {}).work_left(load).filter(time => time > 0) == [left]
+}
+
+test "the shield skips the ticks in a window, and the others keep their beat" {
+  items = "loop every 20ns cost 1ns within 10ns\nhold perf for profiler until 55ns"
+  expect losses(items, has_shield: true)
+    == ["10+1 tick for profiler", "30+1 tick for profiler", "50+1 tick for profiler"]
+}
+
+test "a skipped tick doesn't run the postponed requests" {
+  items = """
+    loop every 20ns cost 1ns within 5ns
+    hold drift for clock at 15ns until 35ns
+    request tlb to 1 at 15ns cost 2ns can-wait
+    """
+  expect losses(items, has_shield: true) == ["30+2 tlb", "32+1 tick for clock"]
+}
+
+// This loop's windows cover the whole run.
+const always_updating = "loop every 10ns cost 1ns\nhold perf for profiler\n"
+
+test "under the shield, a timer has its ticks until it fires, and a worker until it's done" {
+  expect losses(always_updating + "timer budget on 1 at 5ns cost 2ns pinned needs-tick", true)
+    == ["0+1 tick for timer+profiler", "10+1 tick for timer+profiler", "11+2 budget"]
+  expect losses(always_updating + "worker flush on 1 at 25ns cost 12ns pinned", true)
+    == ["25+5 flush", "30+1 tick for task+profiler", "31+7 flush"]
+}
+
+test "the shield doesn't skip a tick that a hold needs for a task or a timer" {
+  reason = each("task", "timer")
+  expect losses(always_updating + "hold other for {reason} at 20ns until 30ns", has_shield: true)
+    == ["20+1 tick for {reason}+profiler"]
 }
 
 fn check_against_model(text: Str) {

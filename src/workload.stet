@@ -2,15 +2,17 @@
 import ./events { Action, Item, Job, Kind, Offer, Source, are_apart, kind_of, phase }
 import ./holders { HolderId, Holders }
 import ./machine { Chore, ControlLoop, Core, Hold, Machine, Request, Work }
-import ./nanos { Span }
+import ./nanos { Span, Time }
 import ./run_queue { JobId }
 import ./schedule { Schedule }
+import ./shield
 import ./tick
 
 pub type Workload {
   pub readonly duration: Span,
   pub readonly tick_period: Span,
   pub readonly control_loop: ControlLoop?,
+  pub readonly has_shield: Bool = false,
   pub readonly jobs: List<Job> = [],        // These are in order of priority.
   pub readonly sources: List<Source> = [],  // These are in order of phase.
   pub readonly holders: Holders = Holders(),
@@ -88,12 +90,13 @@ pub spec fn quiet_chores(machine: Machine, cores: [Core], count: Int) -> [Chore]
 }
 
 // `cores` has the core that each chore was placed on.
-pub fn Workload.new(machine: Machine, cores: [Core]) -> Workload {
+pub fn Workload.new(machine: Machine, cores: [Core], has_shield: Bool = false) -> Workload {
   require cores.size == machine.chores.size
   claim result.is_for(machine, cores)
 
   requests = machine.requests.filter(request => request.targets.has(machine.quiet_core))
   var load = with_requests(machine, requests)
+  load.has_shield = has_shield
   load.add_tick(machine.tick_cost)
 
   spec before_chores = load.items()
@@ -312,6 +315,11 @@ fn Workload.sort_sources(edit self) {
   @sources.sort_by_int(source => phase(source.action))
   @tick_source =
     @sources.find_where(source => source.action is :tick(_)) else panic("there's no tick")
+}
+
+// Whether the shield skips a tick that comes due at `now`, and is held for the reasons in `mask`.
+pub fn Workload.skips_tick(self, mask: tick.Mask, now: Time) -> Bool {
+  @has_shield and @control_loop is some(control_loop) and shield.skips(control_loop, mask, now)
 }
 
 // Returns the job for a tick that runs for the reasons in `mask`.
