@@ -18,16 +18,18 @@ data Options {
   file: cli.File?,
   timeline: Bool,  // also list every interruption, with its causes
   compare: Bool,   // also say what the plan changed
+  shield: Bool,    // skip the ticks in an update's window, unless a task or a timer needs them
 }
 
 Options is cli.Cli {
-  file as "FILE", timeline as "-t --timeline", compare as "-c --compare"
+  file as "FILE", timeline as "-t --timeline", compare as "-c --compare", shield as "-s --shield"
 }
 
 fn print_plan(
   machine: Machine,
   has_timeline: Bool,
   has_comparison: Bool,
+  has_shield: Bool,
   write: fn([u8]) fails io.Error,
 ) {
   // Each section is about this machine, and the one placement that was made for it.
@@ -61,7 +63,7 @@ fn print_plan(
   cores = placement.place(machine)
   write(report.placement_section(machine, cores))
 
-  load = Workload(machine, cores)
+  load = Workload(machine, cores, has_shield)
   run = if has_timeline {
     write("\n")
     timeline.simulate(load, write)
@@ -96,7 +98,13 @@ fn main() -> u8 {
     return report_error(1, "line {e.line_number}: {e.message}")
   }
 
-  io.with_stdout(write => print_plan(machine, options.timeline, options.compare, write)) catch e {
+  if options.shield and machine.control_loop is none {
+    return report_error(2, "--shield needs a 'loop' line, to say when the updates are due")
+  }
+
+  io.with_stdout(write => {
+    print_plan(machine, options.timeline, options.compare, options.shield, write)
+  }) catch e {
     return report_error(3, "the output is incomplete: {e}")
   }
 

@@ -172,9 +172,15 @@ test "the timeline names the causes of each interruption, in order" with scenari
   })
 }
 
-fn plan_for(machine: Machine, has_comparison: Bool = false) -> Text {
+fn plan_for(machine: Machine, has_comparison: Bool = false, has_shield: Bool = false) -> Text {
   var printed = List<u8>()
-  print_plan(machine, has_timeline: true, has_comparison, bytes => printed.extend(bytes))
+  print_plan(
+    machine,
+    has_timeline: true,
+    has_comparison,
+    has_shield,
+    bytes => printed.extend(bytes),
+  )
   printed.utf8_lossy()
 }
 
@@ -623,4 +629,247 @@ test "the comparison agrees with the model, comes last and changes no other sect
   after = model.run_model(machine, placement.place(machine))
   expect rows.map(row => "{row[row.size - 2]}") == measures(machine, before)
   expect rows.map(row => "{row[row.size - 1]}") == measures(machine, after)
+}
+
+test "the shield saves the updates that the tick spoiled, and isn't in the run before"
+    with scenarios {
+  input = """
+    machine cores 4 quiet 3 run 30ms tick 1ms tick-cost 4us
+    loop every 750us cost 298us within 300us
+    hold perf for profiler
+    irq network on 3 every 250us at 100us cost 6us moves-to all
+    worker writeback on 3 at 12ms cost 3ms moves-to 0-1
+    """
+  with_tool(() => {
+    expect section_for("Disturbances", input, "--shield --compare") == """
+      Disturbances
+        cause              kind  runs  lost (us)
+        tick for profiler  tick    10     40.000
+        total                             40.000
+        The loop ran for 29,960.000 us and lost 0.1333% of the run.
+        It was interrupted 10 times, for at most 4.000 us.
+      """
+    expect section_for("Missed", input, "--shield --compare") == """
+      Missed updates
+        none
+        The loop missed 0 of 40.
+        The slowest that was on time took 298.000 us.
+      """
+    expect section_for("Reasons", input, "--shield --compare") == """
+      Reasons to keep ticking
+        name  reason     held (us)
+        perf  profiler  30,000.000
+        The tick was stopped for 0.000 us, or 0.0000% of the run.
+        The shield skipped 20 ticks.
+      """
+    expect section_for("What", input, "--shield --compare") == """
+      What the plan changed
+        measure             before   after
+        lost (us)        3,840.000  40.000
+        interruptions          135      10
+        longest (us)     3,088.000   4.000
+        missed updates          40       0
+        missed in a row         40       0
+      """
+  })
+}
+
+test "ticks at a deadline, and before or after the loop, aren't skipped" with scenarios {
+  input = """
+    machine cores 2 quiet 1 run 10ms tick 1ms tick-cost 4us
+    loop every 2ms at 2ms until 8ms cost 998us within 1ms
+    hold perf for profiler
+    """
+  with_tool(() => {
+    expect section_for("Interruptions", input, "-s -t") == """
+      Interruptions
+          number       at (us)     lost (us)  cause
+               1         0.000         4.000  tick for profiler
+               2     1,000.000         4.000  tick for profiler
+               3     3,000.000         4.000  tick for profiler
+               4     5,000.000         4.000  tick for profiler
+               5     7,000.000         4.000  tick for profiler
+               6     8,000.000         4.000  tick for profiler
+               7     9,000.000         4.000  tick for profiler
+      """
+    expect section_for("Reasons", input, "-s -t") == """
+      Reasons to keep ticking
+        name  reason     held (us)
+        perf  profiler  10,000.000
+        The tick was stopped for 0.000 us, or 0.0000% of the run.
+        The shield skipped 3 ticks.
+      """
+  })
+}
+
+test "a tick that came due before a window runs into it" with scenarios {
+  input = """
+    machine cores 2 quiet 1 run 4ms tick 1ms tick-cost 4us
+    loop every 1499us at 2us cost 499us within 500us
+    hold drift for clock
+    hold perf for profiler at 2500us
+    """
+  with_tool(() => {
+    expect section_for("Interruptions", input, "--timeline --shield") == """
+      Interruptions
+          number       at (us)     lost (us)  cause
+               1         0.000         4.000  tick for clock
+               2     1,000.000         4.000  tick for clock
+      """
+    expect section_for("Missed", input, "--timeline --shield") == """
+      Missed updates
+        cause           kind  updates  took (us)
+        tick for clock  tick        1      2.000
+        total                              2.000
+        The loop missed 1 of 3, at most 1 in a row. The first was due at 2.000 us.
+        The slowest that was on time took 499.000 us.
+      """
+    expect section_for("Reasons", input, "--timeline --shield") == """
+      Reasons to keep ticking
+        name   reason    held (us)
+        drift  clock     4,000.000
+        perf   profiler  1,500.000
+        The tick was stopped for 0.000 us, or 0.0000% of the run.
+        The shield skipped 2 ticks.
+      """
+  })
+}
+
+test "postponed requests go on waiting through a skipped tick" with scenarios {
+  input = """
+    machine cores 2 quiet 1 run 6ms tick 1ms tick-cost 4us
+    loop every 2ms cost 295us within 300us
+    request tlb-flush to all every 800us at 100us cost 3us can-wait
+    irq encoder on 1 at 4200us cost 2us pinned
+    hold perf for profiler
+    """
+  with_tool(() => {
+    expect section_for("Interruptions", input, "-s -t") == """
+      Interruptions
+          number       at (us)     lost (us)  cause
+               1     1,000.000         6.000  postponed request tlb-flush
+               1     1,006.000         4.000  tick for profiler
+               2     3,000.000         6.000  postponed request tlb-flush
+               2     3,006.000         4.000  tick for profiler
+               3     4,200.000         6.000  postponed request tlb-flush
+               3     4,206.000         2.000  irq encoder
+               4     5,000.000         3.000  postponed request tlb-flush
+               4     5,003.000         4.000  tick for profiler
+      """
+    expect section_for("Missed", input, "-s -t") == """
+      Missed updates
+        cause      kind               updates  took (us)
+        tlb-flush  postponed request        1      6.000
+        encoder    irq                      1      2.000
+        total                                      8.000
+        The loop missed 1 of 3, at most 1 in a row. The first was due at 4,000.000 us.
+        The slowest that was on time took 295.000 us.
+      """
+    expect section_for("Reasons", input, "-s -t") == """
+      Reasons to keep ticking
+        name  reason    held (us)
+        perf  profiler  6,000.000
+        The tick was stopped for 0.000 us, or 0.0000% of the run.
+        The shield skipped 3 ticks.
+      """
+    expect section_for("Still waiting", input, "-s -t") == """
+      Still waiting at the end
+        name       kind               left (us)
+        tlb-flush  postponed request      3.000
+      """
+  })
+}
+
+test "an update that isn't counted is shielded too, and only held ticks are counted"
+    with scenarios {
+  input = """
+    machine cores 2 quiet 1 run 5500us tick 1ms tick-cost 4us
+    loop every 1ms cost 100us
+    hold drift for clock at 4500us
+    """
+  with_tool(() => {
+    expect section_for("Disturbances", input, "-s") == """
+      Disturbances
+        none
+        The loop ran for 5,500.000 us and lost 0.0000% of the run.
+      """
+    expect section_for("Missed", input, "-s") == """
+      Missed updates
+        none
+        The loop missed 0 of 5.
+        The slowest that was on time took 100.000 us.
+      """
+    expect section_for("Reasons", input, "-s") == """
+      Reasons to keep ticking
+        name   reason  held (us)
+        drift  clock   1,000.000
+        The tick was stopped for 4,500.000 us, or 81.8182% of the run.
+        The shield skipped 1 tick.
+      """
+  })
+}
+
+test "the shield skips nothing if nothing holds the tick" with scenarios {
+  input = """
+    machine cores 3 quiet 2 run 5ms tick 1ms tick-cost 4us
+    loop every 1ms cost 298us within 300us
+    timer watchdog on 2 every 2ms cost 12us moves-to 0
+    """
+  with_tool(() => {
+    expect section_for("Reasons", input, "-s -c") == """
+      Reasons to keep ticking
+        none
+        The tick was stopped for 5,000.000 us, or 100.0000% of the run.
+        The shield skipped 0 ticks.
+      """
+    expect section_for("What", input, "-s -c") == """
+      What the plan changed
+        measure          before  after
+        lost (us)        56.000  0.000
+        interruptions         5      0
+        longest (us)     16.000  0.000
+        missed updates        5      0
+        missed in a row       5      0
+      """
+  })
+}
+
+test "an hour under the shield" with scenarios {
+  input = """
+    machine cores 2 quiet 1 run 1h tick 1ms tick-cost 4us
+    loop every 750us cost 298us within 300us
+    hold perf for profiler
+    """
+  with_tool(() => {
+    expect section_for("Disturbances", input, "--shield") == """
+      Disturbances
+        cause              kind       runs      lost (us)
+        tick for profiler  tick  1,200,000  4,800,000.000
+        total                               4,800,000.000
+        The loop ran for 3,595,200,000.000 us and lost 0.1333% of the run.
+        It was interrupted 1,200,000 times, for at most 4.000 us.
+      """
+    expect section_for("Missed", input, "--shield") == """
+      Missed updates
+        none
+        The loop missed 0 of 4,800,000.
+        The slowest that was on time took 298.000 us.
+      """
+    expect section_for("Reasons", input, "--shield") == """
+      Reasons to keep ticking
+        name  reason            held (us)
+        perf  profiler  3,600,000,000.000
+        The tick was stopped for 0.000 us, or 0.0000% of the run.
+        The shield skipped 2,400,000 ticks.
+      """
+  })
+}
+
+test "the shield is a bad option without a loop" with scenarios {
+  stderr = "quiet-core: --shield needs a 'loop' line, to say when the updates are due\n"
+  with_tool(() => {
+    expect run_command(each("--shield", "-s -t -c"), input: header + "hold perf for profiler")
+      == CommandResult { exit_code: 2, stderr }
+    expect run_command("--shield", input: header + "irq a").exit_code == 1
+  })
 }

@@ -103,6 +103,10 @@ pub fn tick_section(load: Workload, run: Run) -> Text {
   var text = table_text("Reasons to keep ticking", headings, rows, [:left, :left, :right])
   text.add("  The tick was stopped for {micros_text(run.tickless_time)} us,")
   text.add(" or {percent_text(run.tickless_time, load.duration)} of the run.\n")
+  if load.has_shield {
+    text.add("  The shield skipped {run.skipped_ticks.with_noun("tick", "ticks")}.\n")
+  }
+
   text
 }
 
