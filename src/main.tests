@@ -1,7 +1,7 @@
 // These tests run the real main on a simulated machine.
 import server/scenarios { CommandResult, run_command, start_command }
 import ./model
-import ./samples { sample_description, sample_loop }
+import ./samples { sample_description, sample_for_shield, sample_loop }
 
 const header = "machine cores 3 quiet 2 run 10ms tick 1ms tick-cost 4us\n"
 
@@ -872,4 +872,26 @@ test "the shield is a bad option without a loop" with scenarios {
       == CommandResult { exit_code: 2, stderr }
     expect run_command("--shield", input: header + "irq a").exit_code == 1
   })
+}
+
+test "the shielded plan's count, missed updates and comparison agree with the model" {
+  machine = description.parse(sample_for_shield(u64(each(0..500))))
+  control_loop = machine.control_loop else panic("there's no loop")
+  plan = plan_for(machine, has_comparison: true, has_shield: true)
+  after = model.run_model(machine, placement.place(machine), has_shield: true)
+  noun = if after.skipped_ticks == 1 { "tick" } else { "ticks" }
+  expect plan.contains(" of the run.\n  The shield skipped {after.skipped_ticks} {noun}.\n\nStill")
+  expect rows_of(plan, "Missed").map(row => row.join(" "))
+    == missed_lines(after.updates(control_loop))
+  expect rows_of(plan, "What").map(row => "{row[row.size - 1]}") == measures(machine, after)
+}
+
+test "the shield changes neither the placement, the other cores nor the run with no plan" {
+  machine = description.parse(sample_for_shield(u64(each(0..500))))
+  shielded = plan_for(machine, has_comparison: true, has_shield: true)
+  plain = plan_for(machine, has_comparison: true)
+  for title in ["Placement", "Load"] { expect rows_of(shielded, title) == rows_of(plain, title) }
+  expect rows_of(shielded, "What").map(row => "{row[row.size - 2]}")
+    == rows_of(plain, "What").map(row => "{row[row.size - 2]}")
+  expect not plain.contains("shield")
 }

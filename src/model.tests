@@ -11,6 +11,7 @@ pub data Task { kind: Text, name: Text, order: Int, left: Int, has_begun: Bool =
 
 pub data Model {
   has_plan: Bool,  // Without one, no request waits, and the tick never stops.
+  has_shield: Bool,
 
   // What the loop lost each nanosecond to, as in "irq camera", or "" if it wasn't lost.
   timeline: List<Text> = [],
@@ -21,10 +22,16 @@ pub data Model {
   runs: Map<Text, Int> = Map(),  // How many times each cause in the timeline began.
   held_time: Map<Text, Int> = Map(),
   tickless_time: Int = 0,
+  skipped_ticks: Int = 0,
 }
 
-pub fn run_model(machine: Machine, cores: [Int], has_plan: Bool = true) -> Model {
-  var model = Model { has_plan }
+pub fn run_model(
+  machine: Machine,
+  cores: [Int],
+  has_plan: Bool = true,
+  has_shield: Bool = false,
+) -> Model {
+  var model = Model { has_plan, has_shield }
   for now in 0..machine.duration {
     model.receive_requests(machine, now)
     for i, chore in machine.chores {
@@ -40,7 +47,7 @@ pub fn run_model(machine: Machine, cores: [Int], has_plan: Bool = true) -> Model
       if is_due(call, now) { model.ready.push(task("call", call, i)) }
     }
 
-    if now % machine.tick_period == 0 { model.tick(machine, model.needs(machine, cores, now)) }
+    if now % machine.tick_period == 0 { model.tick(machine, model.needs(machine, cores, now), now) }
 
     needs = model.needs(machine, cores, now)
     if needs.is_empty() { model.tickless_time += 1 }
@@ -106,8 +113,14 @@ fn is_due_later(work: Work, now: Int) -> Bool {
   any later in now + 1..until { is_due(work, later) }
 }
 
-fn Model.tick(edit self, machine: Machine, needs: Map<Text, Text>) {
+fn Model.tick(edit self, machine: Machine, needs: Map<Text, Text>, now: Int) {
   if @has_plan and needs.is_empty() { return }
+  can_spare = needs.values().all(reason => reason == "profiler" or reason == "clock")
+  if @has_shield and can_spare and is_in_a_window(machine, now) {
+    @skipped_ticks += 1
+    return
+  }
+
   var reasons = List<Text>(), order = 0
   for bit, reason in ["task", "timer", "profiler", "clock"] {
     if not needs.values().has(reason) { continue }
@@ -118,6 +131,12 @@ fn Model.tick(edit self, machine: Machine, needs: Map<Text, Text>) {
   name = "tick for " + reasons.join("+")
   @ready.push(Task { kind: "tick", name, order, left: machine.tick_cost })
   @ready.append(replace(edit @expired, []))
+}
+
+fn is_in_a_window(machine: Machine, now: Int) -> Bool {
+  control_loop = machine.control_loop else return false
+  work = Work { name: "update", schedule: control_loop.schedule, cost: control_loop.cost }
+  any due in 0..now + 1 { is_due(work, due) and now < due + control_loop.within }
 }
 
 fn Model.run_one_nanosecond(edit self) {

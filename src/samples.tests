@@ -24,6 +24,13 @@ pub fn sample_loop(seed: u64) -> Text {
     + "\n"
 }
 
+// A machine with a loop, and a hold that gives the shield some ticks to skip.
+pub fn sample_for_shield(seed: u64) -> Text {
+  var rng = random.new(seed +% 1)
+  reason = one_of(edit rng, ["profiler", "clock"])
+  sample_description(seed) + sample_loop(seed) + "hold spare for {reason} at {rng.below(20)}ns\n"
+}
+
 fn sample_item(edit rng: random.Rng, name: Str) -> Text {
   work = sample_work(edit rng)
   cores = one_of(edit rng, ["all", "all", "0", "1-2", "0,2"])

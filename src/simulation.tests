@@ -1,7 +1,8 @@
 import ./description
+import ./machine { Machine }
 import ./model { run_model }
 import ./placement
-import ./samples { sample_description, sample_loop }
+import ./samples { sample_description, sample_for_shield, sample_loop }
 
 // Lists each loss as "start+length name", on a machine whose core 1 is the quiet one.
 fn losses(items: Str, has_shield: Bool = false) -> List<Text> {
@@ -140,11 +141,11 @@ test "the shield doesn't skip a tick that a hold needs for a task or a timer" {
     == ["20+1 tick for {reason}+profiler"]
 }
 
-fn check_against_model(text: Str) {
+fn check_against_model(text: Str, has_shield: Bool = false) {
   described = description.parse(text)
   cores = placement.place(described)
-  load = Workload(described, cores)
-  expected = run_model(described, cores)
+  load = Workload(described, cores, has_shield)
+  expected = run_model(described, cores, has_shield: has_shield)
 
   var timeline: List<Text> = List.filled(described.duration, "")
   run = simulate(load, loss => {
@@ -154,6 +155,7 @@ fn check_against_model(text: Str) {
 
   expect timeline == expected.timeline
   expect run.tickless_time == expected.tickless_time
+  expect run.skipped_ticks == expected.skipped_ticks
   for holder in run.holders.all {
     expect holder.held_time(described.duration) == (expected.held_time.get(holder.name) else 0)
   }
@@ -178,6 +180,28 @@ test "every nanosecond agrees with the model" {
   check_against_model(sample_description(u64(each(0..2000))))
 }
 
+test "every nanosecond under the shield agrees with the model" {
+  check_against_model(sample_for_shield(u64(each(0..2000))), has_shield: true)
+}
+
+// The harm, stated without the model: a timer that the shield keeps from firing.
+test "a timer is fired as often with the shield as without it" {
+  described = description.parse(sample_for_shield(u64(each(0..1000))))
+  expect timer_work(described, has_shield: true) == timer_work(described, has_shield: false)
+}
+
+// Returns the work that each timer was given, whether or not it has run.
+fn timer_work(described: Machine, has_shield: Bool) -> List<Int> {
+  load = Workload(described, placement.place(described), has_shield)
+  run = simulate(load, _ => {})
+  var given = List<Int>()
+  for id, job in load.jobs {
+    if job.kind == :timer { given.push(run.ledger.lost_to[id] + run.queue.backlog[id]) }
+  }
+
+  given
+}
+
 // The harm, stated without the model: kernel code that runs while a request that was sent earlier
 // is unfinished. Merging is left out, since it changes how much work is owed.
 test "no other kernel code runs until each request that was sent is done" {
@@ -196,9 +220,9 @@ test "no other kernel code runs until each request that was sent is done" {
 }
 
 // Returns each time that a run reports, in units of `scale` nanoseconds.
-fn scaled_times(text: Str, scale: Int) -> List<(Int, Int)> {
+fn scaled_times(text: Str, scale: Int, has_shield: Bool = false) -> List<(Int, Int)> {
   described = description.parse(text)
-  load = Workload(described, placement.place(described))
+  load = Workload(described, placement.place(described), has_shield)
   run = simulate(load, _ => {})
   var times: List<Int> = [run.tickless_time, run.ledger.longest_interruption]
   for id, left in run.work_left(load) { times.extend([run.ledger.lost_to[id], left]) }
@@ -217,4 +241,10 @@ test "a run of years is the same as a run of nanoseconds, scaled up" {
   seed = u64(each(0..500))
   text = sample_description(seed) + each("", sample_loop(seed))
   expect scaled_times(text.replace("ns", "000000s"), 10.pow(15)) == scaled_times(text, 1)
+}
+
+test "a shielded run of years is the same as one of nanoseconds, scaled up" {
+  text = sample_for_shield(u64(each(0..500)))
+  expect scaled_times(text.replace("ns", "000000s"), 10.pow(15), has_shield: true)
+    == scaled_times(text, 1, has_shield: true)
 }
