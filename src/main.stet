@@ -54,6 +54,13 @@ fn print_plan(
       and identical(run.updates, updates)
   }
 
+  claim before report.tick_section(load, run) {
+    load.has_shield == has_shield
+      and last report.disturbance_section(shown_load, shown_run) returned _
+      and identical(shown_load, load)
+      and identical(shown_run, run)
+  }
+
   claim before report.backlog_section(load, run) {
     last placement.place(machine) returned cores
       and load.is_for(machine, cores)

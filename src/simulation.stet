@@ -8,6 +8,7 @@ import ./ledger { Ledger }
 import ./nanos { Span, Time }
 import ./run_queue { Backlog, JobId, RunQueue }
 import ./schedule { next_is_earliest }
+import ./shield
 import ./tick { Reason }
 import ./updates { Updates, continues }
 import ./workload { Workload }
@@ -75,7 +76,7 @@ pub fn Run.work_left(self, load: Workload) -> List<Backlog> {
 fn first_instant(load: Workload) -> Run {
   proved require load.is_complete()
   claim result.ledger.now == 0 and result.is_at(load, 0) and result.has_judged_updates(load)
-  claim every job in 0..load.jobs.size { result.work(job) == 0 }
+  claim result.skipped_ticks == 0 and every job in 0..load.jobs.size { result.work(job) == 0 }
 
   var alarms = Alarms(load.sources.size)
   for index, source in load.sources {
@@ -115,10 +116,19 @@ inline fn Run.step(edit self, load: Workload) -> Loss? {
   claim old @ledger.now < @ledger.now <= load.duration and @is_at(load, @ledger.now)
   claim @has_judged_updates(load)
 
-  // The tick runs at each beat at which something needs it, for just those reasons, and at no other
-  // time.
-  claim @has_ticked(old self, load, (old self).mask_due(load))
+  // The tick runs at each beat at which something needs it, for just those reasons, unless the
+  // shield skips and counts it. It runs at no other time.
+  spec now = old @ledger.now
+  spec mask = (old self).mask_due(load)
+  claim @has_met_tick(old self, load, mask)
   claim (old self).needs_no_tick_before(load, @ledger.now)
+
+  // The harm: skipping a tick with no shield, outside a window, or when a task or timer needs it.
+  claim if not is_shielded(load, now)
+      or needs_tick_for(load, old @ledger.lost_to, :task, now)
+      or needs_tick_for(load, old @ledger.lost_to, :timer, now) {
+    @has_ticked(old self, load, mask) and @skipped_ticks == old @skipped_ticks
+  }
 
   @ring_alarms(load)
   @advance(load)
@@ -133,7 +143,7 @@ inline fn Run.ring_alarms(edit self, load: Workload) {
     @has_received(old self, load, source, (old @queue).is_in_kernel())
   }
 
-  claim @has_ticked(old self, load, (old self).mask_due(load))
+  claim @has_met_tick(old self, load, (old self).mask_due(load))
 
   proof @alarms_are_ahead(load, now)
   @ring_before_tick(load)
@@ -234,7 +244,7 @@ inline fn Run.tick(edit self, load: Workload) {
   proved require @fits(load) and now < load.duration and @has_tick_from(load, now)
   proved require @has_alarms_from(now) and @is_past(load.tick_source, now)
   claim @is_past(load.tick_source + 1, now) and @keeps_tick()
-  claim @has_ticked(
+  claim @has_met_tick(
     old self,
     load,
     if now % load.tick_period == 0 { @holders.needs.mask } else { 0 },

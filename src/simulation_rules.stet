@@ -141,6 +141,24 @@ spec fn Run.mask_due(self, load: Workload) -> Int {
   }
 }
 
+// Whether the shield skips a tick that comes due at `time`, for the reasons in `mask`.
+spec fn is_skipped(load: Workload, mask: Int, time: Int) -> Bool {
+  is_shielded(load, time) and shield.can_spare(mask)
+}
+
+// Whether the shield is on, and `time` is in an update's window.
+spec fn is_shielded(load: Workload, time: Int) -> Bool {
+  load.has_shield and load.control_loop is some(each) and shield.has_open_window(each, time)
+}
+
+// Whether a tick that was due for the reasons in `mask` was either queued or counted as skipped
+// since `before`, as the shield decides. If `mask` is 0, there's neither.
+spec fn Run.has_met_tick(self, before: Run, load: Workload, mask: Int) -> Bool {
+  skipped = is_skipped(load, mask, before.ledger.now)
+  @has_ticked(before, load, if skipped { 0 } else { mask })
+    and @skipped_ticks == before.skipped_ticks + Int(skipped)
+}
+
 // Whether one tick was queued since `before`, for the reasons in `mask`, or none if that's 0.
 spec fn Run.has_ticked(self, before: Run, load: Workload, mask: Int) -> Bool {
   :tick(first) = load.sources.get(load.tick_source)?.action else return false

@@ -92,7 +92,7 @@ pub spec fn quiet_chores(machine: Machine, cores: [Core], count: Int) -> [Chore]
 // `cores` has the core that each chore was placed on.
 pub fn Workload.new(machine: Machine, cores: [Core], has_shield: Bool = false) -> Workload {
   require cores.size == machine.chores.size
-  claim result.is_for(machine, cores)
+  claim result.is_for(machine, cores) and result.has_shield == has_shield
 
   requests = machine.requests.filter(request => request.targets.has(machine.quiet_core))
   var load = with_requests(machine, requests)

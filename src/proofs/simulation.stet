@@ -226,7 +226,7 @@ spec fn Run.keeps_tick(self) -> Bool {
 }
 
 spec fn Run.has_same_ticks(self, before: Run, load: Workload) -> Bool {
-  every id, job in load.jobs {
+  @skipped_ticks == before.skipped_ticks and every id, job in load.jobs {
     if job.kind == :tick { @work(id) == before.work(id) }
   }
 }
