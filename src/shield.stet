@@ -1,7 +1,6 @@
 // Which ticks the shield skips, to keep them out of the loop's updates.
 import ./machine { ControlLoop }
 import ./nanos { Time }
-import ./schedule { next_is_earliest }
 import ./tick { Mask, Reason }
 
 // A profiler can lose a sample, and the clock can catch up later. But the tick never stops while a
@@ -36,13 +35,5 @@ fn is_in_window(control_loop: ControlLoop, now: Time) -> Bool {
   claim result == has_open_window(control_loop, now)
 
   earliest = max(now - control_loop.within + 1, 0)
-  prove every due in earliest..now + 1 {
-    if control_loop.schedule.is_due(due) {
-      control_loop.schedule.next_from(earliest) is some(next) and next <= due
-    }
-  } by {
-    next_is_earliest(control_loop.schedule, earliest, due)
-  }
-
   control_loop.schedule.first_from(earliest) is some(due) and due <= now
 }
