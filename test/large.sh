@@ -70,3 +70,22 @@ loop every 1ns cost 1ns
 END
 expect_line 'The loop missed 0 of 1,000,000,000,000,000,000.'
 expect_line 'missed in a row 1,000,000,000,000,000,000 0'
+
+# A whole night under the shield, which skips two ticks in three.
+"$PROGRAM" --shield --compare > out <<END
+machine cores 4 quiet 3 run 12h tick 1ms tick-cost 4us
+loop every 750us cost 298us within 300us
+hold perf for profiler
+END
+expect_line 'tick for profiler tick 14,400,000 57,600,000.000'
+expect_line 'The shield skipped 28,800,000 ticks.'
+expect_line 'missed updates 28,800,000 0'
+
+# The shield on the longest run, where the last window ends long after the run does.
+"$PROGRAM" --shield > out <<END
+machine cores 2 quiet 1 run 1000000000s tick 999999999s tick-cost 1ns
+loop every 1000000000s at 999999999s cost 1ns
+hold drift for clock
+END
+expect_line 'tick for clock tick 1 0.001'
+expect_line 'The shield skipped 1 tick.'
