@@ -57,6 +57,37 @@ Each cause that had the core in a missed update's window gets a row, with how ma
 took time from, and how much in all. The most time comes first, and ties go by priority. The slowest
 is measured from due to finished, and is left out if no update was on time.
 
+## Shielding the updates from the tick
+
+With `--shield`, or `-s`, the plan skips the ticks that come due in an update's window. You lose a
+profiler sample, or let the clock catch up later, and keep the correction. It needs a `loop` line,
+and is a bad option without one. This machine misses half of its updates, but none with the shield:
+
+    machine cores 2 quiet 1 run 30ms tick 1ms tick-cost 4us
+    loop every 750us cost 298us within 300us
+    hold perf for profiler
+
+The plan says how many ticks were held and came due, but were skipped:
+
+    Reasons to keep ticking
+      name  reason     held (us)
+      perf  profiler  30,000.000
+      The tick was stopped for 0.000 us, or 0.0000% of the run.
+      The shield skipped 20 ticks.
+
+- **A tick that a task or a timer needs is never skipped,** so it can still make an update miss.
+  That's any tick while a worker has unfinished work, a `needs-tick` timer has yet to fire, or a
+  `hold` for `task` or `timer` is in force. To be rid of those, let the worker or the timer move.
+- A window starts at the instant that the update is due, and ends just before its deadline, whether
+  or not the update has finished or is counted. A tick that came due earlier still runs, even into
+  the window.
+- A skipped tick costs nothing, and isn't made up later. It doesn't enter the kernel, so postponed
+  requests go on waiting. Later ticks keep their beat.
+- A skipped tick was still held, so it adds nothing to the time that the tick was stopped.
+
+The timeline, Disturbances, Missed updates and the comparison's "after" describe the shielded run.
+"Before" has no shield. Placement and the other cores' loads don't change.
+
 ## What the plan changed
 
 `--compare`, or `-c`, adds a last section:
@@ -112,7 +143,7 @@ thing, under a name of its own. Fields come in any order, and `#` starts a comme
   would avoid it. To steer that, narrow `moves-to`.
 - **The tick.** Each reason is a bit in one mask. A worker sets `task` from when it wakes until it's
   done. A `needs-tick` timer sets `timer` from the start of the run until it last fires. The tick
-  runs at each multiple of its period at which the mask isn't empty.
+  runs at each multiple of its period at which the mask isn't empty, unless `--shield` skips it.
 - **Requests.** One that can wait is postponed if the quiet core is outside the kernel, and
   otherwise runs at once. Any kernel entry runs the postponed ones first.
 - **Priority.** The order is postponed requests, requests, the tick, irqs, timers, workers, calls
@@ -128,9 +159,13 @@ They hold for every machine, in any run that finishes.
   loaded core that it's allowed on, or the lowest of several. That load counts all the work that has
   no choice, and the work with a choice that's heavier, or as heavy and described first.
 - **The tick.** At each multiple of its period, one tick is queued if a worker has unfinished work,
-  a `needs-tick` timer has yet to fire or a `hold` is in force. There are no other ticks, and each
-  mix of reasons is counted apart. The name that a mix is listed under, how long the tick was
-  stopped, and how long each thing held it are only tested.
+  a `needs-tick` timer has yet to fire or a `hold` is in force, unless the shield skips it. There
+  are no other ticks, and each mix of reasons is counted apart. The name that a mix is listed under,
+  how long the tick was stopped, and how long each thing held it are only tested.
+- **The shield.** A tick is skipped exactly when the shield is on, the tick comes due in an update's
+  window, and only the profiler, the clock or both hold it. So none is skipped outside a window,
+  without the shield, or while a task or a timer needs it. The count starts at 0, and goes up by one
+  for each skipped tick and for nothing else. That `--shield` turns it on is only tested.
 - **Requests.** Only a `can-wait` request is postponed, and it is exactly when the quiet core is
   outside the kernel. None is dropped: each one that's sent is either lost time or still waiting at
   the end. The exception is `merges`, where a repeat can join a whole run that's still to come. No
@@ -153,7 +188,7 @@ They hold for every machine, in any run that finishes.
   timers and workers, and the requests that are sent to it.
 
 The claims' words are defined in [src/promises.stet](src/promises.stet),
-[src/simulation_rules.stet](src/simulation_rules.stet),
+[src/simulation_rules.stet](src/simulation_rules.stet), [src/shield.stet](src/shield.stet),
 [src/update_rules.stet](src/update_rules.stet) and [src/placement.stet](src/placement.stet).
 
 Reading the description and printing the plan are only tested. Random machines are written down and
@@ -162,6 +197,9 @@ with a separate model that steps one nanosecond at a time, on 2,000 random machi
 printed rows on 500 of them. That a run finishes is only tested too, on runs of up to 10^9 s. Ranges
 and overflow are checked at run time where they aren't proved.
 
-What the plan changed is only tested, and so is the rule that neither a `loop` line nor `--compare`
-changes any other section. Both are tried on 500 random machines, where the model also runs with no
-plan. Missed updates is compared with the model line by line, on 2,000.
+What the plan changed is only tested, and so is the rule that, with no shield, neither a `loop`
+line nor `--compare` changes any other section. Both are tried on 500 random machines, where the
+model also runs with no plan. Missed updates is compared with the model line by line, on 2,000.
+
+The shielded run is compared with the model on 2,000 random machines, and its printed count, missed
+updates and "after" column on 500. That "before" has no shield is only tested, on those 500.
