@@ -151,55 +151,60 @@ thing, under a name of its own. Fields come in any order, and `#` starts a comme
 
 ## What's proved, and what's tested
 
-The proofs start from the machine as it was read, and end at the numbers that the report is given.
-They hold for every machine, in any run that finishes.
+These rules are proved for every machine, in any run that finishes. The proofs cover making the plan
+and simulating it, but not reading your description or printing the result.
 
 - **Placement.** Pinned work never moves. Other work only moves off the quiet core, to a core that
   it's allowed on, and only what has nowhere to go is left. Work that has a choice takes the least
-  loaded core that it's allowed on, or the lowest of several. That load counts all the work that has
-  no choice, and the work with a choice that's heavier, or as heavy and described first.
-- **The tick.** At each multiple of its period, one tick is queued if a worker has unfinished work,
-  a `needs-tick` timer has yet to fire or a `hold` is in force, unless the shield skips it. There
-  are no other ticks, and each mix of reasons is counted apart. The name that a mix is listed under,
-  how long the tick was stopped, and how long each thing held it are only tested.
+  loaded core that it's allowed on, or the lowest-numbered in a tie. It chooses after all the work
+  that has no choice, heaviest first, and then in the order of the description.
+- **The tick.** A tick comes due at each multiple of its period. It's queued if a worker has
+  unfinished work, a `needs-tick` timer has yet to fire or a `hold` is in force, unless the shield
+  skips it. There are no other ticks.
 - **The shield.** A tick is skipped exactly when the shield is on, the tick comes due in an update's
   window, and only the profiler, the clock or both hold it. So none is skipped outside a window,
-  without the shield, or while a task or a timer needs it. The count starts at 0, and goes up by one
-  for each skipped tick and for nothing else. That `--shield` turns it on is only tested.
-- **Requests.** Only a `can-wait` request is postponed, and it is exactly when the quiet core is
-  outside the kernel. None is dropped: each one that's sent is either lost time or still waiting at
-  the end. The exception is `merges`, where a repeat can join a whole run that's still to come. No
-  other kernel code runs, not even the loop's calls, until every request that's been sent is done.
-  That a call enters the kernel at all, and when and for how long, is only tested.
+  without the shield, or while a task or a timer needs it. As the run goes on, each skipped tick is
+  counted once, and nothing else is.
+- **Requests.** A request is postponed exactly when it's marked `can-wait` and arrives while the
+  quiet core is outside the kernel. None is dropped: each is either lost time or still waiting at
+  the end, except that with `merges` a repeat can join one that's waiting and hasn't begun. No other
+  kernel code runs, not even the loop's calls, until every request that's been sent is done.
 - **Lost time.** The listed disturbances and the loop's own time add up to exactly the run. For each
-  irq, timer and worker that's on the quiet core, the time charged to it plus what's still waiting
-  is exactly the cost of each time that it came due. Nothing is simulated that wasn't described,
-  and the loop's calls are never charged. The loop gets no time while any work is waiting, apart
-  from postponed requests, timers that wait for a tick, and its own calls. The order within a kind
-  of work, the number and length of the interruptions, and the timeline are only tested.
+  irq, timer and worker on the quiet core, its lost time plus what's still waiting is exactly the
+  work that came due. Nothing is simulated that wasn't described, and the loop's calls are never
+  lost time. The loop gets no time while work is waiting, other than postponed requests, timers that
+  wait for a tick, and its own calls.
 - **Missed updates.** The number counted is exactly the updates whose deadline is within the run.
   The number missed is exactly those of them that had less than their cost in free time. The listed
-  times add up to exactly the time that wasn't free in those updates' windows. So a miss always has
-  a cause, and the total is never more than the core's time in the kernel. How that total is split
-  among the causes, the rows' order and counts, the misses in a row, the first miss and the slowest
-  update are only tested.
+  times add up to exactly the time that wasn't free in the missed updates' windows. So a miss always
+  has a cause, and the total is never more than the core's time in the kernel.
 - **Added load.** Each other core gains exactly the cost of the work that was moved to it, and those
   gains add up to the work that left the quiet core. Its load afterward is its ticks, its irqs,
   timers and workers, and the requests that are sent to it.
 
+These are only tested:
+
+- **The loop's calls:** that they enter the kernel at all, and when and for how long. Calls use up
+  an update's free time and set off postponed requests. So if you have a `call` line, the missed
+  updates and the lost time rest on these tests too.
+- **The tick's totals.** The rules for the tick and the shield are proved for each step of the run.
+  That the plan's final counts of ticks and skipped ticks are those steps' totals is only tested. So
+  are the reasons that a tick is listed under, how long it was stopped, and how long each thing held
+  it.
+- **Interruptions:** their number and length, the timeline, and the order within a kind of work.
+- **The rest of Missed updates:** how the total is split among the causes, the rows' order and
+  counts, the misses in a row, the first miss and the slowest update.
+- **All of What the plan changed,** including that "before" has no shield.
+- **Reading and printing,** including that `--shield` turns the shield on, and the `runs` column,
+  the percentages and the OVERLOADED mark.
+- That `--compare` changes no other section, and nor does a `loop` line without the shield.
+- That a run finishes, which is tried on runs of up to 10^9 s.
+
+The tests compare the simulation with a separate model that steps one nanosecond at a time, on 2,000
+random machines without the shield and 2,000 with it. They compare the printed rows with the model
+on at least 500, and placement with a plain version of its rule. Random machines are also written
+down and read back. Ranges and overflow are checked at run time where they aren't proved.
+
 The claims' words are defined in [src/promises.stet](src/promises.stet),
 [src/simulation_rules.stet](src/simulation_rules.stet), [src/shield.stet](src/shield.stet),
 [src/update_rules.stet](src/update_rules.stet) and [src/placement.stet](src/placement.stet).
-
-Reading the description and printing the plan are only tested. Random machines are written down and
-read back, and placement is compared with a plain version of its rule. The simulation is compared
-with a separate model that steps one nanosecond at a time, on 2,000 random machines, and so are its
-printed rows on 500 of them. That a run finishes is only tested too, on runs of up to 10^9 s. Ranges
-and overflow are checked at run time where they aren't proved.
-
-What the plan changed is only tested, and so is the rule that, with no shield, neither a `loop`
-line nor `--compare` changes any other section. Both are tried on 500 random machines, where the
-model also runs with no plan. Missed updates is compared with the model line by line, on 2,000.
-
-The shielded run is compared with the model on 2,000 random machines, and its printed count, missed
-updates and "after" column on 500. That "before" has no shield is only tested, on those 500.
