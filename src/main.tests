@@ -315,6 +315,24 @@ test "a line whose name was left out gets no plan" with scenarios {
   })
 }
 
+test "a line with a no-break or zero-width space gets no plan" with scenarios {
+  (line, code) = each(
+    ("timer watchdog\u{a0}needs-tick on 1 every 10ms cost 1us pinned", "U+00A0"),
+    ("irq camera\u{a0}pinned on 1 every 1ms cost 5us moves-to all", "U+00A0"),
+    ("request flush\u{a0}can-wait to 1 every 1ms cost 5us", "U+00A0"),
+    ("irq \u{200b}pinned on 1 every 1ms cost 5us moves-to\u{202f}all", "U+200B"),
+  )
+  input = """
+    machine cores 2 quiet 1 run 30ms tick 1ms tick-cost 4us
+    loop every 750us cost 298us within 300us
+    {line}
+    """
+  stderr = "quiet-core: line 3: {code} looks blank, but isn't a plain space or a tab\n"
+  with_tool(() => {
+    expect run_command("", input: input) == CommandResult { exit_code: 1, stderr }
+  })
+}
+
 test "names that are only like fields are planned as usual" {
   input = """
     machine cores 4 quiet 3 run 100ms tick 1ms tick-cost 4us
