@@ -169,6 +169,59 @@ test "however its lines end, a description is read whole or refused" {
   }
 }
 
+const blank_codes = """
+  U+00A0 U+1680 U+2000 U+2001 U+2002 U+2003 U+2004 U+2005 U+2006 U+2007 U+2008 U+2009 U+200A
+  U+200B U+202F U+205F U+2060 U+3000 U+FEFF
+  """
+
+fn char_for(code: Str) -> Char {
+  number = code.trim_prefix("U+").parse_digits(16) else panic("it isn't a code")
+  Char.of(u32(number)) else panic("it isn't a character")
+}
+
+fn looks_blank(code: Str) -> Text { "{code} looks blank, but isn't a plain space or a tab" }
+
+test "a blank character is refused anywhere outside a comment, and changes nothing inside one" {
+  code = each(blank_codes.words().list())
+  text = header + every_kind
+  plain = parse(text)
+  for at in 0..=text.size {
+    earlier = text[..at].split('\n').list()
+    changed = "{text[..at]}{char_for(code)}{text[at..]}"
+    if earlier[earlier.size - 1].has('#') or (at == 0 and code == "U+FEFF") {
+      expect parse(changed) == plain
+    } else {
+      expect mistake_in(changed) == "{earlier.size}: {looks_blank(code)}"
+    }
+  }
+}
+
+test "a line's first blank character is reported, ahead of any mistake in its words" {
+  codes = blank_codes.words().list()
+  (first, second) = (each(codes), each(codes))
+  words = each("", "nmi", "machine", "irq on", "irq a\u{1b}b", "call a b", "loop at 1 at")
+  expect mistake_in("{header}{words} {char_for(first)} {char_for(second)}")
+    == "2: {looks_blank(first)}"
+}
+
+test "only one byte order mark can open a file" {
+  expect mistake_in("\u{feff}\u{feff}{header}") == "1: {looks_blank("U+FEFF")}"
+}
+
+// The harm, stated without the list: a space of any sort that makes a flag part of the name.
+test "no space in Unicode hides a flag, and any other printable character can be in a name" {
+  blanks = blank_codes.words().map(char_for)
+  for number in 0..=0x10ffff {
+    c = Char.of(u32(number)) else continue
+    if c.is_space() {
+      text = "{header}timer a{c}needs-tick on 3 at 0s cost 1us pinned"
+      if mistake_in(text) == "no mistake" { expect parse(text).chores[0].kind == :tick_timer }
+    } else if not (blanks.has(c) or c.is_unsafe_to_print() or c == '#') {
+      expect parse("{header}hold a{c}b\tfor clock").holds[0].name == "a{c}b"
+    }
+  }
+}
+
 test "damaged input is read or refused, and never panics" (position: u16, new_byte: u8?) {
   var input = concat([header, every_kind])
   index = Int(position) % input.size
