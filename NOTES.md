@@ -29,10 +29,14 @@
 13. The number of skipped ticks that I'm told is exactly those that were held and came due, but were
     skipped.
 14. Without `--shield`, no tick is skipped, and the plan doesn't mention the shield.
+15. Outside comments, U+00A0, U+1680, U+2000 through U+200B, U+202F, U+205F, U+2060, U+3000 and
+    U+FEFF are always refused, apart from the one byte order mark that may open a file.
 
 ## Other rules
 - A machine has from 2 to 8,192 cores: one to do the housekeeping, up to the most that Linux allows.
 - Lines end with LF or CR LF. Any other break within a line is refused, even in a comment.
+- A blank character is reported ahead of any mistake in that line's words, but after a wrong line
+  break or bytes that aren't UTF-8.
 - A missing name is reported ahead of any mistake in that line's fields, with the word that stood
   in its place.
 - A time is a whole number of nanoseconds, up to 1,000,000,000 s. A finer one is refused, not rounded.

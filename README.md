@@ -135,6 +135,12 @@ thing, under a name of its own. Fields come in any order, and `#` starts a comme
 | `call` | A system call that the loop makes. It enters the kernel, but isn't lost time |
 | `hold` | Something else that needs the quiet core's tick. REASON is `task`, `timer`, `profiler` or `clock` |
 
+Plain spaces and tabs separate the words. Pasted text can have a no-break space or the like, which
+would join a flag to a name. So outside comments, U+00A0, U+1680, U+2000 through U+200B, U+202F,
+U+205F, U+2060, U+3000 and U+FEFF are refused, with the line's number and the first one's code. A
+file may still open with a byte order mark. **Other characters that look blank can still be part of
+a name,** such as U+200C, U+2800 and U+3164, and can hide the flag after it.
+
 ## How the plan is made
 
 - **Placement.** Work that has only one core to go to leaves the quiet core first. The rest follows

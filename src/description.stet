@@ -13,6 +13,11 @@ const byte_order_mark: [u8; 3] = [0xef, 0xbb, 0xbf]
 // An editor may start a new line at any of these, but a comment would run on past it.
 const other_line_breaks: List<Text> = ["\r", "\u{b}", "\u{c}", "\u{85}", "\u{2028}", "\u{2029}"]
 
+// These look like a space or like nothing, but would join the next flag to a name.
+fn is_false_space(c: Char) -> Bool {
+  Int(c) is 0xa0 | 0x1680 | 0x2000..=0x200b | 0x202f | 0x205f | 0x2060 | 0x3000 | 0xfeff
+}
+
 pub fn parse(input: [u8]) -> Machine {
   var parser = Parser {}, line_number = 0
   for line in (input.strip_prefix(byte_order_mark) else input).split('\n') {
@@ -39,6 +44,10 @@ fn Parser.add_line(edit self, line: [u8]) {
 
   (before_comment, _) = line.cut('#')
   text = before_comment.utf8() else fail problem("the line isn't UTF-8")
+  if text.chars.first_where(is_false_space) is some(c) {
+    fail problem("U+{Int(c).hex(4).upper_ascii()} looks blank, but isn't a plain space or a tab")
+  }
+
   words = text.words().list()
   first = words.first() else return
   if first == "machine" {
