@@ -612,6 +612,48 @@ test "with no loop the comparison has three rows, and the timeline is the plan's
   })
 }
 
+test "the comparison shows work that was only postponed" with scenarios {
+  input = """
+    machine cores 2 quiet 1 run 1s tick 1ms tick-cost 4us
+    request flush to 1 every 1ms cost 20us can-wait
+    """
+  with_tool(() => {
+    expect section_for("What", input, "--compare") == """
+      What the plan changed
+        measure                 before       after
+        lost (us)           24,000.000       0.000
+        interruptions            1,000           0
+        longest (us)            24.000       0.000
+        still waiting (us)       0.000  20,000.000
+      """
+  })
+}
+
+test "each run's waiting time has its unfinished work and its unfired timers" with scenarios {
+  input = """
+    \u{feff}machine cores 2 quiet 1 run 10ms tick 1ms tick-cost 4us
+    irq caméra\ton 1 at 9990us cost 30us pinned # 30\u{a0}us
+    worker archive on 1 at 9ms cost 3ms moves-to 0
+    timer poll on 1 at 9500us cost 7us pinned needs-tick
+    """
+  with_tool(() => {
+    expect section_for("Still waiting", input, "-c") == """
+      Still waiting at the end
+        name    kind   left (us)
+        caméra  irq       20.000
+        poll    timer      7.000
+      """
+    expect section_for("What", input, "-c") == """
+      What the plan changed
+        measure                before   after
+        lost (us)           1,036.000  50.000
+        interruptions              10      11
+        longest (us)        1,000.000  10.000
+        still waiting (us)  2,041.000  27.000
+      """
+  })
+}
+
 // With no plan, this run would have 10^18 ticks.
 test "the run with no plan is only simulated if it's asked for" with scenarios {
   input = "machine cores 2 quiet 1 run 1000000000s tick 1ns tick-cost 1ns"
