@@ -670,6 +670,7 @@ fn measures(machine: Machine, run: model.Model) -> List<Text> {
     micros(interruptions.sum()),
     "{interruptions.size}",
     micros(interruptions.max() else 0),
+    micros((run.ready + run.postponed + run.expired).sum(task => task.left)),
   ]
   control_loop = machine.control_loop else return column
   updates = run.updates(control_loop)
@@ -689,6 +690,33 @@ test "the comparison agrees with the model, comes last and changes no other sect
   after = model.run_model(machine, placement.place(machine))
   expect rows.map(row => "{row[row.size - 2]}") == measures(machine, before)
   expect rows.map(row => "{row[row.size - 1]}") == measures(machine, after)
+}
+
+// Returns the sum of the comparison's rows that begin with these words, before and after.
+fn compared(plan: Str, first_words: [Text]) -> (Int, Int) {
+  rows = rows_of(plan, "What").filter(row => first_words.any(word => word == row[0]))
+  (
+    rows.sum(row => printed_nanos(row[row.size - 2])),
+    rows.sum(row => printed_nanos(row[row.size - 1])),
+  )
+}
+
+// The harm, stated without the model. Nothing here moves or merges, and the tick never stops, so
+// all that the plan can do is to put work off.
+test "work that's only postponed never shows as a saving" {
+  text = sample_description(u64(each(0..500))).replace(" merges", "") + "hold always for clock"
+  var machine = description.parse(text)
+  for edit chore in machine.chores { chore.mobility = :pinned }
+  machine.calls.clear()  // A call can be waiting, but is never lost time.
+  (before, after) = compared(plan_for(machine, has_comparison: true), ["lost", "still"])
+  expect before == after
+}
+
+test "the comparison's waiting time is the total of the rows that are listed as waiting" {
+  machine = description.parse(sample_for_shield(u64(each(0..500))))
+  plan = plan_for(machine, has_comparison: true, has_shield: each(false, true))
+  expect compared(plan, ["still"]).1
+    == rows_of(plan, "Still waiting").sum(row => printed_nanos(row[row.size - 1]))
 }
 
 test "the shield saves the updates that the tick spoiled, and isn't in the run before"
