@@ -31,6 +31,8 @@
 14. Without `--shield`, no tick is skipped, and the plan doesn't mention the shield.
 15. Outside comments, U+00A0, U+1680, U+2000 through U+200B, U+202F, U+205F, U+2060, U+3000 and
     U+FEFF are always refused, apart from the one byte order mark that may open a file.
+16. The comparison's waiting time is exactly the work that each run left: the total of all that
+    Still waiting at the end would list for that run.
 
 ## Other rules
 - A machine has from 2 to 8,192 cores: one to do the housekeeping, up to the most that Linux allows.

@@ -93,18 +93,21 @@ The timeline, Disturbances, Missed updates and the comparison's "after" describe
 `--compare`, or `-c`, adds a last section:
 
     What the plan changed
-      measure               before      after
-      lost (us)        448,327.000  6,463.000
-      interruptions         39,343        744
-      longest (us)       9,785.000  1,511.000
-      missed updates           346          6
-      missed in a row           20          3
+      measure                  before      after
+      lost (us)           448,327.000  6,463.000
+      interruptions            39,343        744
+      longest (us)          9,785.000  1,511.000
+      still waiting (us)        0.000      3.000
+      missed updates              346          6
+      missed in a row              20          3
 
 "Before" is a second run of the same description with no plan: nothing moves, no request is
 postponed or merged, and the tick runs at every multiple of its period. That run has every tick and
 all the work that was moved, so it can take much longer to simulate. "After" is the run that the
 other sections and the timeline describe. It can be worse, as when postponed requests pile up and
-run together. The last two rows need a `loop` line.
+run together. Work that was only put off isn't lost time yet, but can stall the loop at its next
+call, so read `lost` together with `still waiting`. That's the total of all that Still waiting at
+the end would list for each run. The last two rows need a `loop` line.
 
 ## Describing a machine
 

@@ -85,8 +85,9 @@ fn print_plan(
   write("\n" + report.backlog_section(load, run))
   write("\n" + report.load_section(machine, cores))
   if has_comparison {
-    before = simulation.simulate(baseline.workload(machine), _ => {})
-    write("\n" + report.comparison_section(before, run))
+    unplanned = baseline.workload(machine)
+    before = simulation.simulate(unplanned, _ => {})
+    write("\n" + report.comparison_section(unplanned, before, load, run))
   }
 }
 

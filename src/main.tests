@@ -548,12 +548,13 @@ test "the comparison has the run with no plan beside the planned one" with scena
   with_tool(() => {
     expect section_for("What", busy_mirror, "--compare") == """
       What the plan changed
-        measure             before      after
-        lost (us)        4,972.000  1,416.000
-        interruptions           63          2
-        longest (us)     3,098.000  1,412.000
-        missed updates           5          2
-        missed in a row          3          2
+        measure                before      after
+        lost (us)           4,972.000  1,416.000
+        interruptions              63          2
+        longest (us)        3,098.000  1,412.000
+        still waiting (us)      0.000      0.000
+        missed updates              5          2
+        missed in a row             3          2
       """
   })
 }
@@ -578,17 +579,18 @@ test "the comparison shows a plan that made things worse" with scenarios {
       """
     expect section_for("What", input, "-c") == """
       What the plan changed
-        measure             before      after
-        lost (us)        3,400.000  2,436.000
-        interruptions          600          2
-        longest (us)         6.000  1,236.000
-        missed updates           0          4
-        missed in a row          0          2
+        measure                before      after
+        lost (us)           3,400.000  2,436.000
+        interruptions             600          2
+        longest (us)            6.000  1,236.000
+        still waiting (us)      0.000    564.000
+        missed updates              0          4
+        missed in a row             0          2
       """
   })
 }
 
-test "with no loop the comparison has three rows, and the timeline is the plan's" with scenarios {
+test "with no loop the comparison has four rows, and the timeline is the plan's" with scenarios {
   input = """
     machine cores 2 quiet 1 run 4ms tick 1ms tick-cost 10us
     timer poll on 1 at 1500us cost 30us moves-to 0 needs-tick
@@ -604,10 +606,11 @@ test "with no loop the comparison has three rows, and the timeline is the plan's
       """
     expect section_for("What", input, "-t --compare") == """
       What the plan changed
-        measure         before   after
-        lost (us)      130.000  30.000
-        interruptions        9       1
-        longest (us)    40.000  30.000
+        measure              before   after
+        lost (us)           130.000  30.000
+        interruptions             9       1
+        longest (us)         40.000  30.000
+        still waiting (us)    0.000  10.000
       """
   })
 }
@@ -752,12 +755,13 @@ test "the shield saves the updates that the tick spoiled, and isn't in the run b
       """
     expect section_for("What", input, "--shield --compare") == """
       What the plan changed
-        measure             before   after
-        lost (us)        3,840.000  40.000
-        interruptions          135      10
-        longest (us)     3,088.000   4.000
-        missed updates          40       0
-        missed in a row         40       0
+        measure                before   after
+        lost (us)           3,840.000  40.000
+        interruptions             135      10
+        longest (us)        3,088.000   4.000
+        still waiting (us)      0.000   0.000
+        missed updates             40       0
+        missed in a row            40       0
       """
   })
 }
@@ -912,12 +916,13 @@ test "the shield skips nothing if nothing holds the tick" with scenarios {
       """
     expect section_for("What", input, "-s -c") == """
       What the plan changed
-        measure          before  after
-        lost (us)        56.000  0.000
-        interruptions         5      0
-        longest (us)     16.000  0.000
-        missed updates        5      0
-        missed in a row       5      0
+        measure             before  after
+        lost (us)           56.000  0.000
+        interruptions            5      0
+        longest (us)        16.000  0.000
+        still waiting (us)   0.000  0.000
+        missed updates           5      0
+        missed in a row          5      0
       """
   })
 }

@@ -2,7 +2,7 @@
 import unicode { Align }
 import ./events { kind_of }
 import ./machine { Chore, Core, Machine, Urgency }
-import ./nanos { Time, micros_text, percent_text }
+import ./nanos { micros_text, percent_text }
 import ./placement
 import ./simulation { Run }
 import ./updates { Updates }
@@ -145,11 +145,20 @@ pub fn load_section(machine: Machine, cores: [Core]) -> Text {
   table_text("Load on the other cores", headings, rows, [Align.right; 5])
 }
 
-pub fn comparison_section(before: Run, after: Run) -> Text {
+pub fn comparison_section(
+  before_load: Workload,
+  before: Run,
+  after_load: Workload,
+  after: Run,
+) -> Text {
+  proved require before_load.is_complete() and before.is_finished(before_load)
+  proved require after_load.is_complete() and after.is_finished(after_load)
+
   var rows: List<List<Text>> = [
     time_row("lost (us)", before.ledger.lost_time(), after.ledger.lost_time()),
     count_row("interruptions", before.ledger.interruption_count, after.ledger.interruption_count),
     time_row("longest (us)", before.ledger.longest_interruption, after.ledger.longest_interruption),
+    time_row("still waiting (us)", before.total_left(before_load), after.total_left(after_load)),
   ]
   if before.updates is some(unplanned) and after.updates is some(planned) {
     rows.push(count_row("missed updates", unplanned.missed, planned.missed))
@@ -160,7 +169,7 @@ pub fn comparison_section(before: Run, after: Run) -> Text {
   table_text("What the plan changed", headings, rows, [:left, :right, :right])
 }
 
-fn time_row(measure: Str, before: Time, after: Time) -> List<Text> {
+fn time_row(measure: Str, before: i128, after: i128) -> List<Text> {
   [measure, micros_text(before), micros_text(after)]
 }
 

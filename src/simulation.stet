@@ -72,6 +72,14 @@ pub fn Run.work_left(self, load: Workload) -> List<Backlog> {
   left
 }
 
+// Each job's share fits in an Int, but their total may not.
+pub fn Run.total_left(self, load: Workload) -> i128 {
+  proved require load.is_complete() and @is_finished(load)
+  claim result == @work_left(load).sum()
+
+  @work_left(load).sum(left => i128(left))
+}
+
 // Returns a run that has every source's first alarm set.
 fn first_instant(load: Workload) -> Run {
   proved require load.is_complete()

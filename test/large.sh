@@ -43,6 +43,13 @@ huge='every 999999999s cost 999999999s'
 expect_line 'total 1,000,000,000,000,000.000'
 expect_line '0 23,999,999,976,000,000.000 400.0000% 2400.0000% 2800.0000% OVERLOADED'
 
+# The work that's left doesn't fit in 64 bits either, with a plan or not.
+{
+  echo 'machine cores 2 quiet 1 run 1000000000s tick 1000000000s tick-cost 1ns'
+  seq 12 | sed "s/.*/request flush& to 1 $huge can-wait/"
+} | "$PROGRAM" --compare > out
+expect_line 'still waiting (us) 22,999,999,976,000,000.001 23,999,999,976,000,000.000'
+
 # A whole night at 2,000 updates a second. The tick makes every other one miss, with a plan or not.
 "$PROGRAM" --compare > out <<END
 machine cores 4 quiet 3 run 12h tick 1ms tick-cost 4us
