@@ -443,6 +443,68 @@ test "the loop's own calls delay an update, and come last in a tie" with scenari
   })
 }
 
+test "a stalled loop doesn't make the calls that it missed, with a plan or not" with scenarios {
+  input = """
+    machine cores 2 quiet 1 run 1s tick 1ms tick-cost 4us
+    loop every 1ms cost 400us
+    worker w on 1 at 100ms cost 100ms pinned
+    call send every 1ms at 500us cost 400us
+    """
+  with_tool(() => {
+    expect section_for("Missed", input, "-c") == """
+      Missed updates
+        cause          kind    updates    took (us)
+        w              worker      101  100,000.000
+        tick for task  tick        101      404.000
+        send           call          1      400.000
+        total                           100,804.000
+        The loop missed 101 of 1,000, at most 101 in a row. The first was due at 100,000.000 us.
+        The slowest that was on time took 400.000 us.
+      """
+    expect section_for("What", input, "-c") == """
+      What the plan changed
+        measure                  before        after
+        lost (us)           104,000.000  100,404.000
+        interruptions               900            1
+        longest (us)        100,404.000  100,404.000
+        still waiting (us)        0.000        0.000
+        missed updates              101          101
+        missed in a row             101          101
+      """
+  })
+}
+
+// Each `send` comes due just as the last finishes. `log` is cut off, and `poll` never begins.
+test "a call is only dropped for its own last run, and isn't left waiting" with scenarios {
+  input = """
+    machine cores 2 quiet 1 run 1ms tick 1ms tick-cost 4us
+    loop every 100us cost 50us
+    call send every 100us until 300us cost 100us
+    irq stall on 1 at 650us cost 400us pinned
+    call log every 100us at 640us cost 30us
+    call poll every 100us at 700us cost 20us
+    """
+  with_tool(() => {
+    expect section_for("Missed", input) == """
+      Missed updates
+        cause  kind  updates  took (us)
+        stall  irq         4    350.000
+        send   call        3    300.000
+        log    call        1     10.000
+        total                   660.000
+        The loop missed 7 of 10, at most 4 in a row. The first was due at 0.000 us.
+        The slowest that was on time took 50.000 us.
+      """
+    expect section_for("Still waiting", input) == """
+      Still waiting at the end
+        name   kind  left (us)
+        stall  irq      50.000
+        log    call     20.000
+        poll   call     20.000
+      """
+  })
+}
+
 test "an update whose deadline is after the run isn't counted" with scenarios {
   input = """
     machine cores 2 quiet 1 run 10ms tick 1ms tick-cost 10us
