@@ -1,7 +1,7 @@
 // These tests run the real main on a simulated machine.
 import server/scenarios { CommandResult, run_command, start_command }
 import ./model
-import ./samples { sample_description, sample_for_shield, sample_loop }
+import ./samples { sample_description, sample_for_calls, sample_for_shield, sample_loop }
 
 const header = "machine cores 3 quiet 2 run 10ms tick 1ms tick-cost 4us\n"
 
@@ -591,7 +591,8 @@ fn missed_lines(updates: [model.Update]) -> List<Text> {
 
 test "the printed missed updates agree with the model, line by line" {
   seed = u64(each(0..2000))
-  machine = description.parse(sample_description(seed) + sample_loop(seed))
+  text = each(sample_description(seed), sample_for_calls(seed))
+  machine = description.parse(text + sample_loop(seed))
   control_loop = machine.control_loop else panic("there's no loop")
   updates = model.run_model(machine, placement.place(machine)).updates(control_loop)
   expect rows_of(plan_for(machine), "Missed").map(row => row.join(" ")) == missed_lines(updates)
@@ -746,7 +747,8 @@ fn measures(machine: Machine, run: model.Model) -> List<Text> {
 
 test "the comparison agrees with the model, comes last and changes no other section" {
   seed = u64(each(0..500))
-  machine = description.parse(sample_description(seed) + each("", sample_loop(seed)))
+  text = each(sample_description(seed), sample_for_calls(seed))
+  machine = description.parse(text + each("", sample_loop(seed)))
   plan = plan_for(machine, has_comparison: true)
   expect plan.cut_text("\nWhat the plan changed\n").0 == plan_for(machine)
 

@@ -44,7 +44,8 @@ pub fn run_model(
     }
 
     for i, call in machine.calls {
-      if is_due(call, now) { model.ready.push(task("call", call, i)) }
+      is_stuck = model.ready.any(each => each.kind == "call" and each.name == call.name)
+      if is_due(call, now) and not is_stuck { model.ready.push(task("call", call, i)) }
     }
 
     if now % machine.tick_period == 0 { model.tick(machine, model.needs(machine, cores, now), now) }

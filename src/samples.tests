@@ -31,6 +31,17 @@ pub fn sample_for_shield(seed: u64) -> Text {
   sample_description(seed) + sample_loop(seed) + "hold spare for {reason} at {rng.below(20)}ns\n"
 }
 
+// A machine whose calls come so often that many are due while their last run isn't done.
+pub fn sample_for_calls(seed: u64) -> Text {
+  var rng = random.new(seed +% 2), text = sample_description(seed)
+  for i in 0..1 + rng.below(3) {
+    cost = 1 + rng.below(4)
+    text.add("call often{i} every {cost + rng.below(8)}ns at {rng.below(20)}ns cost {cost}ns\n")
+  }
+
+  text
+}
+
 fn sample_item(edit rng: random.Rng, name: Str) -> Text {
   work = sample_work(edit rng)
   cores = one_of(edit rng, ["all", "all", "0", "1-2", "0,2"])

@@ -151,6 +151,7 @@ inline fn Run.ring_alarms(edit self, load: Workload) {
     @has_received(old self, load, source, (old @queue).is_in_kernel())
   }
 
+  claim every source in load.sources { @has_called(old self, source) }
   claim @has_met_tick(old self, load, (old self).mask_due(load))
 
   proof @alarms_are_ahead(load, now)
@@ -339,6 +340,12 @@ inline fn Run.advance(edit self, load: Workload) -> Loss? {
     every id, job in load.jobs {
       job.kind is :postponed | :call or (old @queue.backlog)[id] == 0
     }
+  }
+
+  // A job, even a call, only gets nearer to being done by the time that it has the core.
+  claim every id, left in @queue.backlog {
+    (old @queue.backlog)[id] - left
+      == if (old @queue).running() == id { @ledger.now - old @ledger.now } else { 0 }
   }
 
   // The time is free for an update exactly if the core is outside the kernel.

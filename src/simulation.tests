@@ -2,7 +2,7 @@ import ./description
 import ./machine { Machine }
 import ./model { run_model }
 import ./placement
-import ./samples { sample_description, sample_for_shield, sample_loop }
+import ./samples { sample_description, sample_for_calls, sample_for_shield, sample_loop }
 
 // Lists each loss as "start+length name", on a machine whose core 1 is the quiet one.
 fn losses(items: Str, has_shield: Bool = false) -> List<Text> {
@@ -182,6 +182,10 @@ test "every nanosecond agrees with the model" {
 
 test "every nanosecond under the shield agrees with the model" {
   check_against_model(sample_for_shield(u64(each(0..2000))), has_shield: true)
+}
+
+test "every nanosecond of a loop that's busy with calls agrees with the model" {
+  check_against_model(sample_for_calls(u64(each(0..1000))))
 }
 
 // The harm, stated without the model: a timer that the shield keeps from firing.

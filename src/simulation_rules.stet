@@ -1,4 +1,5 @@
-// The words that the simulation's claims use for the rules about lost time, requests and the tick.
+// The words that the simulation's claims use for the rules about lost time, requests, calls and
+// the tick.
 part of simulation
 
 pub spec fn Run.is_finished(self, load: Workload) -> Bool {
@@ -30,7 +31,7 @@ spec fn Run.not_run(self, load: Workload, source: Source, job: JobId) -> Int {
 }
 
 // Whether all of the source's work that has come due is either lost time or queued. A timer that
-// needs the tick is only queued by one.
+// needs the tick is only queued by one. A call is never lost time, and never piles up.
 pub spec fn Run.accounts_for(self, load: Workload, source: Source) -> Bool {
   given = @lost_to(source) + @waiting_for(source)
   match source.item() {
@@ -38,8 +39,8 @@ pub spec fn Run.accounts_for(self, load: Workload, source: Source) -> Bool {
       given == work.cost_before(after_last_beat(load.tick_period, @ledger.now))
     :chore(work, _) | :request(work, :at_once | :can_wait) => given == work.cost_before(@ledger.now)
     :request(work, :merges) => given <= work.cost_before(@ledger.now)  // See `has_received` too.
-    :call(_) => @lost_to(source) == 0
-    :hold(_) | :tick(_, _) => true  // See `has_ticked`.
+    :call(call) => @lost_to(source) == 0 and given <= call.cost        // See `has_called` too.
+    :hold(_) | :tick(_, _) => true                                     // See `has_ticked`.
   }
 }
 
@@ -101,6 +102,15 @@ spec fn Run.has_received(
 
   // It's only merged with a run that's still wholly to come.
   immediate == 0 and postponed == if offer.merges and waiting >= job.cost { 0 } else { job.cost }
+}
+
+// Whether a call that came due since `before` was queued if its last run was done, and was dropped
+// if not. Nothing else changes what it has waiting.
+spec fn Run.has_called(self, before: Run, source: Source) -> Bool {
+  :call(call) = source.item() else return true
+  waiting = before.waiting_for(source)
+  is_made = call.schedule.is_due(before.ledger.now) and waiting == 0
+  @waiting_for(source) == if is_made { call.cost } else { waiting }
 }
 
 // Whether each request that has been sent so far is finished.
