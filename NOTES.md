@@ -33,6 +33,8 @@
     U+FEFF are always refused, apart from the one byte order mark that may open a file.
 16. The comparison's waiting time is exactly the work that each run left: the total of all that
     Still waiting at the end would list for that run.
+17. A call is dropped exactly when it comes due while its own line's last run is waiting or
+    unfinished, with a plan or without. It then costs nothing, and isn't listed as waiting.
 
 ## Other rules
 - A machine has from 2 to 8,192 cores: one to do the housekeeping, up to the most that Linux allows.
@@ -44,7 +46,7 @@
 - A time is a whole number of nanoseconds, up to 1,000,000,000 s. A finer one is refused, not rounded.
 - A cost can't be zero, or longer than its period, since no core could keep up with that.
 - Nothing comes due at `until` itself, or at the instant that the run ends.
-- Work that comes due again before it's done queues up. None is skipped, apart from merged requests.
+- Work that comes due again before it's done queues up, apart from calls and merged requests.
 - Postponed requests that don't merge pile up and run together, which can make the longest
   interruption longer. Those that are left at the end are listed as waiting, and aren't lost time.
 - A `needs-tick` timer that expires after the run's last tick never fires, and is listed as waiting.

@@ -155,6 +155,10 @@ a name,** such as U+200C, U+2800 and U+3164, and can hide the flag after it.
   runs at each multiple of its period at which the mask isn't empty, unless `--shield` skips it.
 - **Requests.** One that can wait is postponed if the quiet core is outside the kernel, and
   otherwise runs at once. Any kernel entry runs the postponed ones first.
+- **Calls.** The loop can't make a call again while it's stuck in the last one. So a call that comes
+  due while the same line's last run is waiting or unfinished is dropped. It costs nothing, isn't
+  made up later, and isn't listed as waiting. One that comes due just as the last finishes still
+  runs, later ones keep their beat, and "before" follows the same rule. Other work queues up.
 - **Priority.** The order is postponed requests, requests, the tick, irqs, timers, workers, calls
   and the loop, and within a kind it's the order of the description. Each preempts those after it.
 

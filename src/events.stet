@@ -33,6 +33,7 @@ pub type Action =
   | start(JobId)
   | wake(JobId, HolderId)
   | offer(Offer)
+  | call(JobId)  // It's dropped if the job's last run isn't done.
   | hold(HolderId)  // It comes due at `first` to take hold, and again at `until` to let go.
   | tick(JobId)  // This is the first of the tick's jobs, which has one for each mask but 0.
   | fire_on_tick(JobId, HolderId)  // It holds the tick from the start of the run.
@@ -40,7 +41,7 @@ pub type Action =
 // Of the actions at one instant, the lower phase goes first. So the tick sees every new reason to
 // keep running, and a timer holds the tick that fires it.
 pub table phase(action: Action) -> Int {
-  :start(_) or :wake(_, _) or :offer(_) or :hold(_) => 0
+  :start(_) or :wake(_, _) or :offer(_) or :call(_) or :hold(_) => 0
   :tick(_)            => 1
   :fire_on_tick(_, _) => 2
 }
@@ -100,7 +101,7 @@ pub spec fn Source.reason(self) -> Reason? {
 
 pub spec fn Source.has_job(self, id: Int) -> Bool {
   match @action {
-    :start(job) | :wake(job, _) | :fire_on_tick(job, _) => id == job
+    :start(job) | :wake(job, _) | :call(job) | :fire_on_tick(job, _) => id == job
     :offer(offer) => id == offer.postponed or id == offer.immediate
     :tick(first) => first <= id < first + tick.mask_count - 1
     :hold(_) => false
@@ -110,7 +111,7 @@ pub spec fn Source.has_job(self, id: Int) -> Bool {
 // The job that the source starts, unless it's postponed. The tick has several, so it has none here.
 pub spec fn Source.job(self) -> JobId? {
   match @action {
-    :start(job) | :wake(job, _) | :fire_on_tick(job, _) => job
+    :start(job) | :wake(job, _) | :call(job) | :fire_on_tick(job, _) => job
     :offer(offer) => offer.immediate
     :tick(_) | :hold(_) => none
   }
@@ -123,7 +124,7 @@ pub spec fn Source.postponed_job(self) -> JobId? {
 pub spec fn Source.holder(self) -> HolderId? {
   match @action {
     :wake(_, holder) | :hold(holder) | :fire_on_tick(_, holder) => holder
-    :start(_) | :offer(_) | :tick(_) => none
+    :start(_) | :offer(_) | :call(_) | :tick(_) => none
   }
 }
 
@@ -137,13 +138,13 @@ pub spec fn are_apart(a: Source, b: Source) -> Bool {
 // Whether the source's jobs and its holder exist, and are of the kinds that its action expects.
 pub spec fn Source.fits(self, jobs: [Job], holders: [Holder], tick_period: Span) -> Bool {
   match @action {
-    :start(id) => id < jobs.size
-      and jobs[id].kind is :request | :irq | :timer | :call
-      and jobs[id].holder is none
+    :start(id) =>
+      id < jobs.size and jobs[id].kind is :request | :irq | :timer and jobs[id].holder is none
     :wake(id, holder) => is_job(jobs, id, :worker, holder) and is_holder(holders, holder, false)
     :offer(offer) => is_job(jobs, offer.postponed, :postponed, none)
       and is_job(jobs, offer.immediate, :request, none)
       and jobs[offer.postponed].cost == jobs[offer.immediate].cost
+    :call(id) => is_job(jobs, id, :call, none)
     :hold(holder) => is_holder(holders, holder, false)
       and @schedule.period is none
       and (@schedule.until is none or @schedule.first < (@schedule.until else 0))
@@ -181,7 +182,7 @@ pub spec fn Source.stands_for_item(self, jobs: [Job], holders: [Holder]) -> Bool
         == (if offer.merges { Urgency.merges } else { :can_wait })
       and @does(work, jobs, offer.postponed, :postponed)
       and @does(work, jobs, offer.immediate, :request)
-    (:call(call), :start(job)) => @does(call, jobs, job, :call)
+    (:call(call), :call(job)) => @does(call, jobs, job, :call)
     (:hold(hold), :hold(holder)) => (@schedule.first, @schedule.until) == (hold.from, hold.until)
       and is_named(holders, holder, hold.name, hold.reason)
     (:tick(period, cost), :tick(first)) => @schedule.period == period

@@ -171,11 +171,12 @@ inline fn Run.ring_before_tick(edit self, load: Workload) {
     @has_received(old self, load, source, (old @queue).is_in_kernel())
   }
 
+  claim every source in load.sources { @has_called(old self, source) }
   claim @have_reached(load, 0, load.tick_source, now + 1)
   claim @leaves_alone(old self, load, load.tick_source, load.sources.size)
 
   proof @all_are_firing(load, 0, load.tick_source, now)
-  proof @due_requests_ring(load, now)
+  proof @due_requests_and_calls_ring(load, now)
   was_in_kernel = @queue.is_in_kernel()
   while @ringing() is some(alarm) and alarm.source < load.tick_source {
     invariant @are_firing(load, 0, load.tick_source, now)
@@ -184,6 +185,7 @@ inline fn Run.ring_before_tick(edit self, load: Workload) {
         @progress(load, index) == (old self).progress(load, index)
       } else {
         @has_received(old self, load, load.sources[index], was_in_kernel)
+          and @has_called(old self, load.sources[index])
       }
     }
 
@@ -216,6 +218,7 @@ inline fn Run.ring(edit self, load: Workload, alarm: Alarm, was_in_kernel: Bool)
   claim @leaves_others(old self, load, alarm.source)
   claim @has_reached(load, alarm.source, @ledger.now + 1)
   claim @has_received(old self, load, load.sources[alarm.source], was_in_kernel)
+  claim @has_called(old self, load.sources[alarm.source])
   claim @has_same_ticks(old self, load)
 
   source = load.sources[alarm.source]
@@ -227,6 +230,7 @@ inline fn Run.ring(edit self, load: Workload, alarm: Alarm, was_in_kernel: Bool)
       @holders.hold(holder, @ledger.now)
     }
     :offer(offer) => @receive(load, offer, was_in_kernel)
+    :call(job) => @call(load, job)
     :hold(holder) => if alarm.due == source.schedule.first {
       @holders.hold(holder, @ledger.now)
     } else {
@@ -244,6 +248,11 @@ fn Run.receive(edit self, load: Workload, offer: Offer, was_in_kernel: Bool) {
   if was_in_kernel { return @start(load, offer.immediate) }
   has_whole_run = @queue.backlog[offer.postponed] >= load.jobs[offer.postponed].cost
   if not (offer.merges and has_whole_run) { @start(load, offer.postponed) }
+}
+
+// The loop can't make a call again while it's stuck in the last one.
+inline fn Run.call(edit self, load: Workload, job: JobId) {
+  if @queue.backlog[job] == 0 { @start(load, job) }
 }
 
 // Runs the tick if it's due and something holds it, unless the shield skips it. A tick that had

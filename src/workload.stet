@@ -288,7 +288,7 @@ fn Workload.add_call(edit self, call: Work) {
 
   @sources.push(Source {
     schedule: call.schedule,
-    action: :start(@jobs.size),
+    action: :call(@jobs.size),
     origin: proof_only(:call(call)),
   })
 

@@ -96,3 +96,13 @@ hold drift for clock
 END
 expect_line 'tick for clock tick 1 0.001'
 expect_line 'The shield skipped 1 tick.'
+
+# A whole night in which the loop is stalled once a second, and makes just one late call each time.
+"$PROGRAM" --compare > out <<END
+machine cores 2 quiet 1 run 12h tick 1ms tick-cost 4us
+loop every 1ms cost 400us
+worker w on 1 every 1s at 100ms cost 100ms pinned
+call send every 1ms at 500us cost 400us
+END
+expect_line 'send call 43,200 17,280,000.000'
+expect_line 'missed updates 4,363,200 4,363,200'

@@ -46,7 +46,7 @@ spec fn is_accounted(load: Workload, source: Source, lost: Int, waiting: Int, en
   id = source.job() else return true
   job = load.jobs.get(id) else return false
   due = source.schedule.times_before(end) * job.cost
-  if job.kind == :call { return lost == 0 }
+  if job.kind == :call { return lost == 0 and waiting <= job.cost }
   if source.action is :offer(offer) and offer.merges { return lost + waiting <= due }
   lost + waiting == due
 }
@@ -70,7 +70,7 @@ spec fn should_hold(source: Source, waiting: Int, start: Int) -> Bool {
     :wake(_, _) => waiting > 0
     :hold(_) => source.schedule.first < start <= (source.schedule.until else start)
     :fire_on_tick(_, _) => source.next_from(start) is not none
-    :start(_) | :offer(_) | :tick(_) => false
+    :start(_) | :offer(_) | :call(_) | :tick(_) => false
   }
 }
 
@@ -320,10 +320,11 @@ proof fn Run.all_are_firing(self, load: Workload, first: Int, end: Int, now: Int
   }
 }
 
-proof fn Run.due_requests_ring(self, load: Workload, now: Int) {
+proof fn Run.due_requests_and_calls_ring(self, load: Workload, now: Int) {
   require @is_at(load, now), now < load.duration
   claim every index in 0..load.tick_source {
-    if load.sources[index].action is :offer(_) and load.sources[index].schedule.is_due(now) {
+    if load.sources[index].action is :offer(_) | :call(_)
+        and load.sources[index].schedule.is_due(now) {
       @alarms.pending[index]?.time == now
     }
   } by {
