@@ -315,6 +315,17 @@ test "a line whose name was left out gets no plan" with scenarios {
   })
 }
 
+test "a stray word is named, and not the fields that it put out of step" with scenarios {
+  (line, word) = each(
+    ("loop mirror every 1ms cost 1us", "mirror"),
+    ("irq guide camera on 1 every 10ms cost 1us pinned", "camera"),
+  )
+  stderr = "quiet-core: line 2: '{word}' doesn't belong on this line\n"
+  with_tool(() => {
+    expect run_command("", input: header + line) == CommandResult { exit_code: 1, stderr }
+  })
+}
+
 test "a line with a no-break or zero-width space gets no plan" with scenarios {
   (line, code) = each(
     ("timer watchdog\u{a0}needs-tick on 1 every 10ms cost 1us pinned", "U+00A0"),
