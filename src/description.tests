@@ -125,6 +125,43 @@ test "no field can be a name on any kind of line, and that's said before any oth
     == "2: the name is missing, and the field '{word}' is in its place"
 }
 
+// How each kind of line begins, and all of its fields, as README.md gives them.
+const line_forms: List<(Text, Text)> = [
+  ("machine", "cores 4,quiet 3,run 1s,tick 1ms,tick-cost 4us"),
+  ("loop", "every 1ms,at 0s,until 1s,cost 1us,within 1ms"),
+  ("irq a", "on 3,every 1ms,at 0s,until 1s,cost 1us,pinned,moves-to 0"),
+  ("timer a", "on 3,every 1ms,at 0s,until 1s,cost 1us,pinned,moves-to 0,needs-tick"),
+  ("worker a", "on 3,every 1ms,at 0s,until 1s,cost 1us,pinned,moves-to 0"),
+  ("request a", "to 3,every 1ms,at 0s,until 1s,cost 1us,can-wait,merges"),
+  ("call a", "every 1ms,at 0s,until 1s,cost 1us"),
+  ("hold a", "for task,at 0s,until 1s"),
+]
+
+test "the leftmost stray word on any line is reported, whatever is missing or has no value" {
+  (start, form) = each(line_forms)
+  var rng = random.new(u64(each(0..20))), parts = form.split(',').map(part => "{part}")
+  keys = parts.map(part => "{part.cut(' ').0}")
+
+  // These are the other kinds' fields, and all the values and names.
+  strays = line_forms
+    .flat_map(
+      ((other, fields)) => "{other} {fields}".replace(",", " ").words().map(word => "{word}")
+    )
+    .filter(word => not keys.has(word))
+  for stray in strays {
+    rng.shuffle(edit parts)
+    count = rng.below(parts.size + 1)
+    at = rng.below(count + 1)
+    var line = copy parts[..count]
+    if rng.chance(0.5) { line.insert(rng.between(at, count), "later") }
+    line.insert(at, stray)
+    if count < parts.size and rng.chance(0.5) { line.push(parts[count].cut(' ').0) }  // No value.
+    earlier = if start == "machine" { "\n" } else { header }
+    expect mistake_in("{earlier}{start} {line.join(" ")}")
+      == "2: '{stray}' doesn't belong on this line"
+  }
+}
+
 test "any other word is a good name" {
   name = each(
     "pinned-camera",
