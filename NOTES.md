@@ -43,6 +43,9 @@
   break or bytes that aren't UTF-8.
 - A missing name is reported ahead of any mistake in that line's fields, with the word that stood
   in its place.
+- The leftmost word that stands where a field should begin, but is no field or flag of that kind of
+  line, is reported ahead of any field that's missing, has no value or has a wrong one. Only a field
+  that's given twice before it comes first.
 - A time is a whole number of nanoseconds, up to 1,000,000,000 s. A finer one is refused, not rounded.
 - A cost can't be zero, or longer than its period, since no core could keep up with that.
 - Nothing comes due at `until` itself, or at the instant that the run ends.

@@ -30,12 +30,21 @@ pub fn parse(input: [u8]) -> Machine {
 
 type Parser { machine: Machine? = none, names: Set<Text> = Set() }
 
-// The words that can begin a line that has a name.
-type Keyword = irq | timer | worker | request | call | hold
+const work_fields: List<Text> = ["every", "at", "until", "cost"]
+const chore_fields = work_fields + ["on", "pinned", "moves-to"]
+
+// The words that can begin a line that has a name, and the fields and flags that can follow it.
+table Keyword | fields: List<Text> {
+  irq         | chore_fields
+  timer       | chore_fields + ["needs-tick"]
+  worker      | chore_fields
+  request     | work_fields + ["to", "can-wait", "merges"]
+  call        | work_fields
+  hold        | ["for", "at", "until"]
+}
 
 // Every field that can follow a name. One of them takes the name's place if it's left out.
-const item_fields: List<Text> =
-  ["on", "to", "for", "every", "at", "until", "cost", "moves-to"] + fields.flags
+const item_fields = Keyword.all.flat_map(keyword => keyword.fields)
 
 fn Parser.add_line(edit self, line: [u8]) {
   if other_line_breaks.any(each => line.trim().contains(each)) {
@@ -81,7 +90,7 @@ fn Parser.add_line(edit self, line: [u8]) {
 fn machine_comes_first() -> fields.Problem { problem("the 'machine' line has to come first") }
 
 fn read_machine(words: [Str]) -> Machine {
-  var line = Fields(words)
+  line = Fields(words, ["cores", "quiet", "run", "tick", "tick-cost"])
   count = line.word("cores")
   core_count =
     CoreCount.of(count.parse_digits(10) else fail bad_count(count)) else fail bad_count(count)
@@ -97,7 +106,6 @@ fn read_machine(words: [Str]) -> Machine {
     fail problem("'tick-cost' is longer than 'tick', so no core could keep up")
   }
 
-  line.finish()
   described
 }
 
@@ -106,13 +114,12 @@ fn bad_count(word: Str) -> fields.Problem {
 }
 
 fn read_loop(words: [Str]) -> ControlLoop {
-  var line = Fields(words)
+  line = Fields(words, ["every", "at", "until", "cost", "within"])
   period = line.span("every")
   first = line.optional_time("at") else 0
   until = line.optional_time("until")
   cost = line.span("cost")
   within = line.optional_time("within") else period
-  line.finish()
   if within > period { fail problem("'within' is longer than 'every'") }
   if cost > within {
     fail problem("'cost' is longer than 'within', which is at most 'every'")
@@ -123,24 +130,22 @@ fn read_loop(words: [Str]) -> ControlLoop {
 }
 
 fn add_item(edit machine: Machine, keyword: Keyword, name: Str, words: [Str]) {
-  var line = Fields(words)
+  line = Fields(words, keyword.fields)
   core_count = machine.core_count
   match keyword {
-    :irq => machine.chores.push(read_chore(name, :irq, edit line, core_count))
+    :irq => machine.chores.push(read_chore(name, :irq, line, core_count))
     :timer => {
       kind: ChoreKind = if line.flag("needs-tick") { :tick_timer } else { :timer }
-      machine.chores.push(read_chore(name, kind, edit line, core_count))
+      machine.chores.push(read_chore(name, kind, line, core_count))
     }
-    :worker => machine.chores.push(read_chore(name, :worker, edit line, core_count))
-    :request => machine.requests.push(read_request(name, edit line, core_count))
-    :call => machine.calls.push(read_work(name, edit line))
-    :hold => machine.holds.push(read_hold(name, edit line))
+    :worker => machine.chores.push(read_chore(name, :worker, line, core_count))
+    :request => machine.requests.push(read_request(name, line, core_count))
+    :call => machine.calls.push(read_work(name, line))
+    :hold => machine.holds.push(read_hold(name, line))
   }
-
-  line.finish()
 }
 
-fn read_work(name: Str, edit line: Fields) -> Work {
+fn read_work(name: Str, line: Fields) -> Work {
   at = line.optional_time("at")
   period = line.optional_span("every")
   until = line.optional_time("until")
@@ -162,7 +167,7 @@ fn read_work(name: Str, edit line: Fields) -> Work {
   Work { name, schedule: Schedule { first, period, until }, cost }
 }
 
-fn read_chore(name: Str, kind: ChoreKind, edit line: Fields, core_count: CoreCount) -> Chore {
+fn read_chore(name: Str, kind: ChoreKind, line: Fields, core_count: CoreCount) -> Chore {
   core = parse_core(line.word("on"), core_count)
 
   // Neither is the default, since a wrong guess would move work that mustn't be moved.
@@ -172,10 +177,10 @@ fn read_chore(name: Str, kind: ChoreKind, edit line: Fields, core_count: CoreCou
     else => fail problem("expected either 'pinned' or 'moves-to'")
   }
 
-  Chore { work: read_work(name, edit line), kind, core, mobility }
+  Chore { work: read_work(name, line), kind, core, mobility }
 }
 
-fn read_request(name: Str, edit line: Fields, core_count: CoreCount) -> Request {
+fn read_request(name: Str, line: Fields, core_count: CoreCount) -> Request {
   targets = parse_cores(line.word("to"), core_count)
   urgency: Urgency = match (line.flag("can-wait"), line.flag("merges")) {
     (false, false) => :at_once
@@ -184,10 +189,10 @@ fn read_request(name: Str, edit line: Fields, core_count: CoreCount) -> Request 
     (false, true) => fail problem("'merges' needs 'can-wait'")
   }
 
-  Request { work: read_work(name, edit line), targets, urgency }
+  Request { work: read_work(name, line), targets, urgency }
 }
 
-fn read_hold(name: Str, edit line: Fields) -> Hold {
+fn read_hold(name: Str, line: Fields) -> Hold {
   word = line.word("for")
   reason = tick.Reason.from_name(word)
     else fail problem("'for' needs task, timer, profiler or clock, not '{word}'")

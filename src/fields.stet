@@ -9,40 +9,36 @@ pub data Problem { message: Text }
 pub fn problem(take message: Text) -> Problem { Problem { message } }
 
 // These stand alone. Any other field is followed by its value.
-pub const flags: List<Text> = ["pinned", "needs-tick", "can-wait", "merges"]
+const flags: List<Text> = ["pinned", "needs-tick", "can-wait", "merges"]
 
-// Reading a field removes it, so that whatever is left at the end can be refused.
-pub type Fields { unread: Map<Text, Text> }
+pub type Fields { values: Map<Text, Text> }
 
-pub fn Fields.new(words: [Str]) -> Fields {
-  var unread = Map<Text, Text>(), at = 0
+// `known` has every field and flag that this kind of line can have.
+pub fn Fields.new(words: [Str], known: [Text]) -> Fields {
+  var values = Map<Text, Text>(), at = 0
   while at < words.size {
     key = words[at]
-    if unread.has(key) { fail problem("'{key}' is given twice") }
+    if not known.any(field => field == key) { fail problem("'{key}' doesn't belong on this line") }
+    if values.has(key) { fail problem("'{key}' is given twice") }
     if flags.any(flag => flag == key) {
-      unread[key] = ""
+      values[key] = ""
       at += 1
     } else {
-      unread[key] = words.get(at + 1) else fail problem("'{key}' isn't a flag, and has no value")
+      values[key] = words.get(at + 1) else fail problem("'{key}' isn't a flag, and has no value")
       at += 2
     }
   }
 
-  Fields { unread }
+  Fields { values }
 }
 
-// Fails if any field hasn't been read.
-pub fn Fields.finish(self) {
-  if @unread.keys().first() is some(key) { fail problem("'{key}' doesn't belong on this line") }
-}
+pub fn Fields.flag(self, key: Str) -> Bool { @optional_word(key) is not none }
 
-pub fn Fields.flag(edit self, key: Str) -> Bool { @optional_word(key) is not none }
+pub fn Fields.optional_word(self, key: Str) -> Text? { @values.get(key) }
 
-pub fn Fields.optional_word(edit self, key: Str) -> Text? { @unread.swap_remove(key) }
+pub fn Fields.word(self, key: Str) -> Text { @optional_word(key) else fail missing(key) }
 
-pub fn Fields.word(edit self, key: Str) -> Text { @optional_word(key) else fail missing(key) }
-
-pub fn Fields.optional_time(edit self, key: Str) -> Time? {
+pub fn Fields.optional_time(self, key: Str) -> Time? {
   word = try @optional_word(key)
   nanos.parse(word) else fail problem(
     "'{key}' needs a time such as 250us or 1.5s, in whole nanoseconds and at most 1000000000s, "
@@ -50,11 +46,11 @@ pub fn Fields.optional_time(edit self, key: Str) -> Time? {
   )
 }
 
-pub fn Fields.optional_span(edit self, key: Str) -> Span? {
+pub fn Fields.optional_span(self, key: Str) -> Span? {
   Span.of(try @optional_time(key)) else fail problem("'{key}' can't be zero")
 }
 
-pub fn Fields.span(edit self, key: Str) -> Span { @optional_span(key) else fail missing(key) }
+pub fn Fields.span(self, key: Str) -> Span { @optional_span(key) else fail missing(key) }
 
 fn missing(key: Str) -> Problem { problem("'{key}' is missing") }
 

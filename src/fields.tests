@@ -1,20 +1,21 @@
-fn fields_of(line: Str) -> Fields { Fields(line.words().list()) }
+fn fields_of(line: Str) -> Fields {
+  Fields(line.words().list(), ["on", "at", "every", "cost", "pinned", "merges"])
+}
 
-test "fields are read in any order, and each only once" {
-  var fields = fields_of("pinned cost 5us on 3")
+test "fields are read in any order" {
+  fields = fields_of("pinned cost 5us on 3")
   expect fields.word("on") == "3"
   expect fields.optional_time("at") is none
   expect fields.span("cost") == 5000
-  expect fields.finish() fails Problem { message: "'pinned' doesn't belong on this line" }
-  expect fields.flag("pinned") and not fields.flag("pinned")
-  fields.finish()
+  expect fields.flag("pinned") and not fields.flag("merges")
 }
 
-test "a field that's repeated, missing or zero" {
+test "a field that's unknown, repeated, cut short, missing or zero" {
+  expect fields_of("on 1 pined") fails Problem { message: "'pined' doesn't belong on this line" }
   expect fields_of("on 1 on 2") fails Problem { message: "'on' is given twice" }
-  expect fields_of("on 1 pined") fails Problem { message: "'pined' isn't a flag, and has no value" }
+  expect fields_of("on 1 cost") fails Problem { message: "'cost' isn't a flag, and has no value" }
 
-  var fields = fields_of("cost 0s")
+  fields = fields_of("cost 0s")
   expect fields.span("every") fails Problem { message: "'every' is missing" }
   expect fields.span("cost") fails Problem { message: "'cost' can't be zero" }
 }
