@@ -1,11 +1,7 @@
 # Notes
 
 ## Open questions
-- Should `--shield` also skip a tick that a task or a timer needs? Its ticket says to skip the ticks
-  in an update's window, but only offers to give up a profiler sample or the clock's upkeep, and
-  SPEC.md says that the tick stops only when no task or timer needs it (rule 3). So such a tick
-  still runs, and can make an update miss. If it were skipped, a `needs-tick` timer would fire late,
-  and never at all under a loop whose windows cover every tick.
+None.
 
 ## Rules that must always hold
 1. My pinned work is never moved, and other work only goes to a core that I allowed.

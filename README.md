@@ -88,6 +88,19 @@ The plan says how many ticks were held and came due, but were skipped:
 The timeline, Disturbances, Missed updates and the comparison's "after" describe the shielded run.
 "Before" has no shield. Placement and the other cores' loads don't change.
 
+**The shield can also cause misses, so try your machine both with `--shield` and without it.** Each
+tick runs the postponed requests while they're still few. When the ticks are skipped, those requests
+pile up, and the next kernel entry runs them all at once. This machine misses no updates without the
+shield, but 18 with it, and its longest interruption goes from 24 us to 2,040 us:
+
+    machine cores 2 quiet 1 run 1s tick 1ms tick-cost 4us
+    loop every 1ms cost 900us
+    hold perf for profiler
+    request flush to 1 every 1ms at 500us cost 20us can-wait
+    call log every 100ms at 99950us cost 5us
+
+`--compare` doesn't replace the second try, since "before" has no plan at all.
+
 ## What the plan changed
 
 `--compare`, or `-c`, adds a last section:

@@ -947,6 +947,23 @@ test "postponed requests go on waiting through a skipped tick" with scenarios {
   })
 }
 
+// This is the machine in README.md's warning.
+test "the shield can cause misses, by letting postponed requests pile up" with scenarios {
+  input = """
+    machine cores 2 quiet 1 run 1s tick 1ms tick-cost 4us
+    loop every 1ms cost 900us
+    hold perf for profiler
+    request flush to 1 every 1ms at 500us cost 20us can-wait
+    call log every 100ms at 99950us cost 5us
+    """
+  with_tool(() => {
+    expect section_for("Missed", input).contains("The loop missed 0 of 1,000.")
+    expect section_for("Disturbances", input).ends_with("for at most 24.000 us.")
+    expect section_for("Missed", input, "--shield").contains("The loop missed 18 of 1,000,")
+    expect section_for("Disturbances", input, "--shield").ends_with("for at most 2,040.000 us.")
+  })
+}
+
 test "an update that isn't counted is shielded too, and only held ticks are counted"
     with scenarios {
   input = """
