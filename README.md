@@ -204,6 +204,8 @@ and simulating it, but not reading your description or printing the result.
   The number missed is exactly those of them that had less than their cost in free time. The listed
   times add up to exactly the time that wasn't free in the missed updates' windows. So a miss always
   has a cause, and the total is never more than the core's time in the kernel.
+- **Still waiting.** The comparison's waiting time is exactly the total of the work that each run
+  left. For "after", that's the same run that Still waiting at the end lists.
 - **Added load.** Each other core gains exactly the cost of the work that was moved to it, and those
   gains add up to the work that left the quiet core. Its load afterward is its ticks, its irqs,
   timers and workers, and the requests that are sent to it.
@@ -220,9 +222,10 @@ These are only tested:
 - **Interruptions:** their number and length, the timeline, and the order within a kind of work.
 - **The rest of Missed updates:** how the total is split among the causes, the rows' order and
   counts, the misses in a row, the first miss and the slowest update.
-- **All of What the plan changed,** including that "before" has no shield.
-- **Reading and printing,** including that `--shield` turns the shield on, and the `runs` column,
-  the percentages and the OVERLOADED mark.
+- **The rest of What the plan changed,** including that "before" has no plan and no shield, and that
+  each number is printed in its own row and column.
+- **Reading and printing,** including the refusal of blank characters and stray words, that
+  `--shield` turns the shield on, and the `runs` column, the percentages and the OVERLOADED mark.
 - That `--compare` changes no other section, and nor does a `loop` line without the shield.
 - That a run finishes, which is tried on runs of up to 10^9 s.
 

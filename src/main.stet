@@ -67,6 +67,14 @@ fn print_plan(
       and promises.are_kept(machine, cores, load, run)
   }
 
+  claim before report.comparison_section(unplanned, _, load, run) {
+    last baseline.workload(machine) returned made
+      and identical(made, unplanned)
+      and last report.backlog_section(listed_load, listed_run) returned _
+      and identical(listed_load, load)
+      and identical(listed_run, run)
+  }
+
   cores = placement.place(machine)
   write(report.placement_section(machine, cores))
 

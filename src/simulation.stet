@@ -75,7 +75,7 @@ pub fn Run.work_left(self, load: Workload) -> List<Backlog> {
 // Each job's share fits in an Int, but their total may not.
 pub fn Run.total_left(self, load: Workload) -> i128 {
   proved require load.is_complete() and @is_finished(load)
-  claim result == @work_left(load).sum()
+  claim any left: [Int] { @is_all_that_is_left(load, left) and result == left.sum() }
 
   @work_left(load).sum(left => i128(left))
 }
