@@ -195,6 +195,9 @@ and simulating it, but not reading your description or printing the result.
   quiet core is outside the kernel. None is dropped: each is either lost time or still waiting at
   the end, except that with `merges` a repeat can join one that's waiting and hasn't begun. No other
   kernel code runs, not even the loop's calls, until every request that's been sent is done.
+- **Calls.** The run stops at each instant that a call comes due. The call is dropped exactly when
+  its own last run is waiting or unfinished, and otherwise enters the kernel for its whole cost. So
+  no call ever has more than one run waiting.
 - **Lost time.** The listed disturbances and the loop's own time add up to exactly the run. For each
   irq, timer and worker on the quiet core, its lost time plus what's still waiting is exactly the
   work that came due. Nothing is simulated that wasn't described, and the loop's calls are never
@@ -212,9 +215,9 @@ and simulating it, but not reading your description or printing the result.
 
 These are only tested:
 
-- **The loop's calls:** that they enter the kernel at all, and when and for how long. Calls use up
-  an update's free time and set off postponed requests. So if you have a `call` line, the missed
-  updates and the lost time rest on these tests too.
+- **The calls' totals.** Making or dropping a call, and then running it, are each proved for one
+  step of the run. That a call's time in the finished plan comes of just those steps is only tested.
+  So if you have a `call` line, the missed updates and the lost time rest on these tests too.
 - **The tick's totals.** The rules for the tick and the shield are proved for each step of the run.
   That the plan's final counts of ticks and skipped ticks are those steps' totals is only tested. So
   are the reasons that a tick is listed under, how long it was stopped, and how long each thing held
@@ -230,9 +233,10 @@ These are only tested:
 - That a run finishes, which is tried on runs of up to 10^9 s.
 
 The tests compare the simulation with a separate model that steps one nanosecond at a time, on 2,000
-random machines without the shield and 2,000 with it. They compare the printed rows with the model
-on at least 500, and placement with a plain version of its rule. Random machines are also written
-down and read back. Ranges and overflow are checked at run time where they aren't proved.
+random machines without the shield, 2,000 with it and 1,000 that are busy with calls. They compare
+the printed rows with the model on at least 500, and placement with a plain version of its rule.
+Random machines are also written down and read back. Ranges and overflow are checked at run time
+where they aren't proved.
 
 The claims' words are defined in [src/promises.stet](src/promises.stet),
 [src/simulation_rules.stet](src/simulation_rules.stet), [src/shield.stet](src/shield.stet),

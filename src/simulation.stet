@@ -131,6 +131,9 @@ inline fn Run.step(edit self, load: Workload) -> Loss? {
   claim @has_met_tick(old self, load, mask)
   claim (old self).needs_no_tick_before(load, @ledger.now)
 
+  // It stops at each instant that a call comes due, where `ring_alarms` makes or drops the call.
+  claim (old self).has_no_call_before(load, @ledger.now)
+
   // The harm: skipping a tick with no shield, outside a window, or when a task or timer needs it.
   claim if not is_shielded(load, now)
       or needs_tick_for(load, old @ledger.lost_to, :task, now)
@@ -336,6 +339,7 @@ inline fn Run.advance(edit self, load: Workload) -> Loss? {
   proved require @ledger.now < load.duration and @is_at(load, @ledger.now + 1) and @keeps_tick()
   proved require @has_judged_updates(load)
   claim @has_same_ticks(old self, load) and (old self).needs_no_tick_before(load, @ledger.now)
+  claim (old self).has_no_call_before(load, @ledger.now)
 
   // Other kernel code only runs once each request that has been sent is finished.
   claim every id, job in load.jobs {
@@ -376,6 +380,7 @@ inline fn Run.advance(edit self, load: Workload) -> Loss? {
 
   proof @wait_for_alarm(load, start + 1, start + length)
   proof @skipped_beats_are_unneeded(load, start + length)
+  proof @no_call_is_passed(load, start + length)
   id = running else {
     @ledger.run_loop(length)
     return none

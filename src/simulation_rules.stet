@@ -113,6 +113,15 @@ spec fn Run.has_called(self, before: Run, source: Source) -> Bool {
   @waiting_for(source) == if is_made { call.cost } else { waiting }
 }
 
+// Whether no call comes due after this instant and before `end`.
+spec fn Run.has_no_call_before(self, load: Workload, end: Int) -> Bool {
+  every source in load.sources {
+    if source.item() is :call(call) {
+      every time in @ledger.now + 1..end { not call.schedule.is_due(time) }
+    }
+  }
+}
+
 // Whether each request that has been sent so far is finished.
 spec fn Run.has_finished_requests(self, load: Workload) -> Bool {
   every source in load.sources {

@@ -307,6 +307,22 @@ proof fn Run.skipped_beats_are_unneeded(self, load: Workload, end: Int) {
   }
 }
 
+proof fn Run.no_call_is_passed(self, load: Workload, end: Int) {
+  require @is_at(load, @ledger.now + 1), end <= load.duration, @has_alarms_from(end)
+  claim @has_no_call_before(load, end)
+
+  prove every index, source in load.sources {
+    every time in @ledger.now + 1..end {
+      if source.action is :call(_) { not source.schedule.is_due(time) }
+    }
+  } by {
+    if source.action is :call(_) and source.schedule.is_due(time) {
+      prove @has_reached(load, index, @ledger.now + 1)
+      next_is_earliest(source.schedule, @ledger.now + 1, time)
+    }
+  }
+}
+
 proof fn Run.all_are_firing(self, load: Workload, first: Int, end: Int, now: Int) {
   require @fits(load), 0 <= first, end <= load.sources.size, 0 <= now < load.duration
   require @have_reached(load, first, end, now)
