@@ -270,7 +270,7 @@ test "each printed cause, reason and piece of waiting work agrees with the model
   expect plan.contains("The tick was stopped for {micros(expected.tickless_time)} us,")
 
   var left = Map<Text, Int>()
-  for task in expected.ready + expected.postponed + expected.expired {
+  for task in expected.waiting() {
     left.get_or_insert("{task.name} {task.kind}", 0) += task.left
   }
 
@@ -741,13 +741,12 @@ test "the run with no plan is only simulated if it's asked for" with scenarios {
 
 // Returns one column of the comparison.
 fn measures(machine: Machine, run: model.Model) -> List<Text> {
-  interruptions =
-    run.timeline.split_where(cause => cause == "").map(part => part.size).filter(n => n > 0)
+  interruptions = run.interruptions()
   var column: List<Text> = [
     micros(interruptions.sum()),
     "{interruptions.size}",
     micros(interruptions.max() else 0),
-    micros((run.ready + run.postponed + run.expired).sum(task => task.left)),
+    micros(run.waiting().sum(task => task.left)),
   ]
   control_loop = machine.control_loop else return column
   updates = run.updates(control_loop)

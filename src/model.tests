@@ -161,6 +161,14 @@ fn priority(kind: Str) -> Int {
   priorities.find_where(each => each == kind) else panic("no such kind")
 }
 
+// Returns the work that hasn't been done, whatever it's waiting for.
+pub fn Model.waiting(self) -> List<Task> { @ready + @postponed + @expired }
+
+// Returns the length of each interruption.
+pub fn Model.interruptions(self) -> List<Int> {
+  @timeline.split_where(cause => cause == "").map(part => Int(part.size)).filter(size => size > 0)
+}
+
 // An update that was counted. `took` is from due to finished, and is none if it was missed.
 pub data Update { due: Int, took: Int?, delayed_by: List<Task> }
 

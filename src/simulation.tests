@@ -1,14 +1,23 @@
 import ./description
-import ./machine { Machine }
+import ./machine { Core, Machine }
 import ./model { run_model }
 import ./placement
 import ./samples { sample_description, sample_for_calls, sample_for_shield, sample_loop }
 
+const header = "machine cores 2 quiet 1 run 100ns tick 10ns tick-cost 1ns\n"
+
+// A description, taken as far as the start of its run.
+data Planned { machine: Machine, cores: List<Core>, load: Workload }
+
+fn plan(text: Str, has_shield: Bool = false) -> Planned {
+  described = description.parse(text)
+  cores = placement.place(described)
+  Planned { load: Workload(described, cores, has_shield), machine: described, cores }
+}
+
 // Lists each loss as "start+length name", on a machine whose core 1 is the quiet one.
 fn losses(items: Str, has_shield: Bool = false) -> List<Text> {
-  described =
-    description.parse("machine cores 2 quiet 1 run 100ns tick 10ns tick-cost 1ns\n{items}")
-  load = Workload(described, placement.place(described), has_shield)
+  load = plan(header + items, has_shield).load
   var found = List<Text>()
   _ = simulate(load, loss => found.push("{loss.start}+{loss.length} {load.jobs[loss.job].name}"))
   found
@@ -102,11 +111,11 @@ test "a timer can expire for the whole of the longest run, and be left waiting" 
     ("every 1ns cost 1ns", 10.pow(18) - 1),
     ("every 999999999s cost 999999999s", 2 * 999_999_999 * 10.pow(9)),
   )
-  described = description.parse("""
+  text = """
     machine cores 2 quiet 1 run 1000000000s tick 1000000000s tick-cost 1ns
     timer late on 1 at 1ns {when} pinned needs-tick
-    """)
-  load = Workload(described, placement.place(described))
+    """
+  load = plan(text).load
   expect simulate(load, _ => {}).work_left(load).filter(time => time > 0) == [left]
 }
 
@@ -142,9 +151,7 @@ test "the shield doesn't skip a tick that a hold needs for a task or a timer" {
 }
 
 fn check_against_model(text: Str, has_shield: Bool = false) {
-  described = description.parse(text)
-  cores = placement.place(described)
-  load = Workload(described, cores, has_shield)
+  Planned { machine: described, cores, load } = plan(text, has_shield)
   expected = run_model(described, cores, has_shield: has_shield)
 
   var timeline: List<Text> = List.filled(described.duration, "")
@@ -164,13 +171,12 @@ fn check_against_model(text: Str, has_shield: Bool = false) {
   for id, job in load.jobs {
     expect run.ledger.lost_to[id] == timeline.count(cause => cause == "{job.kind.label} {job.name}")
     expect left[id]
-      == (expected.ready + expected.postponed + expected.expired)
+      == expected.waiting()
         .filter(task => task.kind == job.kind.label and task.name == job.name)
         .sum(task => task.left)
   }
 
-  interruptions =
-    timeline.split_where(cause => cause == "").map(part => part.size).filter(n => n > 0)
+  interruptions = expected.interruptions()
   expect run.ledger.loop_time == timeline.count(cause => cause == "")
   expect run.ledger.interruption_count == interruptions.size
   expect run.ledger.longest_interruption == (interruptions.max() else 0)
@@ -190,13 +196,13 @@ test "every nanosecond of a loop that's busy with calls agrees with the model" {
 
 // The harm, stated without the model: a timer that the shield keeps from firing.
 test "a timer is fired as often with the shield as without it" {
-  described = description.parse(sample_for_shield(u64(each(0..1000))))
-  expect timer_work(described, has_shield: true) == timer_work(described, has_shield: false)
+  text = sample_for_shield(u64(each(0..1000)))
+  expect timer_work(text, has_shield: true) == timer_work(text, has_shield: false)
 }
 
 // Returns the work that each timer was given, whether or not it has run.
-fn timer_work(described: Machine, has_shield: Bool) -> List<Int> {
-  load = Workload(described, placement.place(described), has_shield)
+fn timer_work(text: Str, has_shield: Bool) -> List<Int> {
+  load = plan(text, has_shield).load
   run = simulate(load, _ => {})
   var given = List<Int>()
   for id, job in load.jobs {
@@ -210,8 +216,7 @@ fn timer_work(described: Machine, has_shield: Bool) -> List<Int> {
 // is unfinished. Merging is left out, since it changes how much work is owed.
 test "no other kernel code runs until each request that was sent is done" {
   text = sample_description(u64(each(0..1000))).replace(" merges", "")
-  described = description.parse(text)
-  load = Workload(described, placement.place(described))
+  Planned { machine: described, load, .. } = plan(text)
   requests = described.requests.filter(request => request.targets.has(described.quiet_core))
   var served = 0
   _ = simulate(load, loss => {
@@ -225,8 +230,7 @@ test "no other kernel code runs until each request that was sent is done" {
 
 // Returns each time that a run reports, in units of `scale` nanoseconds.
 fn scaled_times(text: Str, scale: Int, has_shield: Bool = false) -> List<(Int, Int)> {
-  described = description.parse(text)
-  load = Workload(described, placement.place(described), has_shield)
+  load = plan(text, has_shield).load
   run = simulate(load, _ => {})
   var times: List<Int> = [run.tickless_time, run.ledger.longest_interruption]
   for id, left in run.work_left(load) { times.extend([run.ledger.lost_to[id], left]) }
