@@ -1,5 +1,6 @@
 // These tests run the real main on a simulated machine.
 import server/scenarios { CommandResult, run_command, start_command }
+import ./command/printed { Printed, last_time, micros, printed_nanos }
 import ./model
 import ./samples { sample_description, sample_for_calls, sample_for_shield, sample_loop }
 
@@ -9,14 +10,23 @@ fn with_tool(scene: fn()) {
   scenarios.run(main, autostart: false, files: [("bare", header)], scene)
 }
 
-// Returns the section of the plan that begins with `title`.
-fn section(title: Str, items: Str) -> Text { section_for(title, header + items, "--timeline") }
-
-fn section_for(title: Str, input: Str, arguments: Str = "") -> Text {
+// Returns the plan that the command prints. It has to be called within `with_tool`.
+fn run_tool(input: Str, arguments: Str = "") -> Printed {
   ran = run_command(arguments, input: input)
   expect ran.exit_code == 0 and ran.stderr == ""
-  found = ran.stdout.split_text("\n\n").first_where(part => part.starts_with(title))
-  (found else panic("there's no such section")).trim_end()
+  Printed { text: ran.stdout }
+}
+
+// Returns the plan without starting the command, which is quick enough for thousands of machines.
+fn plan_for(
+  machine: Machine,
+  timeline: Bool = false,
+  compare: Bool = false,
+  shield: Bool = false,
+) -> Printed {
+  var output = List<u8>()
+  print_plan(machine, timeline, compare, shield, bytes => output.extend(bytes))
+  Printed { text: output.utf8_lossy() }
 }
 
 const chores = """
@@ -31,7 +41,7 @@ const chores = """
 
 test "the placement says why each chore stays" with scenarios {
   with_tool(() => {
-    expect section("Placement", chores) == """
+    expect run_tool(header + chores).section("Placement") == """
       Placement
         name     kind     decision
         camera   irq      moved to core 1
@@ -40,13 +50,13 @@ test "the placement says why each chore stays" with scenarios {
         archive  worker   moved to core 0
         patch    request  postponed to the next kernel entry
       """
-    expect section("Placement", "") == "Placement\n  none"
+    expect run_tool(header).section("Placement") == "Placement\n  none"
   })
 }
 
 test "the load shows what was added, and a core that can't keep up" with scenarios {
   with_tool(() => {
-    expect section("Load", chores) == """
+    expect run_tool(header + chores).section("Load") == """
       Load on the other cores
         core  added (us)    before     added      after
            0   7,500.000  50.4000%  75.0000%  125.4000%  OVERLOADED
@@ -61,13 +71,14 @@ test "work with one core to go to is placed first, and the rows keep their order
     worker archive on 2 every 10ms cost 5ms moves-to 0
     """
   with_tool(() => {
-    expect section("Placement", items) == """
+    plan = run_tool(header + items)
+    expect plan.section("Placement") == """
       Placement
         name     kind    decision
         reduce   worker  moved to core 1
         archive  worker  moved to core 0
       """
-    expect section("Load", items) == """
+    expect plan.section("Load") == """
       Load on the other cores
         core  added (us)   before     added     after
            0   5,000.000  0.4000%  50.0000%  50.4000%
@@ -83,7 +94,7 @@ test "work with one core to go to moves even if that core has no room" with scen
     worker compress on 2 every 10ms cost 6ms moves-to 0,2
     """
   with_tool(() => {
-    expect section("Load", items) == """
+    expect run_tool(header + items).section("Load") == """
       Load on the other cores
         core  added (us)   before      added      after
            0  11,000.000  0.4000%  110.0000%  110.4000%  OVERLOADED
@@ -103,19 +114,21 @@ test "the whole plan for the example" with scenarios {
 
 test "a loop that nothing disturbs" with scenarios {
   with_tool(() => {
-    expect section("Disturbances", "") == """
+    plan = run_tool(header)
+    expect plan.section("Disturbances") == """
       Disturbances
         none
         The loop ran for 10,000.000 us and lost 0.0000% of the run.
       """
-    expect section("Reasons", "").ends_with("stopped for 10,000.000 us, or 100.0000% of the run.")
+    expect plan.section("Reasons").ends_with("stopped for 10,000.000 us, or 100.0000% of the run.")
   })
 }
 
 test "a loop that never gets its core" with scenarios {
   items = "irq storm on 2 every 3ms cost 3ms pinned\nworker starved on 2 at 5ms cost 1us pinned"
   with_tool(() => {
-    expect section("Disturbances", items) == """
+    plan = run_tool(header + items)
+    expect plan.section("Disturbances") == """
       Disturbances
         cause          kind  runs   lost (us)
         storm          irq      4   9,980.000
@@ -124,7 +137,7 @@ test "a loop that never gets its core" with scenarios {
         The loop ran for 0.000 us and lost 100.0000% of the run.
         It was interrupted 1 time, for at most 10,000.000 us.
       """
-    expect section("Still waiting", items) == """
+    expect plan.section("Still waiting") == """
       Still waiting at the end
         name     kind    left (us)
         storm    irq     2,020.000
@@ -141,8 +154,9 @@ test "a timer that expires after the last tick hasn't run, and is still waiting"
     timer next-run on 2 at 10ms cost 1us pinned needs-tick
     """
   with_tool(() => {
-    expect not section("Disturbances", items).contains("late")
-    expect section("Still waiting", items) == """
+    plan = run_tool(header + items)
+    expect not plan.section("Disturbances").contains("late")
+    expect plan.section("Still waiting") == """
       Still waiting at the end
         name  kind   left (us)
         late  timer      1.000
@@ -159,7 +173,7 @@ test "the timeline names the causes of each interruption, in order" with scenari
     irq encoder on 2 at 4ms every 5ms cost 2us pinned
     """
   with_tool(() => {
-    expect section("Interruptions", items) == """
+    expect run_tool(header + items, "--timeline").section("Interruptions") == """
       Interruptions
           number       at (us)     lost (us)  cause
                1     2,500.000         9.000  postponed request patch
@@ -172,52 +186,29 @@ test "the timeline names the causes of each interruption, in order" with scenari
   })
 }
 
-fn plan_for(machine: Machine, has_comparison: Bool = false, has_shield: Bool = false) -> Text {
-  var printed = List<u8>()
-  print_plan(
-    machine,
-    has_timeline: true,
-    has_comparison,
-    has_shield,
-    bytes => printed.extend(bytes),
-  )
-  printed.utf8_lossy()
-}
-
-// Returns the words on each of a section's lines, after its title and headings.
-fn rows_of(plan: Str, title: Str) -> List<List<Str>> {
-  found = plan.split_text("\n\n").first_where(part => part.starts_with(title))
-  lines = (found else panic("there's no such section")).lines()
-  lines[2..].map(line => line.words().list())
-}
-
-fn printed_nanos(micros: Str) -> Int {
-  micros.replace(",", "").replace(".", "").to_int() else panic("it isn't a time")
-}
-
 test "the printed disturbances add up to the time that the loop didn't run" {
   machine = description.parse(sample_description(u64(each(0..500))))
-  plan = plan_for(machine)
+  plan = plan_for(machine, timeline: true)
   var listed = 0, total = 0, loop_time = -1
-  for row in rows_of(plan, "Disturbances") {
+  for row in plan.rows("Disturbances") {
     match row[0] {
       "total" => total = printed_nanos(row[1])
       "The" => loop_time = printed_nanos(row[4])
       "It" => {}
-      else => listed += printed_nanos(row[row.size - 1])
+      else => listed += last_time(row)
     }
   }
 
   expect listed == total and total == machine.duration - loop_time
-  expect rows_of(plan, "Interruptions").sum(row => printed_nanos(row[2])) == total
+  expect plan.rows("Interruptions").sum(row => printed_nanos(row[2])) == total
 }
 
 test "each core's printed load grows by exactly the work that was moved to it" {
   machine = description.parse(sample_description(u64(each(0..500))))
   plan = plan_for(machine)
-  for load in rows_of(plan, "Load") {
+  for load in plan.rows("Load") {
     var moved = 0
-    for row in rows_of(plan, "Placement") {
+    for row in plan.rows("Placement") {
       if row[2..].join(" ") != "moved to core {load[0]}" { continue }
       chore = machine.chores.first_where(each => each.work.name == row[0]) else panic("no chore")
       for now in 0..machine.duration {
@@ -228,17 +219,6 @@ test "each core's printed load grows by exactly the work that was moved to it" {
     expect printed_nanos(load[1]) == moved
   }
 }
-
-// Returns the rows of a section's table in sorted order, with one space between words.
-fn table_of(plan: Str, title: Str) -> List<Text> {
-  rows_of(plan, title)
-    .filter(row => row[0] is not "total" | "The" | "It")
-    .map(row => row.join(" "))
-    .sorted()
-}
-
-// It only covers the short times of a sample machine.
-fn micros(nanos: Int) -> Text { "{nanos / 1000}.{(nanos % 1000).zero_pad(3)}" }
 
 // Turns the model's "irq camera" into a table's "camera irq".
 fn name_and_kind(cause: Str) -> Text {
@@ -259,22 +239,23 @@ test "each printed cause, reason and piece of waiting work agrees with the model
     }
   }
 
-  expect table_of(plan, "Disturbances") == disturbances.sorted()
+  expect plan.sorted_table("Disturbances") == disturbances.sorted()
 
   var reasons = List<Text>()
   for name, held in expected.held_time {
     reasons.push("{name} {reason_of(machine, name)} {micros(held)}")
   }
 
-  expect table_of(plan, "Reasons") == reasons.sorted()
-  expect plan.contains("The tick was stopped for {micros(expected.tickless_time)} us,")
+  expect plan.sorted_table("Reasons") == reasons.sorted()
+  expect plan.text.contains("The tick was stopped for {micros(expected.tickless_time)} us,")
 
   var left = Map<Text, Int>()
   for task in expected.waiting() {
     left.get_or_insert("{task.name} {task.kind}", 0) += task.left
   }
 
-  expect table_of(plan, "Still waiting") == left.map((job, time) => "{job} {micros(time)}").sorted()
+  expect plan.sorted_table("Still waiting")
+    == left.map((job, time) => "{job} {micros(time)}").sorted()
 }
 
 fn reason_of(machine: Machine, name: Str) -> Text {
@@ -298,7 +279,16 @@ test "the printed timeline agrees with the model, row by row" {
     start += stretch.size
   }
 
-  expect rows_of(plan_for(machine), "Interruptions").map(row => row.join(" ")) == rows
+  expect plan_for(machine, timeline: true).lines("Interruptions") == rows
+}
+
+test "the timeline follows Placement, and changes no other section" {
+  seed = u64(each(0..500))
+  (text, shield) = each((sample_description(seed), false), (sample_for_shield(seed), true))
+  machine = description.parse(text)
+  plan = plan_for(machine, timeline: true, compare: true, shield)
+  expect plan.titles()[..2] == ["Placement", "Interruptions"]
+  expect plan.without("Interruptions") == plan_for(machine, compare: true, shield: shield)
 }
 
 test "a line whose name was left out gets no plan" with scenarios {
@@ -353,19 +343,19 @@ test "names that are only like fields are planned as usual" {
     hold clock for clock at 90ms until 92ms
     """
   plan = plan_for(description.parse(input))
-  expect table_of(plan, "Placement") == [
+  expect plan.sorted_table("Placement") == [
     "Merges request postponed to the next kernel entry",
     "pinned-camera irq stays: it's pinned",
     "tick timer moved to core 0",
   ]
 
-  expect table_of(plan, "Disturbances") == [
+  expect plan.sorted_table("Disturbances") == [
     "Merges postponed request 1 1.000",
     "pinned-camera irq 5 10.000",
     "tick for clock tick 2 8.000",
   ]
 
-  expect table_of(plan, "Reasons") == ["clock clock 2,000.000"]
+  expect plan.sorted_table("Reasons") == ["clock clock 2,000.000"]
 }
 
 test "each exit code" with scenarios {
@@ -400,7 +390,7 @@ const busy_mirror = """
 
 test "missed updates are listed with their causes, worst first" with scenarios {
   with_tool(() => {
-    expect section_for("Missed", busy_mirror) == """
+    expect run_tool(busy_mirror).section("Missed") == """
       Missed updates
         cause          kind               updates  took (us)
         vmstat         worker                   2    900.000
@@ -423,7 +413,7 @@ test "one nanosecond makes an update miss" with scenarios {
     loop within 5us cost 3us every 10us
     """
   with_tool(() => {
-    expect section_for("Missed", input) == """
+    expect run_tool(input).section("Missed") == """
       Missed updates
         cause     kind  updates  took (us)
         too-long  irq         1      2.001
@@ -442,7 +432,7 @@ test "the loop's own calls delay an update, and come last in a tie" with scenari
     request flush to 1 at 4500us cost 400us can-wait
     """
   with_tool(() => {
-    expect section_for("Missed", input) == """
+    expect run_tool(input).section("Missed") == """
       Missed updates
         cause  kind               updates  took (us)
         flush  postponed request        1    400.000
@@ -462,7 +452,8 @@ test "a stalled loop doesn't make the calls that it missed, with a plan or not" 
     call send every 1ms at 500us cost 400us
     """
   with_tool(() => {
-    expect section_for("Missed", input, "-c") == """
+    plan = run_tool(input, "-c")
+    expect plan.section("Missed") == """
       Missed updates
         cause          kind    updates    took (us)
         w              worker      101  100,000.000
@@ -472,7 +463,7 @@ test "a stalled loop doesn't make the calls that it missed, with a plan or not" 
         The loop missed 101 of 1,000, at most 101 in a row. The first was due at 100,000.000 us.
         The slowest that was on time took 400.000 us.
       """
-    expect section_for("What", input, "-c") == """
+    expect plan.section("What") == """
       What the plan changed
         measure                  before        after
         lost (us)           104,000.000  100,404.000
@@ -496,7 +487,8 @@ test "a call is only dropped for its own last run, and isn't left waiting" with 
     call poll every 100us at 700us cost 20us
     """
   with_tool(() => {
-    expect section_for("Missed", input) == """
+    plan = run_tool(input)
+    expect plan.section("Missed") == """
       Missed updates
         cause  kind  updates  took (us)
         stall  irq         4    350.000
@@ -506,7 +498,7 @@ test "a call is only dropped for its own last run, and isn't left waiting" with 
         The loop missed 7 of 10, at most 4 in a row. The first was due at 0.000 us.
         The slowest that was on time took 50.000 us.
       """
-    expect section_for("Still waiting", input) == """
+    expect plan.section("Still waiting") == """
       Still waiting at the end
         name   kind  left (us)
         stall  irq      50.000
@@ -524,13 +516,13 @@ test "an update whose deadline is after the run isn't counted" with scenarios {
     irq late on 1 at 9400us cost 600us pinned
     """
   with_tool(() => {
-    expect section_for("Missed", input) == """
+    expect run_tool(input).section("Missed") == """
       Missed updates
         none
         The loop missed 0 of 4.
         The slowest that was on time took 150.000 us.
       """
-    expect section("Missed", "loop every 1s cost 1us") == """
+    expect run_tool(header + "loop every 1s cost 1us").section("Missed") == """
       Missed updates
         none
         The loop missed 0 of 0.
@@ -539,8 +531,9 @@ test "an update whose deadline is after the run isn't counted" with scenarios {
 }
 
 test "there's no slowest update if none was on time" with scenarios {
+  items = "loop every 1us cost 1ns\ncall stuck at 0s cost 1s"
   with_tool(() => {
-    expect section("Missed", "loop every 1us cost 1ns\ncall stuck at 0s cost 1s") == """
+    expect run_tool(header + items).section("Missed") == """
       Missed updates
         cause  kind  updates   took (us)
         stuck  call   10,000  10,000.000
@@ -557,7 +550,7 @@ test "a whole night at 2,000 updates a second" with scenarios {
     loop every 500us cost 200us within 400us
     """
   with_tool(() => {
-    expect section_for("Missed", input) == """
+    expect run_tool(input).section("Missed") == """
       Missed updates
         cause          kind    updates      took (us)
         vmstat         worker    8,640  3,438,720.000
@@ -606,21 +599,20 @@ test "the printed missed updates agree with the model, line by line" {
   machine = description.parse(text + sample_loop(seed))
   control_loop = machine.control_loop else panic("there's no loop")
   updates = model.run_model(machine, placement.place(machine)).updates(control_loop)
-  expect rows_of(plan_for(machine), "Missed").map(row => row.join(" ")) == missed_lines(updates)
+  expect plan_for(machine).lines("Missed") == missed_lines(updates)
 }
 
 test "a loop line adds its section after Disturbances, and changes no other" {
   seed = u64(each(0..500))
   text = sample_description(seed)
-  var sections =
-    plan_for(description.parse(text + sample_loop(seed))).split_text("\n\n").map(part => "{part}")
-  expect sections[2].starts_with("Disturbances") and sections.remove(3).starts_with("Missed")
-  expect sections.join("\n\n") == plan_for(description.parse(text))
+  plan = plan_for(description.parse(text + sample_loop(seed)), timeline: true)
+  expect plan.titles()[2..4] == ["Disturbances", "Missed updates"]
+  expect plan.without("Missed") == plan_for(description.parse(text), timeline: true)
 }
 
 test "the comparison has the run with no plan beside the planned one" with scenarios {
   with_tool(() => {
-    expect section_for("What", busy_mirror, "--compare") == """
+    expect run_tool(busy_mirror, "--compare").section("What") == """
       What the plan changed
         measure                before      after
         lost (us)           4,972.000  1,416.000
@@ -641,7 +633,8 @@ test "the comparison shows a plan that made things worse" with scenarios {
     call telemetry every 40ms at 40ms cost 20us
     """
   with_tool(() => {
-    expect section_for("Missed", input, "-c") == """
+    plan = run_tool(input, "-c")
+    expect plan.section("Missed") == """
       Missed updates
         cause      kind               updates  took (us)
         tlb        postponed request        4  1,364.000
@@ -651,7 +644,7 @@ test "the comparison shows a plan that made things worse" with scenarios {
         The loop missed 4 of 100, at most 2 in a row. The first was due at 40,000.000 us.
         The slowest that was on time took 300.000 us.
       """
-    expect section_for("What", input, "-c") == """
+    expect plan.section("What") == """
       What the plan changed
         measure                before      after
         lost (us)           3,400.000  2,436.000
@@ -672,13 +665,14 @@ test "with no loop the comparison has four rows, and the timeline is the plan's"
     request flush to 1 every 1ms at 200us cost 10us can-wait merges
     """
   with_tool(() => {
-    expect section_for("Interruptions", input, "-t --compare") == """
+    plan = run_tool(input, "-t --compare")
+    expect plan.section("Interruptions") == """
       Interruptions
           number       at (us)     lost (us)  cause
                1     2,500.000        10.000  postponed request flush
                1     2,510.000        20.000  irq encoder
       """
-    expect section_for("What", input, "-t --compare") == """
+    expect plan.section("What") == """
       What the plan changed
         measure              before   after
         lost (us)           130.000  30.000
@@ -695,7 +689,7 @@ test "the comparison shows work that was only postponed" with scenarios {
     request flush to 1 every 1ms cost 20us can-wait
     """
   with_tool(() => {
-    expect section_for("What", input, "--compare") == """
+    expect run_tool(input, "--compare").section("What") == """
       What the plan changed
         measure                 before       after
         lost (us)           24,000.000       0.000
@@ -714,13 +708,14 @@ test "each run's waiting time has its unfinished work and its unfired timers" wi
     timer poll on 1 at 9500us cost 7us pinned needs-tick
     """
   with_tool(() => {
-    expect section_for("Still waiting", input, "-c") == """
+    plan = run_tool(input, "-c")
+    expect plan.section("Still waiting") == """
       Still waiting at the end
         name    kind   left (us)
         caméra  irq       20.000
         poll    timer      7.000
       """
-    expect section_for("What", input, "-c") == """
+    expect plan.section("What") == """
       What the plan changed
         measure                before   after
         lost (us)           1,036.000  50.000
@@ -735,7 +730,7 @@ test "each run's waiting time has its unfinished work and its unfired timers" wi
 test "the run with no plan is only simulated if it's asked for" with scenarios {
   input = "machine cores 2 quiet 1 run 1000000000s tick 1ns tick-cost 1ns"
   with_tool(() => {
-    expect section_for("Disturbances", input).contains("lost 0.0000%")
+    expect run_tool(input).section("Disturbances").contains("lost 0.0000%")
   })
 }
 
@@ -759,23 +754,21 @@ test "the comparison agrees with the model, comes last and changes no other sect
   seed = u64(each(0..500))
   text = each(sample_description(seed), sample_for_calls(seed))
   machine = description.parse(text + each("", sample_loop(seed)))
-  plan = plan_for(machine, has_comparison: true)
-  expect plan.cut_text("\nWhat the plan changed\n").0 == plan_for(machine)
+  plan = plan_for(machine, timeline: true, compare: true)
+  expect plan.titles().last() == "What the plan changed"
+  expect plan.without("What") == plan_for(machine, timeline: true)
 
-  rows = rows_of(plan, "What")
   before = model.run_model(machine, machine.chores.map(chore => Int(chore.core)), has_plan: false)
   after = model.run_model(machine, placement.place(machine))
-  expect rows.map(row => "{row[row.size - 2]}") == measures(machine, before)
-  expect rows.map(row => "{row[row.size - 1]}") == measures(machine, after)
+  expect plan.comparison().map(row => row.before) == measures(machine, before)
+  expect plan.comparison().map(row => row.after) == measures(machine, after)
 }
 
-// Returns the sum of the comparison's rows that begin with these words, before and after.
-fn compared(plan: Str, first_words: [Text]) -> (Int, Int) {
-  rows = rows_of(plan, "What").filter(row => first_words.any(word => word == row[0]))
-  (
-    rows.sum(row => printed_nanos(row[row.size - 2])),
-    rows.sum(row => printed_nanos(row[row.size - 1])),
-  )
+// Returns the sum of the comparison's rows that have these names, before and after.
+fn compared(plan: Printed, names: [Text]) -> (Int, Int) {
+  rows = plan.comparison().filter(row => names.has(row.name))
+  expect rows.size == names.size
+  (rows.sum(row => printed_nanos(row.before)), rows.sum(row => printed_nanos(row.after)))
 }
 
 // The harm, stated without the model. Nothing here moves or merges, and the tick never stops, so
@@ -785,15 +778,16 @@ test "work that's only postponed never shows as a saving" {
   var machine = description.parse(text)
   for edit chore in machine.chores { chore.mobility = :pinned }
   machine.calls.clear()  // A call can be waiting, but is never lost time.
-  (before, after) = compared(plan_for(machine, has_comparison: true), ["lost", "still"])
+  plan = plan_for(machine, compare: true)
+  (before, after) = compared(plan, ["lost (us)", "still waiting (us)"])
   expect before == after
 }
 
 test "the comparison's waiting time is the total of the rows that are listed as waiting" {
   machine = description.parse(sample_for_shield(u64(each(0..500))))
-  plan = plan_for(machine, has_comparison: true, has_shield: each(false, true))
-  expect compared(plan, ["still"]).1
-    == rows_of(plan, "Still waiting").sum(row => printed_nanos(row[row.size - 1]))
+  plan = plan_for(machine, compare: true, shield: each(false, true))
+  expect compared(plan, ["still waiting (us)"]).1
+    == plan.rows("Still waiting").sum(row => last_time(row))
 }
 
 test "the shield saves the updates that the tick spoiled, and isn't in the run before"
@@ -806,7 +800,8 @@ test "the shield saves the updates that the tick spoiled, and isn't in the run b
     worker writeback on 3 at 12ms cost 3ms moves-to 0-1
     """
   with_tool(() => {
-    expect section_for("Disturbances", input, "--shield --compare") == """
+    plan = run_tool(input, "--shield --compare")
+    expect plan.section("Disturbances") == """
       Disturbances
         cause              kind  runs  lost (us)
         tick for profiler  tick    10     40.000
@@ -814,20 +809,20 @@ test "the shield saves the updates that the tick spoiled, and isn't in the run b
         The loop ran for 29,960.000 us and lost 0.1333% of the run.
         It was interrupted 10 times, for at most 4.000 us.
       """
-    expect section_for("Missed", input, "--shield --compare") == """
+    expect plan.section("Missed") == """
       Missed updates
         none
         The loop missed 0 of 40.
         The slowest that was on time took 298.000 us.
       """
-    expect section_for("Reasons", input, "--shield --compare") == """
+    expect plan.section("Reasons") == """
       Reasons to keep ticking
         name  reason     held (us)
         perf  profiler  30,000.000
         The tick was stopped for 0.000 us, or 0.0000% of the run.
         The shield skipped 20 ticks.
       """
-    expect section_for("What", input, "--shield --compare") == """
+    expect plan.section("What") == """
       What the plan changed
         measure                before   after
         lost (us)           3,840.000  40.000
@@ -847,7 +842,8 @@ test "ticks at a deadline, and before or after the loop, aren't skipped" with sc
     hold perf for profiler
     """
   with_tool(() => {
-    expect section_for("Interruptions", input, "-s -t") == """
+    plan = run_tool(input, "-s -t")
+    expect plan.section("Interruptions") == """
       Interruptions
           number       at (us)     lost (us)  cause
                1         0.000         4.000  tick for profiler
@@ -858,7 +854,7 @@ test "ticks at a deadline, and before or after the loop, aren't skipped" with sc
                6     8,000.000         4.000  tick for profiler
                7     9,000.000         4.000  tick for profiler
       """
-    expect section_for("Reasons", input, "-s -t") == """
+    expect plan.section("Reasons") == """
       Reasons to keep ticking
         name  reason     held (us)
         perf  profiler  10,000.000
@@ -876,13 +872,14 @@ test "a tick that came due before a window runs into it" with scenarios {
     hold perf for profiler at 2500us
     """
   with_tool(() => {
-    expect section_for("Interruptions", input, "--timeline --shield") == """
+    plan = run_tool(input, "--timeline --shield")
+    expect plan.section("Interruptions") == """
       Interruptions
           number       at (us)     lost (us)  cause
                1         0.000         4.000  tick for clock
                2     1,000.000         4.000  tick for clock
       """
-    expect section_for("Missed", input, "--timeline --shield") == """
+    expect plan.section("Missed") == """
       Missed updates
         cause           kind  updates  took (us)
         tick for clock  tick        1      2.000
@@ -890,7 +887,7 @@ test "a tick that came due before a window runs into it" with scenarios {
         The loop missed 1 of 3, at most 1 in a row. The first was due at 2.000 us.
         The slowest that was on time took 499.000 us.
       """
-    expect section_for("Reasons", input, "--timeline --shield") == """
+    expect plan.section("Reasons") == """
       Reasons to keep ticking
         name   reason    held (us)
         drift  clock     4,000.000
@@ -910,7 +907,8 @@ test "postponed requests go on waiting through a skipped tick" with scenarios {
     hold perf for profiler
     """
   with_tool(() => {
-    expect section_for("Interruptions", input, "-s -t") == """
+    plan = run_tool(input, "-s -t")
+    expect plan.section("Interruptions") == """
       Interruptions
           number       at (us)     lost (us)  cause
                1     1,000.000         6.000  postponed request tlb-flush
@@ -922,7 +920,7 @@ test "postponed requests go on waiting through a skipped tick" with scenarios {
                4     5,000.000         3.000  postponed request tlb-flush
                4     5,003.000         4.000  tick for profiler
       """
-    expect section_for("Missed", input, "-s -t") == """
+    expect plan.section("Missed") == """
       Missed updates
         cause      kind               updates  took (us)
         tlb-flush  postponed request        1      6.000
@@ -931,14 +929,14 @@ test "postponed requests go on waiting through a skipped tick" with scenarios {
         The loop missed 1 of 3, at most 1 in a row. The first was due at 4,000.000 us.
         The slowest that was on time took 295.000 us.
       """
-    expect section_for("Reasons", input, "-s -t") == """
+    expect plan.section("Reasons") == """
       Reasons to keep ticking
         name  reason    held (us)
         perf  profiler  6,000.000
         The tick was stopped for 0.000 us, or 0.0000% of the run.
         The shield skipped 3 ticks.
       """
-    expect section_for("Still waiting", input, "-s -t") == """
+    expect plan.section("Still waiting") == """
       Still waiting at the end
         name       kind               left (us)
         tlb-flush  postponed request      3.000
@@ -956,10 +954,13 @@ test "the shield can cause misses, by letting postponed requests pile up" with s
     call log every 100ms at 99950us cost 5us
     """
   with_tool(() => {
-    expect section_for("Missed", input).contains("The loop missed 0 of 1,000.")
-    expect section_for("Disturbances", input).ends_with("for at most 24.000 us.")
-    expect section_for("Missed", input, "--shield").contains("The loop missed 18 of 1,000,")
-    expect section_for("Disturbances", input, "--shield").ends_with("for at most 2,040.000 us.")
+    plain = run_tool(input)
+    expect plain.section("Missed").contains("The loop missed 0 of 1,000.")
+    expect plain.section("Disturbances").ends_with("for at most 24.000 us.")
+
+    shielded = run_tool(input, "--shield")
+    expect shielded.section("Missed").contains("The loop missed 18 of 1,000,")
+    expect shielded.section("Disturbances").ends_with("for at most 2,040.000 us.")
   })
 }
 
@@ -971,18 +972,19 @@ test "an update that isn't counted is shielded too, and only held ticks are coun
     hold drift for clock at 4500us
     """
   with_tool(() => {
-    expect section_for("Disturbances", input, "-s") == """
+    plan = run_tool(input, "-s")
+    expect plan.section("Disturbances") == """
       Disturbances
         none
         The loop ran for 5,500.000 us and lost 0.0000% of the run.
       """
-    expect section_for("Missed", input, "-s") == """
+    expect plan.section("Missed") == """
       Missed updates
         none
         The loop missed 0 of 5.
         The slowest that was on time took 100.000 us.
       """
-    expect section_for("Reasons", input, "-s") == """
+    expect plan.section("Reasons") == """
       Reasons to keep ticking
         name   reason  held (us)
         drift  clock   1,000.000
@@ -999,13 +1001,14 @@ test "the shield skips nothing if nothing holds the tick" with scenarios {
     timer watchdog on 2 every 2ms cost 12us moves-to 0
     """
   with_tool(() => {
-    expect section_for("Reasons", input, "-s -c") == """
+    plan = run_tool(input, "-s -c")
+    expect plan.section("Reasons") == """
       Reasons to keep ticking
         none
         The tick was stopped for 5,000.000 us, or 100.0000% of the run.
         The shield skipped 0 ticks.
       """
-    expect section_for("What", input, "-s -c") == """
+    expect plan.section("What") == """
       What the plan changed
         measure             before  after
         lost (us)           56.000  0.000
@@ -1025,7 +1028,8 @@ test "an hour under the shield" with scenarios {
     hold perf for profiler
     """
   with_tool(() => {
-    expect section_for("Disturbances", input, "--shield") == """
+    plan = run_tool(input, "--shield")
+    expect plan.section("Disturbances") == """
       Disturbances
         cause              kind       runs      lost (us)
         tick for profiler  tick  1,200,000  4,800,000.000
@@ -1033,13 +1037,13 @@ test "an hour under the shield" with scenarios {
         The loop ran for 3,595,200,000.000 us and lost 0.1333% of the run.
         It was interrupted 1,200,000 times, for at most 4.000 us.
       """
-    expect section_for("Missed", input, "--shield") == """
+    expect plan.section("Missed") == """
       Missed updates
         none
         The loop missed 0 of 4,800,000.
         The slowest that was on time took 298.000 us.
       """
-    expect section_for("Reasons", input, "--shield") == """
+    expect plan.section("Reasons") == """
       Reasons to keep ticking
         name  reason            held (us)
         perf  profiler  3,600,000,000.000
@@ -1061,21 +1065,20 @@ test "the shield is a bad option without a loop" with scenarios {
 test "the shielded plan's count, missed updates and comparison agree with the model" {
   machine = description.parse(sample_for_shield(u64(each(0..500))))
   control_loop = machine.control_loop else panic("there's no loop")
-  plan = plan_for(machine, has_comparison: true, has_shield: true)
+  plan = plan_for(machine, compare: true, shield: true)
   after = model.run_model(machine, placement.place(machine), has_shield: true)
   noun = if after.skipped_ticks == 1 { "tick" } else { "ticks" }
-  expect plan.contains(" of the run.\n  The shield skipped {after.skipped_ticks} {noun}.\n\nStill")
-  expect rows_of(plan, "Missed").map(row => row.join(" "))
-    == missed_lines(after.updates(control_loop))
-  expect rows_of(plan, "What").map(row => "{row[row.size - 1]}") == measures(machine, after)
+  count = "The shield skipped {after.skipped_ticks} {noun}."
+  expect plan.text.contains(" of the run.\n  {count}\n\nStill")
+  expect plan.lines("Missed") == missed_lines(after.updates(control_loop))
+  expect plan.comparison().map(row => row.after) == measures(machine, after)
 }
 
 test "the shield changes neither the placement, the other cores nor the run with no plan" {
   machine = description.parse(sample_for_shield(u64(each(0..500))))
-  shielded = plan_for(machine, has_comparison: true, has_shield: true)
-  plain = plan_for(machine, has_comparison: true)
-  for title in ["Placement", "Load"] { expect rows_of(shielded, title) == rows_of(plain, title) }
-  expect rows_of(shielded, "What").map(row => "{row[row.size - 2]}")
-    == rows_of(plain, "What").map(row => "{row[row.size - 2]}")
-  expect not plain.contains("shield")
+  shielded = plan_for(machine, timeline: true, compare: true, shield: true)
+  plain = plan_for(machine, timeline: true, compare: true)
+  for title in ["Placement", "Load"] { expect shielded.rows(title) == plain.rows(title) }
+  expect shielded.comparison().map(row => row.before) == plain.comparison().map(row => row.before)
+  expect not plain.text.contains("shield")
 }
