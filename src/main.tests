@@ -4,21 +4,21 @@ import ./command/printed { Printed, last_time, micros, printed_nanos }
 import ./model
 import ./samples { sample_description, sample_for_calls, sample_for_shield, sample_loop }
 
-const header = "machine cores 3 quiet 2 run 10ms tick 1ms tick-cost 4us\n"
+pub const header = "machine cores 3 quiet 2 run 10ms tick 1ms tick-cost 4us\n"
 
-fn with_tool(scene: fn()) {
+pub fn with_tool(scene: fn()) {
   scenarios.run(main, autostart: false, files: [("bare", header)], scene)
 }
 
 // Returns the plan that the command prints. It has to be called within `with_tool`.
-fn run_tool(input: Str, arguments: Str = "") -> Printed {
+pub fn run_tool(input: Str, arguments: Str = "") -> Printed {
   ran = run_command(arguments, input: input)
   expect ran.exit_code == 0 and ran.stderr == ""
   Printed { text: ran.stdout }
 }
 
 // Returns the plan without starting the command, which is quick enough for thousands of machines.
-fn plan_for(
+pub fn plan_for(
   machine: Machine,
   timeline: Bool = false,
   compare: Bool = false,
@@ -27,80 +27,6 @@ fn plan_for(
   var output = List<u8>()
   print_plan(machine, timeline, compare, shield, bytes => output.extend(bytes))
   Printed { text: output.utf8_lossy() }
-}
-
-const chores = """
-  irq camera on 2 every 1ms cost 10us moves-to all
-  irq encoder on 2 every 1ms cost 1us pinned
-  timer budget on 2 at 5ms cost 1us needs-tick moves-to 2
-  worker archive on 2 every 2ms cost 1.5ms moves-to 0
-  worker logger on 0 every 2ms cost 1ms pinned
-  request patch to 2 at 1ms cost 1us can-wait
-  request other to 1 at 1h cost 1us
-  """
-
-test "the placement says why each chore stays" with scenarios {
-  with_tool(() => {
-    expect run_tool(header + chores).section("Placement") == """
-      Placement
-        name     kind     decision
-        camera   irq      moved to core 1
-        encoder  irq      stays: it's pinned
-        budget   timer    stays: no other core is allowed
-        archive  worker   moved to core 0
-        patch    request  postponed to the next kernel entry
-      """
-    expect run_tool(header).section("Placement") == "Placement\n  none"
-  })
-}
-
-test "the load shows what was added, and a core that can't keep up" with scenarios {
-  with_tool(() => {
-    expect run_tool(header + chores).section("Load") == """
-      Load on the other cores
-        core  added (us)    before     added      after
-           0   7,500.000  50.4000%  75.0000%  125.4000%  OVERLOADED
-           1     100.000   0.4000%   1.0000%    1.4000%
-      """
-  })
-}
-
-test "work with one core to go to is placed first, and the rows keep their order" with scenarios {
-  items = """
-    worker reduce on 2 every 10ms cost 6ms moves-to 0-1
-    worker archive on 2 every 10ms cost 5ms moves-to 0
-    """
-  with_tool(() => {
-    plan = run_tool(header + items)
-    expect plan.section("Placement") == """
-      Placement
-        name     kind    decision
-        reduce   worker  moved to core 1
-        archive  worker  moved to core 0
-      """
-    expect plan.section("Load") == """
-      Load on the other cores
-        core  added (us)   before     added     after
-           0   5,000.000  0.4000%  50.0000%  50.4000%
-           1   6,000.000  0.4000%  60.0000%  60.4000%
-      """
-  })
-}
-
-test "work with one core to go to moves even if that core has no room" with scenarios {
-  items = """
-    worker reduce on 2 every 10ms cost 7ms moves-to all
-    worker archive on 2 every 10ms cost 5ms moves-to 0
-    worker compress on 2 every 10ms cost 6ms moves-to 0,2
-    """
-  with_tool(() => {
-    expect run_tool(header + items).section("Load") == """
-      Load on the other cores
-        core  added (us)   before      added      after
-           0  11,000.000  0.4000%  110.0000%  110.4000%  OVERLOADED
-           1   7,000.000  0.4000%   70.0000%   70.4000%
-      """
-  })
 }
 
 const mirror: [u8] = embed "../examples/mirror.txt"
@@ -203,23 +129,6 @@ test "the printed disturbances add up to the time that the loop didn't run" {
   expect plan.rows("Interruptions").sum(row => printed_nanos(row[2])) == total
 }
 
-test "each core's printed load grows by exactly the work that was moved to it" {
-  machine = description.parse(sample_description(u64(each(0..500))))
-  plan = plan_for(machine)
-  for load in plan.rows("Load") {
-    var moved = 0
-    for row in plan.rows("Placement") {
-      if row[2..].join(" ") != "moved to core {load[0]}" { continue }
-      chore = machine.chores.first_where(each => each.work.name == row[0]) else panic("no chore")
-      for now in 0..machine.duration {
-        if model.is_due(chore.work, now) { moved += chore.work.cost }
-      }
-    }
-
-    expect printed_nanos(load[1]) == moved
-  }
-}
-
 // Turns the model's "irq camera" into a table's "camera irq".
 fn name_and_kind(cause: Str) -> Text {
   kind = if cause.starts_with("postponed") { "postponed request" } else { cause.cut(' ').0 }
@@ -289,73 +198,6 @@ test "the timeline follows Placement, and changes no other section" {
   plan = plan_for(machine, timeline: true, compare: true, shield)
   expect plan.titles()[..2] == ["Placement", "Interruptions"]
   expect plan.without("Interruptions") == plan_for(machine, compare: true, shield: shield)
-}
-
-test "a line whose name was left out gets no plan" with scenarios {
-  (line, word) = each(
-    ("timer needs-tick on 3 every 10ms cost 3us pinned", "needs-tick"),
-    ("request merges can-wait to all every 10ms cost 3us", "merges"),
-    ("irq pinned on 3 every 10ms cost 3us moves-to all", "pinned"),
-    ("irq on 3 every 10ms cost 3us pinned", "on"),
-  )
-  input = "machine cores 4 quiet 3 run 100ms tick 1ms tick-cost 4us\n{line}\n"
-  stderr = "quiet-core: line 2: the name is missing, and the field '{word}' is in its place\n"
-  with_tool(() => {
-    expect run_command("", input: input) == CommandResult { exit_code: 1, stderr }
-  })
-}
-
-test "a stray word is named, and not the fields that it put out of step" with scenarios {
-  (line, word) = each(
-    ("loop mirror every 1ms cost 1us", "mirror"),
-    ("irq guide camera on 1 every 10ms cost 1us pinned", "camera"),
-  )
-  stderr = "quiet-core: line 2: '{word}' doesn't belong on this line\n"
-  with_tool(() => {
-    expect run_command("", input: header + line) == CommandResult { exit_code: 1, stderr }
-  })
-}
-
-test "a line with a no-break or zero-width space gets no plan" with scenarios {
-  (line, code) = each(
-    ("timer watchdog\u{a0}needs-tick on 1 every 10ms cost 1us pinned", "U+00A0"),
-    ("irq camera\u{a0}pinned on 1 every 1ms cost 5us moves-to all", "U+00A0"),
-    ("request flush\u{a0}can-wait to 1 every 1ms cost 5us", "U+00A0"),
-    ("irq \u{200b}pinned on 1 every 1ms cost 5us moves-to\u{202f}all", "U+200B"),
-  )
-  input = """
-    machine cores 2 quiet 1 run 30ms tick 1ms tick-cost 4us
-    loop every 750us cost 298us within 300us
-    {line}
-    """
-  stderr = "quiet-core: line 3: {code} looks blank, but isn't a plain space or a tab\n"
-  with_tool(() => {
-    expect run_command("", input: input) == CommandResult { exit_code: 1, stderr }
-  })
-}
-
-test "names that are only like fields are planned as usual" {
-  input = """
-    machine cores 4 quiet 3 run 100ms tick 1ms tick-cost 4us
-    irq pinned-camera on 3 every 20ms at 3ms cost 2us pinned
-    timer tick on 3 every 50ms cost 3us moves-to all
-    request Merges to all at 1ms cost 1us can-wait
-    hold clock for clock at 90ms until 92ms
-    """
-  plan = plan_for(description.parse(input))
-  expect plan.sorted_table("Placement") == [
-    "Merges request postponed to the next kernel entry",
-    "pinned-camera irq stays: it's pinned",
-    "tick timer moved to core 0",
-  ]
-
-  expect plan.sorted_table("Disturbances") == [
-    "Merges postponed request 1 1.000",
-    "pinned-camera irq 5 10.000",
-    "tick for clock tick 2 8.000",
-  ]
-
-  expect plan.sorted_table("Reasons") == ["clock clock 2,000.000"]
 }
 
 test "each exit code" with scenarios {
@@ -559,14 +401,6 @@ test "a whole night at 2,000 updates a second" with scenarios {
         The loop missed 8,640 of 86,400,000, at most 2 in a row. The first was due at 5,000,000.000 us.
         The slowest that was on time took 304.000 us.
       """
-  })
-}
-
-test "a loop that can't be met gets no plan" with scenarios {
-  stderr = "quiet-core: line 2: 'within' is longer than 'every'\n"
-  with_tool(() => {
-    expect run_command("", input: header + "loop every 1ms cost 300us within 1001us")
-      == CommandResult { exit_code: 1, stderr }
   })
 }
 
