@@ -1,6 +1,7 @@
 // These tests run the real main on a simulated machine.
 import server/scenarios { CommandResult, run_command, start_command }
-import ./command/printed { Printed, last_time, micros, printed_nanos }
+import ./command/modeled { measures, micros, missed_lines }
+import ./command/printed { Printed, last_time, printed_nanos }
 import ./model
 import ./samples { sample_description, sample_for_calls, sample_for_shield, sample_loop }
 
@@ -36,168 +37,6 @@ test "the whole plan for the example" with scenarios {
   with_tool(() => {
     expect run_command("", input: mirror) == CommandResult { stdout: mirror_plan.utf8_lossy() }
   })
-}
-
-test "a loop that nothing disturbs" with scenarios {
-  with_tool(() => {
-    plan = run_tool(header)
-    expect plan.section("Disturbances") == """
-      Disturbances
-        none
-        The loop ran for 10,000.000 us and lost 0.0000% of the run.
-      """
-    expect plan.section("Reasons").ends_with("stopped for 10,000.000 us, or 100.0000% of the run.")
-  })
-}
-
-test "a loop that never gets its core" with scenarios {
-  items = "irq storm on 2 every 3ms cost 3ms pinned\nworker starved on 2 at 5ms cost 1us pinned"
-  with_tool(() => {
-    plan = run_tool(header + items)
-    expect plan.section("Disturbances") == """
-      Disturbances
-        cause          kind  runs   lost (us)
-        storm          irq      4   9,980.000
-        tick for task  tick     5      20.000
-        total                      10,000.000
-        The loop ran for 0.000 us and lost 100.0000% of the run.
-        It was interrupted 1 time, for at most 10,000.000 us.
-      """
-    expect plan.section("Still waiting") == """
-      Still waiting at the end
-        name     kind    left (us)
-        storm    irq     2,020.000
-        starved  worker      1.000
-      """
-  })
-}
-
-test "a timer that expires after the last tick hasn't run, and is still waiting" with scenarios {
-  // The last tick is at 9 ms. It fires `poll` for the fifth time, which leaves three more.
-  items = """
-    timer late on 2 at 9.5ms cost 1us pinned needs-tick
-    timer poll on 2 at 8ms every 250us cost 10us pinned needs-tick
-    timer next-run on 2 at 10ms cost 1us pinned needs-tick
-    """
-  with_tool(() => {
-    plan = run_tool(header + items)
-    expect not plan.section("Disturbances").contains("late")
-    expect plan.section("Still waiting") == """
-      Still waiting at the end
-        name  kind   left (us)
-        late  timer      1.000
-        poll  timer     30.000
-      """
-  })
-}
-
-test "the timeline names the causes of each interruption, in order" with scenarios {
-  items = """
-    request patch to 2 at 1ms cost 9us can-wait
-    worker flush on 2 at 2.5ms cost 1ms pinned
-    call log at 2.7ms cost 5us
-    irq encoder on 2 at 4ms every 5ms cost 2us pinned
-    """
-  with_tool(() => {
-    expect run_tool(header + items, "--timeline").section("Interruptions") == """
-      Interruptions
-          number       at (us)     lost (us)  cause
-               1     2,500.000         9.000  postponed request patch
-               1     2,509.000       491.000  worker flush
-               1     3,000.000         4.000  tick for task
-               1     3,004.000       509.000  worker flush
-               2     4,000.000         2.000  irq encoder
-               3     9,000.000         2.000  irq encoder
-      """
-  })
-}
-
-test "the printed disturbances add up to the time that the loop didn't run" {
-  machine = description.parse(sample_description(u64(each(0..500))))
-  plan = plan_for(machine, timeline: true)
-  var listed = 0, total = 0, loop_time = -1
-  for row in plan.rows("Disturbances") {
-    match row[0] {
-      "total" => total = printed_nanos(row[1])
-      "The" => loop_time = printed_nanos(row[4])
-      "It" => {}
-      else => listed += last_time(row)
-    }
-  }
-
-  expect listed == total and total == machine.duration - loop_time
-  expect plan.rows("Interruptions").sum(row => printed_nanos(row[2])) == total
-}
-
-// Turns the model's "irq camera" into a table's "camera irq".
-fn name_and_kind(cause: Str) -> Text {
-  kind = if cause.starts_with("postponed") { "postponed request" } else { cause.cut(' ').0 }
-  "{cause[kind.size + 1..]} {kind}"
-}
-
-test "each printed cause, reason and piece of waiting work agrees with the model" {
-  machine = description.parse(sample_description(u64(each(0..500))))
-  plan = plan_for(machine)
-  expected = model.run_model(machine, placement.place(machine))
-
-  var disturbances = List<Text>()
-  for cause, runs in expected.runs {
-    lost = expected.timeline.count(each => each == cause)
-    if cause != "" {
-      disturbances.push("{name_and_kind(cause)} {runs} {micros(lost)}")
-    }
-  }
-
-  expect plan.sorted_table("Disturbances") == disturbances.sorted()
-
-  var reasons = List<Text>()
-  for name, held in expected.held_time {
-    reasons.push("{name} {reason_of(machine, name)} {micros(held)}")
-  }
-
-  expect plan.sorted_table("Reasons") == reasons.sorted()
-  expect plan.text.contains("The tick was stopped for {micros(expected.tickless_time)} us,")
-
-  var left = Map<Text, Int>()
-  for task in expected.waiting() {
-    left.get_or_insert("{task.name} {task.kind}", 0) += task.left
-  }
-
-  expect plan.sorted_table("Still waiting")
-    == left.map((job, time) => "{job} {micros(time)}").sorted()
-}
-
-fn reason_of(machine: Machine, name: Str) -> Text {
-  if machine.holds.first_where(each => each.name == name) is some(hold) { return hold.reason.name }
-  is_worker = machine.chores.any(chore => chore.work.name == name and chore.kind == :worker)
-  if is_worker { "task" } else { "timer" }
-}
-
-test "the printed timeline agrees with the model, row by row" {
-  machine = description.parse(sample_description(u64(each(0..500))))
-  causes = model.run_model(machine, placement.place(machine)).timeline
-  var rows = List<Text>(), number = 0, start = 0
-  for stretch in causes.chunks_by(cause => cause) {
-    if stretch[0] != "" {
-      if start == 0 or causes[start - 1] == "" { number += 1 }
-      rows.push(
-        "{number} {micros(start)} {micros(stretch.size)} {stretch[0].replace("tick tick", "tick")}"
-      )
-    }
-
-    start += stretch.size
-  }
-
-  expect plan_for(machine, timeline: true).lines("Interruptions") == rows
-}
-
-test "the timeline follows Placement, and changes no other section" {
-  seed = u64(each(0..500))
-  (text, shield) = each((sample_description(seed), false), (sample_for_shield(seed), true))
-  machine = description.parse(text)
-  plan = plan_for(machine, timeline: true, compare: true, shield)
-  expect plan.titles()[..2] == ["Placement", "Interruptions"]
-  expect plan.without("Interruptions") == plan_for(machine, compare: true, shield: shield)
 }
 
 test "each exit code" with scenarios {
@@ -404,29 +243,6 @@ test "a whole night at 2,000 updates a second" with scenarios {
   })
 }
 
-// Returns the lines under Missed updates, with one space between words.
-fn missed_lines(updates: [model.Update]) -> List<Text> {
-  missed = updates.filter(update => update.took is none)
-  var lines = model.blame(missed)
-    .map(cause => "{cause.name} {cause.kind} {cause.updates} {micros(cause.took)}")
-  if missed.first() is some(first) {
-    lines.push("total {micros(missed.sum(update => update.delayed_by.size))}")
-    lines.push(
-      "The loop missed {missed.size} of {updates.size}, "
-        + "at most {model.most_missed_in_a_row(updates)} in a row. "
-        + "The first was due at {micros(first.due)} us."
-    )
-  } else {
-    lines.push("The loop missed 0 of {updates.size}.")
-  }
-
-  if updates.filter_map(update => update.took).max() is some(slowest) {
-    lines.push("The slowest that was on time took {micros(slowest)} us.")
-  }
-
-  lines
-}
-
 test "the printed missed updates agree with the model, line by line" {
   seed = u64(each(0..2000))
   text = each(sample_description(seed), sample_for_calls(seed))
@@ -566,22 +382,6 @@ test "the run with no plan is only simulated if it's asked for" with scenarios {
   with_tool(() => {
     expect run_tool(input).section("Disturbances").contains("lost 0.0000%")
   })
-}
-
-// Returns one column of the comparison.
-fn measures(machine: Machine, run: model.Model) -> List<Text> {
-  interruptions = run.interruptions()
-  var column: List<Text> = [
-    micros(interruptions.sum()),
-    "{interruptions.size}",
-    micros(interruptions.max() else 0),
-    micros(run.waiting().sum(task => task.left)),
-  ]
-  control_loop = machine.control_loop else return column
-  updates = run.updates(control_loop)
-  column.push("{updates.count(update => update.took is none)}")
-  column.push("{model.most_missed_in_a_row(updates)}")
-  column
 }
 
 test "the comparison agrees with the model, comes last and changes no other section" {

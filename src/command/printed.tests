@@ -48,6 +48,3 @@ pub fn printed_nanos(micros: Str) -> Int {
 
 // Returns the time that a row ends with, in nanoseconds.
 pub fn last_time(row: [Str]) -> Int { printed_nanos(row.last() else panic("the row is empty")) }
-
-// Writes a time as a plan does. It only covers the short times of a sample machine.
-pub fn micros(nanos: Int) -> Text { "{nanos / 1000}.{(nanos % 1000).zero_pad(3)}" }
