@@ -1,6 +1,16 @@
-// Random descriptions of small machines. Their times are a few nanoseconds, so that things often
-// happen at the same instant, or while the core is busy.
+// Descriptions of small machines. In the random ones, times are a few nanoseconds, so that things
+// often happen at the same instant, or while the core is busy.
 import random
+
+pub const busy_mirror = """
+  machine cores 4 quiet 3 run 20ms tick 1ms tick-cost 4us
+  loop every 1ms cost 300us within 500us
+  irq network on 3 every 250us cost 6us moves-to all
+  worker writeback on 3 at 12ms cost 3ms moves-to all
+  worker vmstat on 3 at 5ms cost 1.4ms pinned
+  request tlb-flush to all every 7ms cost 4us can-wait merges
+  call telemetry every 10ms at 6ms cost 20us
+  """
 
 pub fn sample_description(seed: u64) -> Text {
   var rng = random.new(seed)
