@@ -1,7 +1,7 @@
 // The descriptions that the command refuses, and some like them that it doesn't.
-import server/scenarios { CommandResult, run_command }
+import server/scenarios { CommandResult, run_command, write_file }
 import ../description
-import ../main { header, plan_for, with_tool }
+import ../main { header, plan_for, run_tool, with_tool }
 
 test "a line whose name was left out gets no plan" with scenarios {
   (line, word) = each(
@@ -41,6 +41,14 @@ test "names that are only like fields are planned as usual" {
   expect plan.sorted_table("Reasons") == ["clock clock 2,000.000"]
 }
 
+test "a misspelled flag on a line with no name is read as the name" with scenarios {
+  with_tool(() => {
+    plan = run_tool(header + "timer needs_tick on 2 at 1ms cost 1us pinned")
+    expect plan.lines("Disturbances")[0] == "needs_tick timer 1 1.000"
+    expect plan.section("Reasons").ends_with("or 100.0000% of the run.")
+  })
+}
+
 test "a stray word is named, and not the fields that it put out of step" with scenarios {
   (line, word) = each(
     ("loop mirror every 1ms cost 1us", "mirror"),
@@ -75,5 +83,54 @@ test "a loop that can't be met gets no plan" with scenarios {
   with_tool(() => {
     expect run_command("", input: header + "loop every 1ms cost 300us within 1001us")
       == CommandResult { exit_code: 1, stderr }
+  })
+}
+
+test "a lone CR, a hold that takes no time or a repeated field gets no plan" with scenarios {
+  (arguments, line, message) = each(
+    (
+      "",
+      "# The camera\rirq camera on 1 every 2ms cost 5us pinned",
+      "a line has to end with LF or CR LF, and this one has another kind of break",
+    ),
+    ("--shield", "hold perf for profiler at 2ms until 2ms", "'until' has to be later than 'at'"),
+    ("", "irq guide on 1 on 0 camera every 10ms cost 1us pinned", "'on' is given twice"),
+  )
+  with_tool(() => {
+    expect run_command(arguments, input: "{header}{line}\n")
+      == CommandResult { exit_code: 1, stderr: "quiet-core: line 2: {message}\n" }
+  })
+}
+
+test "a file from Windows, with core 0 as the quiet one and the loop's words as names"
+    with scenarios {
+  text = """
+    # Saved on Windows.
+    machine tick-cost 4us tick 1ms run 0.001min quiet 0 cores 2
+
+    irq loop on 0 at 1ms cost 50us pinned
+    request within to 0 every 30us at 1ms until 1.09ms cost 5us can-wait merges
+    """
+  with_tool(() => {
+    write_file("dome.txt", "{text}\n".replace("\n", "\r\n"))
+    plan = run_tool("", "-t dome.txt")
+    expect plan.section("Interruptions") == """
+      Interruptions
+          number       at (us)     lost (us)  cause
+               1     1,000.000         5.000  postponed request within
+               1     1,005.000        25.000  irq loop
+               1     1,030.000         5.000  request within
+               1     1,035.000        25.000  irq loop
+      """
+    expect plan.section("Still waiting") == """
+      Still waiting at the end
+        name    kind               left (us)
+        within  postponed request      5.000
+      """
+    expect plan.section("Load") == """
+      Load on the other cores
+        core  added (us)   before    added    after
+           1       0.000  0.4000%  0.0000%  0.4000%
+      """
   })
 }

@@ -80,6 +80,22 @@ test "work with one core to go to moves even if that core has no room" with scen
   })
 }
 
+test "a load is an average over the run, so a short burst isn't marked" with scenarios {
+  input = """
+    machine cores 2 quiet 1 run 10s tick 1ms tick-cost 4us
+    worker reduce on 1 every 10ms until 1s cost 9ms moves-to 0
+    worker archive on 1 every 10ms until 1s cost 9ms moves-to 0
+    """
+  with_tool(() => {
+    plan = run_tool(input)
+    expect plan.section("Load") == """
+      Load on the other cores
+        core     added (us)   before     added     after
+           0  1,800,000.000  0.4000%  18.0000%  18.4000%
+      """
+  })
+}
+
 test "each core's printed load grows by exactly the work that was moved to it" {
   machine = description.parse(sample_description(u64(each(0..500))))
   plan = plan_for(machine)

@@ -145,6 +145,52 @@ test "an update that isn't counted is shielded too, and only held ticks are coun
   })
 }
 
+test "the ticks that a task or a timer needs still make updates miss" with scenarios {
+  input = """
+    machine cores 2 quiet 1 run 7ms tick 1ms tick-cost 4us
+    loop every 1ms cost 298us within 300us
+    hold perf for profiler
+    timer budget on 1 at 500us cost 2us pinned needs-tick
+    worker vmstat on 1 at 2900us cost 200us pinned
+    hold helper for task at 5ms until 6ms
+    """
+  with_tool(() => {
+    plan = run_tool(input, "-s -t")
+    expect plan.section("Interruptions") == """
+      Interruptions
+          number       at (us)     lost (us)  cause
+               1         0.000         4.000  tick for timer+profiler
+               2     1,000.000         4.000  tick for timer+profiler
+               2     1,004.000         2.000  timer budget
+               3     2,900.000       100.000  worker vmstat
+               3     3,000.000         4.000  tick for task+profiler
+               3     3,004.000       100.000  worker vmstat
+               4     5,000.000         4.000  tick for task+profiler
+      """
+    expect plan.section("Missed") == """
+      Missed updates
+        cause                    kind    updates  took (us)
+        vmstat                   worker        1    100.000
+        tick for task+profiler   tick          2      8.000
+        tick for timer+profiler  tick          2      8.000
+        budget                   timer         1      2.000
+        total                                       118.000
+        The loop missed 4 of 7, at most 2 in a row. The first was due at 0.000 us.
+        The slowest that was on time took 298.000 us.
+      """
+    expect plan.section("Reasons") == """
+      Reasons to keep ticking
+        name    reason    held (us)
+        budget  timer     1,000.000
+        vmstat  task        204.000
+        perf    profiler  7,000.000
+        helper  task      1,000.000
+        The tick was stopped for 0.000 us, or 0.0000% of the run.
+        The shield skipped 3 ticks.
+      """
+  })
+}
+
 test "the shield skips nothing if nothing holds the tick" with scenarios {
   input = """
     machine cores 3 quiet 2 run 5ms tick 1ms tick-cost 4us
@@ -232,9 +278,25 @@ test "the shield can cause misses, by letting postponed requests pile up" with s
     expect plain.section("Missed").contains("The loop missed 0 of 1,000.")
     expect plain.section("Disturbances").ends_with("for at most 24.000 us.")
 
-    shielded = run_tool(input, "--shield")
+    shielded = run_tool(input, "--shield --compare")
     expect shielded.section("Missed").contains("The loop missed 18 of 1,000,")
     expect shielded.section("Disturbances").ends_with("for at most 2,040.000 us.")
+    expect shielded.section("Still waiting") == """
+      Still waiting at the end
+        name   kind               left (us)
+        flush  postponed request  1,910.000
+        log    call                   5.000
+      """
+    expect shielded.section("What") == """
+      What the plan changed
+        measure                 before       after
+        lost (us)           24,000.000  18,090.000
+        interruptions            2,000          10
+        longest (us)            20.000   2,040.000
+        still waiting (us)       0.000   1,915.000
+        missed updates               0          18
+        missed in a row              0           2
+      """
   })
 }
 

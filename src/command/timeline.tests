@@ -28,6 +28,36 @@ test "the timeline names the causes of each interruption, in order" with scenari
   })
 }
 
+test "ticks that wait together go by their reasons, and not by when they came due" with scenarios {
+  input = """
+    machine cores 2 quiet 1 run 3ms tick 1ms tick-cost 4us
+    request barrier to 1 at 500us cost 2ms
+    hold drift for clock until 1500us
+    hold perf for profiler at 1500us
+    """
+  with_tool(() => {
+    plan = run_tool(input, "-t")
+    expect plan.section("Interruptions") == """
+      Interruptions
+          number       at (us)     lost (us)  cause
+               1         0.000         4.000  tick for clock
+               2       500.000     2,000.000  request barrier
+               2     2,500.000         4.000  tick for profiler
+               2     2,504.000         4.000  tick for clock
+      """
+    expect plan.section("Disturbances") == """
+      Disturbances
+        cause              kind     runs  lost (us)
+        barrier            request     1  2,000.000
+        tick for clock     tick        2      8.000
+        tick for profiler  tick        1      4.000
+        total                             2,012.000
+        The loop ran for 988.000 us and lost 67.0667% of the run.
+        It was interrupted 2 times, for at most 2,008.000 us.
+      """
+  })
+}
+
 test "the printed timeline agrees with the model, row by row" {
   machine = description.parse(sample_description(u64(each(0..500))))
   causes = model.run_model(machine, placement.place(machine)).timeline
