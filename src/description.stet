@@ -3,6 +3,7 @@ import ./fields { Fields, parse_core, parse_cores, problem }
 import ./machine {
   Chore, ChoreKind, ControlLoop, CoreCount, Hold, Machine, Mobility, Request, Urgency, Work,
 }
+import ./nanos { Time }
 import ./schedule { Schedule }
 import ./tick
 
@@ -14,7 +15,7 @@ const byte_order_mark: [u8; 3] = [0xef, 0xbb, 0xbf]
 const other_line_breaks: List<Text> = ["\r", "\u{b}", "\u{c}", "\u{85}", "\u{2028}", "\u{2029}"]
 
 // These look like a space or like nothing, but would join the next flag to a name.
-fn is_false_space(c: Char) -> Bool {
+fn is_blank_character(c: Char) -> Bool {
   Int(c) is 0xa0 | 0x1680 | 0x2000..=0x200b | 0x202f | 0x205f | 0x2060 | 0x3000 | 0xfeff
 }
 
@@ -33,50 +34,69 @@ type Parser { machine: Machine? = none, names: Set<Text> = Set() }
 const work_fields: List<Text> = ["every", "at", "until", "cost"]
 const chore_fields = work_fields + ["on", "pinned", "moves-to"]
 
-// The words that can begin a line that has a name, and the fields and flags that can follow it.
-table Keyword | fields: List<Text> {
-  irq         | chore_fields
-  timer       | chore_fields + ["needs-tick"]
-  worker      | chore_fields
-  request     | work_fields + ["to", "can-wait", "merges"]
-  call        | work_fields
-  hold        | ["for", "at", "until"]
+// The words that can begin a line, and the fields and flags that each kind of line can have.
+table Keyword | has_name: Bool | fields: List<Text> {
+  machine     | false          | ["cores", "quiet", "run", "tick", "tick-cost"]
+  loop        | false          | work_fields + ["within"]
+  irq         | true           | chore_fields
+  timer       | true           | chore_fields + ["needs-tick"]
+  worker      | true           | chore_fields
+  request     | true           | work_fields + ["to", "can-wait", "merges"]
+  call        | true           | work_fields
+  hold        | true           | ["for", "at", "until"]
 }
 
 // Every field that can follow a name. One of them takes the name's place if it's left out.
-const item_fields = Keyword.all.flat_map(keyword => keyword.fields)
+const item_fields = Keyword.all.filter(each => each.has_name).flat_map(each => each.fields)
 
 fn Parser.add_line(edit self, line: [u8]) {
+  words = words_of(line)
+  keyword = read_keyword(words.first() else return)
+  @check_position(keyword)
+  name = if keyword.has_name { @read_name(words.get(1)) } else { "" }
+  @add(keyword, name, Fields(words[1 + Int(keyword.has_name)..], keyword.fields))
+}
+
+// Returns the words that come before any comment. It refuses a character that would make the line
+// mean something other than what an editor shows.
+fn words_of(line: [u8]) -> List<Str> {
   if other_line_breaks.any(each => line.trim().contains(each)) {
     fail problem("a line has to end with LF or CR LF, and this one has another kind of break")
   }
 
   (before_comment, _) = line.cut('#')
   text = before_comment.utf8() else fail problem("the line isn't UTF-8")
-  if text.chars.first_where(is_false_space) is some(c) {
+  if text.chars.first_where(is_blank_character) is some(c) {
     fail problem("U+{Int(c).hex(4).upper_ascii()} looks blank, but isn't a plain space or a tab")
   }
 
-  words = text.words().list()
-  first = words.first() else return
-  if first == "machine" {
-    if @machine is not none { fail problem("there's already a 'machine' line") }
-    @machine = read_machine(words[1..])
+  text.words().list()
+}
+
+fn read_keyword(word: Str) -> Keyword {
+  if Keyword.from_name(word) is some(keyword) { return keyword }
+  names = Keyword.all.map(keyword => keyword.name)
+  last = names.size - 1
+  fail problem("expected {names[..last].join(", ")} or {names[last]}, not '{word}'")
+}
+
+// Refuses a kind of line that can't follow those that have been read.
+fn Parser.check_position(self, keyword: Keyword) {
+  machine = @machine else {
+    if keyword != :machine { fail problem("the 'machine' line has to come first") }
     return
   }
 
-  if first == "loop" {
-    edit machine = @machine else fail machine_comes_first()
-    if machine.control_loop is not none { fail problem("there's already a 'loop' line") }
-    machine.control_loop = read_loop(words[1..])
-    return
+  if keyword == :machine or (keyword == :loop and machine.control_loop is not none) {
+    fail problem("there's already a '{keyword.name}' line")
   }
+}
 
-  keyword = Keyword.from_name(first) else fail problem(
-    "expected machine, loop, irq, timer, worker, request, call or hold, not '{first}'"
-  )
-  edit machine = @machine else fail machine_comes_first()
-  name = words.get(1) else fail problem("the name is missing")
+// Returns the line's name, which no later line can then have.
+fn Parser.read_name(edit self, word: Str?) -> Str {
+  from word
+
+  name = word else fail problem("the name is missing")
   if item_fields.any(field => field == name) {
     fail problem("the name is missing, and the field '{name}' is in its place")
   }
@@ -84,13 +104,33 @@ fn Parser.add_line(edit self, line: [u8]) {
   if name.chars.any(c => c.is_unsafe_to_print()) { fail problem("the name can't be printed") }
   if @names.has(name) { fail problem("the name '{name}' is already used") }
   @names.add(name)
-  add_item(edit machine, keyword, name, words[2..])
+  name
 }
 
-fn machine_comes_first() -> fields.Problem { problem("the 'machine' line has to come first") }
+// The line has passed `check_position`, so it's the machine's exactly if there's no machine yet.
+fn Parser.add(edit self, keyword: Keyword, name: Str, line: Fields) {
+  edit machine = @machine else {
+    @machine = read_machine(line)
+    return
+  }
 
-fn read_machine(words: [Str]) -> Machine {
-  line = Fields(words, ["cores", "quiet", "run", "tick", "tick-cost"])
+  core_count = machine.core_count
+  match keyword {
+    :machine => panic("there's already a machine")
+    :loop => machine.control_loop = read_loop(line)
+    :irq => machine.chores.push(read_chore(name, :irq, line, core_count))
+    :timer => {
+      kind: ChoreKind = if line.flag("needs-tick") { :tick_timer } else { :timer }
+      machine.chores.push(read_chore(name, kind, line, core_count))
+    }
+    :worker => machine.chores.push(read_chore(name, :worker, line, core_count))
+    :request => machine.requests.push(read_request(name, line, core_count))
+    :call => machine.calls.push(read_work(name, line))
+    :hold => machine.holds.push(read_hold(name, line))
+  }
+}
+
+fn read_machine(line: Fields) -> Machine {
   count = line.word("cores")
   core_count =
     CoreCount.of(count.parse_digits(10) else fail bad_count(count)) else fail bad_count(count)
@@ -113,8 +153,7 @@ fn bad_count(word: Str) -> fields.Problem {
   problem("'cores' needs a number from 2 to {machine.max_cores}, not '{word}'")
 }
 
-fn read_loop(words: [Str]) -> ControlLoop {
-  line = Fields(words, ["every", "at", "until", "cost", "within"])
+fn read_loop(line: Fields) -> ControlLoop {
   period = line.span("every")
   first = line.optional_time("at") else 0
   until = line.optional_time("until")
@@ -125,24 +164,8 @@ fn read_loop(words: [Str]) -> ControlLoop {
     fail problem("'cost' is longer than 'within', which is at most 'every'")
   }
 
-  if until is some(end) and end <= first { fail problem("'until' has to be later than 'at'") }
+  check_until(first, until)
   ControlLoop { schedule: Schedule { first, period, until }, cost, within }
-}
-
-fn add_item(edit machine: Machine, keyword: Keyword, name: Str, words: [Str]) {
-  line = Fields(words, keyword.fields)
-  core_count = machine.core_count
-  match keyword {
-    :irq => machine.chores.push(read_chore(name, :irq, line, core_count))
-    :timer => {
-      kind: ChoreKind = if line.flag("needs-tick") { :tick_timer } else { :timer }
-      machine.chores.push(read_chore(name, kind, line, core_count))
-    }
-    :worker => machine.chores.push(read_chore(name, :worker, line, core_count))
-    :request => machine.requests.push(read_request(name, line, core_count))
-    :call => machine.calls.push(read_work(name, line))
-    :hold => machine.holds.push(read_hold(name, line))
-  }
 }
 
 fn read_work(name: Str, line: Fields) -> Work {
@@ -158,12 +181,9 @@ fn read_work(name: Str, line: Fields) -> Work {
     fail problem("'cost' is longer than 'every', so no core could keep up")
   }
 
+  if until is not none and period is none { fail problem("'until' needs 'every'") }
   first = at else 0
-  if until is some(end) {
-    if period is none { fail problem("'until' needs 'every'") }
-    if end <= first { fail problem("'until' has to be later than 'at'") }
-  }
-
+  check_until(first, until)
   Work { name, schedule: Schedule { first, period, until }, cost }
 }
 
@@ -198,6 +218,10 @@ fn read_hold(name: Str, line: Fields) -> Hold {
     else fail problem("'for' needs task, timer, profiler or clock, not '{word}'")
   from = line.optional_time("at") else 0
   until = line.optional_time("until")
-  if until is some(end) and end <= from { fail problem("'until' has to be later than 'at'") }
+  check_until(from, until)
   Hold { name, reason, from, until }
+}
+
+fn check_until(at: Time, until: Time?) {
+  if until is some(end) and end <= at { fail problem("'until' has to be later than 'at'") }
 }

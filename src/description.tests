@@ -117,7 +117,7 @@ test "mistakes about the loop" {
 }
 
 test "no field can be a name on any kind of line, and that's said before any other mistake" {
-  keyword = each(Keyword.all).name
+  keyword = each("irq", "timer", "worker", "request", "call", "hold")
   words = "on to for every at until cost moves-to pinned needs-tick can-wait merges".words().list()
   word = each(words)
   rest = each("", "for task", "at 0s cost 1us", "on 9 on 9 nonsense")
