@@ -41,10 +41,10 @@ fn print_plan(
     identical(shown, machine) and last placement.place(machine) returned cores and cores == placed
   }
 
-  claim before report.disturbance_section(load, run) {
+  claim before report.disturbance_section(workload, run) {
     last placement.place(machine) returned cores
-      and load.is_for(machine, cores)
-      and promises.are_kept(machine, cores, load, run)
+      and workload.is_for(machine, cores)
+      and promises.are_kept(machine, cores, workload, run)
   }
 
   claim before report.missed_section(_, updates) {
@@ -54,48 +54,48 @@ fn print_plan(
       and identical(run.updates, updates)
   }
 
-  claim before report.tick_section(load, run) {
-    load.has_shield == has_shield
-      and last report.disturbance_section(shown_load, shown_run) returned _
-      and identical(shown_load, load)
+  claim before report.tick_section(workload, run) {
+    workload.has_shield == has_shield
+      and last report.disturbance_section(shown_workload, shown_run) returned _
+      and identical(shown_workload, workload)
       and identical(shown_run, run)
   }
 
-  claim before report.backlog_section(load, run) {
+  claim before report.backlog_section(workload, run) {
     last placement.place(machine) returned cores
-      and load.is_for(machine, cores)
-      and promises.are_kept(machine, cores, load, run)
+      and workload.is_for(machine, cores)
+      and promises.are_kept(machine, cores, workload, run)
   }
 
-  claim before report.comparison_section(unplanned, _, load, run) {
+  claim before report.comparison_section(unplanned, _, workload, run) {
     last baseline.workload(machine) returned made
       and identical(made, unplanned)
-      and last report.backlog_section(listed_load, listed_run) returned _
-      and identical(listed_load, load)
+      and last report.backlog_section(listed_workload, listed_run) returned _
+      and identical(listed_workload, workload)
       and identical(listed_run, run)
   }
 
   cores = placement.place(machine)
   write(report.placement_section(machine, cores))
 
-  load = Workload(machine, cores, has_shield)
+  workload = Workload(machine, cores, has_shield)
   run = if has_timeline {
     write("\n")
-    timeline.simulate(load, write)
+    timeline.simulate(workload, write)
   } else {
-    simulation.simulate(load, _ => {})
+    simulation.simulate(workload, _ => {})
   }
 
-  proof promises.keep(machine, cores, load, run)
-  write("\n" + report.disturbance_section(load, run))
-  if run.updates is some(updates) { write("\n" + report.missed_section(load, updates)) }
-  write("\n" + report.tick_section(load, run))
-  write("\n" + report.backlog_section(load, run))
+  proof promises.keep(machine, cores, workload, run)
+  write("\n" + report.disturbance_section(workload, run))
+  if run.updates is some(updates) { write("\n" + report.missed_section(workload, updates)) }
+  write("\n" + report.tick_section(workload, run))
+  write("\n" + report.backlog_section(workload, run))
   write("\n" + report.load_section(machine, cores))
   if has_comparison {
     unplanned = baseline.workload(machine)
     before = simulation.simulate(unplanned, _ => {})
-    write("\n" + report.comparison_section(unplanned, before, load, run))
+    write("\n" + report.comparison_section(unplanned, before, workload, run))
   }
 }
 

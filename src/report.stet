@@ -39,11 +39,11 @@ table delivery(urgency: Urgency) -> Str {
   :merges   => "postponed to the next kernel entry, and merged"
 }
 
-pub fn disturbance_section(load: Workload, run: Run) -> Text {
+pub fn disturbance_section(workload: Workload, run: Run) -> Text {
   ledger = run.ledger
   var rows = List<List<Text>>()
   for each in ledger.disturbances() {
-    job = load.jobs[each.cause]
+    job = workload.jobs[each.cause]
     runs = each.lost.ceil_div(job.cost)  // Only the last one can be unfinished.
     rows.push([job.name, job.kind.label, runs.with_commas(), micros_text(each.lost)])
   }
@@ -54,7 +54,7 @@ pub fn disturbance_section(load: Workload, run: Run) -> Text {
   headings: List<Text> = ["cause", "kind", "runs", "lost (us)"]
   var text = table_text("Disturbances", headings, rows, [:left, :left, :right, :right])
   text.add("  The loop ran for {micros_text(ledger.loop_time)} us")
-  text.add(" and lost {percent_text(lost, load.duration)} of the run.\n")
+  text.add(" and lost {percent_text(lost, workload.duration)} of the run.\n")
   if lost > 0 {
     text.add("  It was interrupted {ledger.interruption_count.with_noun("time", "times")},")
     text.add(" for at most {micros_text(ledger.longest_interruption)} us.\n")
@@ -63,11 +63,11 @@ pub fn disturbance_section(load: Workload, run: Run) -> Text {
   text
 }
 
-pub fn missed_section(load: Workload, updates: Updates) -> Text {
+pub fn missed_section(workload: Workload, updates: Updates) -> Text {
   causes = updates.causes()
   var rows = List<List<Text>>()
   for cause in causes {
-    job = load.jobs[cause.job]
+    job = workload.jobs[cause.job]
     rows.push([job.name, job.kind.label, cause.updates.with_commas(), micros_text(cause.took)])
   }
 
@@ -90,10 +90,10 @@ pub fn missed_section(load: Workload, updates: Updates) -> Text {
   text
 }
 
-pub fn tick_section(load: Workload, run: Run) -> Text {
+pub fn tick_section(workload: Workload, run: Run) -> Text {
   var rows = List<List<Text>>()
   for holder in run.holders.all {
-    held = holder.held_time(load.duration)
+    held = holder.held_time(workload.duration)
     if held > 0 {
       rows.push([holder.name, holder.reason.name, micros_text(held)])
     }
@@ -102,8 +102,8 @@ pub fn tick_section(load: Workload, run: Run) -> Text {
   headings: List<Text> = ["name", "reason", "held (us)"]
   var text = table_text("Reasons to keep ticking", headings, rows, [:left, :left, :right])
   text.add("  The tick was stopped for {micros_text(run.tickless_time)} us,")
-  text.add(" or {percent_text(run.tickless_time, load.duration)} of the run.\n")
-  if load.has_shield {
+  text.add(" or {percent_text(run.tickless_time, workload.duration)} of the run.\n")
+  if workload.has_shield {
     text.add("  The shield skipped {run.skipped_ticks.with_noun("tick", "ticks")}.\n")
   }
 
@@ -111,12 +111,12 @@ pub fn tick_section(load: Workload, run: Run) -> Text {
 }
 
 // Lists the work that was postponed or unfinished when the run ended.
-pub fn backlog_section(load: Workload, run: Run) -> Text {
-  proved require load.is_complete() and run.is_finished(load)
+pub fn backlog_section(workload: Workload, run: Run) -> Text {
+  proved require workload.is_complete() and run.is_finished(workload)
 
   var rows = List<List<Text>>()
-  for id, left in run.work_left(load) {
-    job = load.jobs[id]
+  for id, left in run.work_left(workload) {
+    job = workload.jobs[id]
     if left > 0 { rows.push([job.name, job.kind.label, micros_text(left)]) }
   }
 
@@ -146,19 +146,23 @@ pub fn load_section(machine: Machine, cores: [Core]) -> Text {
 }
 
 pub fn comparison_section(
-  before_load: Workload,
+  before_workload: Workload,
   before: Run,
-  after_load: Workload,
+  after_workload: Workload,
   after: Run,
 ) -> Text {
-  proved require before_load.is_complete() and before.is_finished(before_load)
-  proved require after_load.is_complete() and after.is_finished(after_load)
+  proved require before_workload.is_complete() and before.is_finished(before_workload)
+  proved require after_workload.is_complete() and after.is_finished(after_workload)
 
   var rows: List<List<Text>> = [
     time_row("lost (us)", before.ledger.lost_time(), after.ledger.lost_time()),
     count_row("interruptions", before.ledger.interruption_count, after.ledger.interruption_count),
     time_row("longest (us)", before.ledger.longest_interruption, after.ledger.longest_interruption),
-    time_row("still waiting (us)", before.total_left(before_load), after.total_left(after_load)),
+    time_row(
+      "still waiting (us)",
+      before.total_left(before_workload),
+      after.total_left(after_workload),
+    ),
   ]
   if before.updates is some(unplanned) and after.updates is some(planned) {
     rows.push(count_row("missed updates", unplanned.missed, planned.missed))

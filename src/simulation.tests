@@ -7,19 +7,22 @@ import ./samples { sample_description, sample_for_calls, sample_for_shield, samp
 const header = "machine cores 2 quiet 1 run 100ns tick 10ns tick-cost 1ns\n"
 
 // A description, taken as far as the start of its run.
-data Planned { machine: Machine, cores: List<Core>, load: Workload }
+data Planned { machine: Machine, cores: List<Core>, workload: Workload }
 
 fn plan(text: Str, has_shield: Bool = false) -> Planned {
   described = description.parse(text)
   cores = placement.place(described)
-  Planned { load: Workload(described, cores, has_shield), machine: described, cores }
+  Planned { workload: Workload(described, cores, has_shield), machine: described, cores }
 }
 
 // Lists each loss as "start+length name", on a machine whose core 1 is the quiet one.
 fn losses(items: Str, has_shield: Bool = false) -> List<Text> {
-  load = plan(header + items, has_shield).load
+  workload = plan(header + items, has_shield).workload
   var found = List<Text>()
-  _ = simulate(load, loss => found.push("{loss.start}+{loss.length} {load.jobs[loss.job].name}"))
+  _ = simulate(
+    workload,
+    loss => found.push("{loss.start}+{loss.length} {workload.jobs[loss.job].name}"),
+  )
   found
 }
 
@@ -115,8 +118,8 @@ test "a timer can expire for the whole of the longest run, and be left waiting" 
     machine cores 2 quiet 1 run 1000000000s tick 1000000000s tick-cost 1ns
     timer late on 1 at 1ns {when} pinned needs-tick
     """
-  load = plan(text).load
-  expect simulate(load, _ => {}).work_left(load).filter(time => time > 0) == [left]
+  workload = plan(text).workload
+  expect simulate(workload, _ => {}).work_left(workload).filter(time => time > 0) == [left]
 }
 
 test "the shield skips the ticks in a window, and the others keep their beat" {
@@ -151,12 +154,12 @@ test "the shield doesn't skip a tick that a hold needs for a task or a timer" {
 }
 
 fn check_against_model(text: Str, has_shield: Bool = false) {
-  Planned { machine: described, cores, load } = plan(text, has_shield)
+  Planned { machine: described, cores, workload } = plan(text, has_shield)
   expected = run_model(described, cores, has_shield: has_shield)
 
   var timeline: List<Text> = List.filled(described.duration, "")
-  run = simulate(load, loss => {
-    job = load.jobs[loss.job]
+  run = simulate(workload, loss => {
+    job = workload.jobs[loss.job]
     for at in loss.start..loss.start + loss.length { timeline[at] += "{job.kind.label} {job.name}" }
   })
 
@@ -167,8 +170,8 @@ fn check_against_model(text: Str, has_shield: Bool = false) {
     expect holder.held_time(described.duration) == (expected.held_time.get(holder.name) else 0)
   }
 
-  left = run.work_left(load)
-  for id, job in load.jobs {
+  left = run.work_left(workload)
+  for id, job in workload.jobs {
     expect run.ledger.lost_to[id] == timeline.count(cause => cause == "{job.kind.label} {job.name}")
     expect left[id]
       == expected.waiting()
@@ -202,10 +205,10 @@ test "a timer is fired as often with the shield as without it" {
 
 // Returns the work that each timer was given, whether or not it has run.
 fn timer_work(text: Str, has_shield: Bool) -> List<Int> {
-  load = plan(text, has_shield).load
-  run = simulate(load, _ => {})
+  workload = plan(text, has_shield).workload
+  run = simulate(workload, _ => {})
   var given = List<Int>()
-  for id, job in load.jobs {
+  for id, job in workload.jobs {
     if job.kind == :timer { given.push(run.ledger.lost_to[id] + run.queue.backlog[id]) }
   }
 
@@ -216,11 +219,11 @@ fn timer_work(text: Str, has_shield: Bool) -> List<Int> {
 // is unfinished. Merging is left out, since it changes how much work is owed.
 test "no other kernel code runs until each request that was sent is done" {
   text = sample_description(u64(each(0..1000))).replace(" merges", "")
-  Planned { machine: described, load, .. } = plan(text)
+  Planned { machine: described, workload, .. } = plan(text)
   requests = described.requests.filter(request => request.targets.has(described.quiet_core))
   var served = 0
-  _ = simulate(load, loss => {
-    if load.jobs[loss.job].kind is :postponed | :request {
+  _ = simulate(workload, loss => {
+    if workload.jobs[loss.job].kind is :postponed | :request {
       served += loss.length
     } else {
       expect requests.sum(request => request.work.demand(loss.start + loss.length)) == served
@@ -230,12 +233,12 @@ test "no other kernel code runs until each request that was sent is done" {
 
 // Returns each time that a run reports, in units of `scale` nanoseconds.
 fn scaled_times(text: Str, scale: Int, has_shield: Bool = false) -> List<(Int, Int)> {
-  load = plan(text, has_shield).load
-  run = simulate(load, _ => {})
+  workload = plan(text, has_shield).workload
+  run = simulate(workload, _ => {})
   var times: List<Int> = [run.tickless_time, run.ledger.longest_interruption]
-  for id, left in run.work_left(load) { times.extend([run.ledger.lost_to[id], left]) }
+  for id, left in run.work_left(workload) { times.extend([run.ledger.lost_to[id], left]) }
 
-  for holder in run.holders.all { times.push(holder.held_time(load.duration)) }
+  for holder in run.holders.all { times.push(holder.held_time(workload.duration)) }
   if run.updates is some(updates) {
     times.extend([updates.first_missed else 0, updates.slowest else 0])
     times.extend(updates.causes().map(cause => Int(cause.took)))

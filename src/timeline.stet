@@ -7,35 +7,35 @@ import ./workload { Workload }
 const min_column_width = 12
 
 // Simulates the run, and writes its timeline on the way.
-pub fn simulate<E>(load: Workload, write: fn([u8]) fails E) -> Run {
-  proved require load.is_complete()
-  claim if succeeds { result.is_finished(load) }
+pub fn simulate<E>(workload: Workload, write: fn([u8]) fails E) -> Run {
+  proved require workload.is_complete()
+  claim if succeeds { result.is_finished(workload) }
 
-  width = max(min_column_width, micros_text(load.duration).size)
+  width = max(min_column_width, micros_text(workload.duration).size)
   write("Interruptions\n")
   write(row(width, "number", "at (us)", "lost (us)", "cause"))
 
   // The simulation cuts a loss at every event, even one that doesn't take the core. Those pieces
   // are joined again here.
   var pending: Loss? = none
-  run = simulation.simulate(load, loss => {
+  run = simulation.simulate(workload, loss => {
     if edit pending is some(last)
         and (last.interruption, last.job) == (loss.interruption, loss.job) {
       last.length += loss.length
       return
     }
 
-    if pending is some(last) { write(loss_row(load, width, last)) }
+    if pending is some(last) { write(loss_row(workload, width, last)) }
     pending = loss
   })
 
-  if pending is some(last) { write(loss_row(load, width, last)) }
+  if pending is some(last) { write(loss_row(workload, width, last)) }
 
   run
 }
 
-fn loss_row(load: Workload, width: Int, loss: Loss) -> Text {
-  job = load.jobs[loss.job]
+fn loss_row(workload: Workload, width: Int, loss: Loss) -> Text {
+  job = workload.jobs[loss.job]
   cause = if job.kind == :tick { job.name } else { "{job.kind.label} {job.name}" }
   row(width, "{loss.interruption}", micros_text(loss.start), micros_text(loss.length), cause)
 }

@@ -95,32 +95,32 @@ pub fn Workload.new(machine: Machine, cores: [Core], has_shield: Bool = false) -
   claim result.is_for(machine, cores) and result.has_shield == has_shield
 
   requests = machine.requests.filter(request => request.targets.has(machine.quiet_core))
-  var load = with_requests(machine, requests)
-  load.has_shield = has_shield
-  load.add_tick(machine.tick_cost)
+  var workload = with_requests(machine, requests)
+  workload.has_shield = has_shield
+  workload.add_tick(machine.tick_cost)
 
-  spec before_chores = load.items()
+  spec before_chores = workload.items()
   chores = chores_by_priority(machine, cores)
   for done, chore in chores {
-    invariant load.items()
+    invariant workload.items()
       == before_chores + chores[..done].map(each => Item.chore(each.work, each.kind))
-    invariant load.can_add(if done < chores.size { kind_of(chores[done].kind) } else { :call })
+    invariant workload.can_add(if done < chores.size { kind_of(chores[done].kind) } else { :call })
 
-    load.add_chore(chore)
+    workload.add_chore(chore)
   }
 
-  spec before_calls = load.items()
+  spec before_calls = workload.items()
   for done, call in machine.calls {
-    invariant load.items() == before_calls + machine.calls[..done].map(each => Item.call(each))
+    invariant workload.items() == before_calls + machine.calls[..done].map(each => Item.call(each))
 
-    load.add_call(call)
+    workload.add_call(call)
   }
 
-  spec before_holds = load.items()
+  spec before_holds = workload.items()
   for done, hold in machine.holds {
-    invariant load.items() == before_holds + machine.holds[..done].map(each => Item.hold(each))
+    invariant workload.items() == before_holds + machine.holds[..done].map(each => Item.hold(each))
 
-    load.add_hold(hold)
+    workload.add_hold(hold)
   }
 
   spec left = quiet_chores(machine, cores, machine.chores.size)
@@ -129,15 +129,15 @@ pub fn Workload.new(machine: Machine, cores: [Core], has_shield: Bool = false) -
     before_calls,
     before_chores + left.map(each => Item.chore(each.work, each.kind)),
   )
-  prove load.items()
+  prove workload.items()
     == before_calls
       + machine.calls.map(call => Item.call(call))
       + machine.holds.map(hold => Item.hold(hold))
-  prove is_permutation(load.items(), quiet_items(machine, cores))
-  spec unsorted = load.items()
-  load.sort_sources()
-  proof permutation_transitive(load.items(), unsorted, quiet_items(machine, cores))
-  load
+  prove is_permutation(workload.items(), quiet_items(machine, cores))
+  spec unsorted = workload.items()
+  workload.sort_sources()
+  proof permutation_transitive(workload.items(), unsorted, quiet_items(machine, cores))
+  workload
 }
 
 fn chores_by_priority(machine: Machine, cores: [Core]) -> List<Chore> {
@@ -184,7 +184,7 @@ fn with_requests(machine: Machine, requests: [Request]) -> Workload {
 
   spec postponed = requests.filter(can_wait).map(request => job_for(request.work, :postponed))
   prove jobs == postponed
-  var load = Workload {
+  var workload = Workload {
     duration: machine.duration,
     tick_period: machine.tick_period,
     control_loop: machine.control_loop,
@@ -193,15 +193,17 @@ fn with_requests(machine: Machine, requests: [Request]) -> Workload {
   }
 
   for done, request in requests {
-    invariant load.items() == requests[..done].map(each => Item.request(each.work, each.urgency))
-    invariant load.offer_count == requests[..done].count(can_wait) and load.can_add(:request)
-    invariant load.postponed_count == postponed.size and postponed.is_prefix_of(load.jobs)
+    invariant workload.items()
+      == requests[..done].map(each => Item.request(each.work, each.urgency))
+    invariant workload.offer_count == requests[..done].count(can_wait)
+      and workload.can_add(:request)
+    invariant workload.postponed_count == postponed.size and postponed.is_prefix_of(workload.jobs)
 
     prove requests[..done + 1].filter(can_wait).is_prefix_of(requests.filter(can_wait))
-    load.add_request(request)
+    workload.add_request(request)
   }
 
-  load
+  workload
 }
 
 fn job_for(work: Work, kind: Kind, holder: HolderId? = none) -> Job {
