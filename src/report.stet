@@ -43,7 +43,7 @@ pub fn disturbance_section(workload: Workload, run: Run) -> Text {
   ledger = run.ledger
   var rows = List<List<Text>>()
   for each in ledger.disturbances() {
-    job = workload.jobs[each.cause]
+    job = workload.jobs[each.job]
     runs = each.lost.ceil_div(job.cost)  // Only the last one can be unfinished.
     rows.push([job.name, job.kind.label, runs.with_commas(), micros_text(each.lost)])
   }
@@ -64,14 +64,14 @@ pub fn disturbance_section(workload: Workload, run: Run) -> Text {
 }
 
 pub fn missed_section(workload: Workload, updates: Updates) -> Text {
-  causes = updates.causes()
+  blame = updates.blame()
   var rows = List<List<Text>>()
-  for cause in causes {
-    job = workload.jobs[cause.job]
-    rows.push([job.name, job.kind.label, cause.updates.with_commas(), micros_text(cause.took)])
+  for each in blame {
+    job = workload.jobs[each.job]
+    rows.push([job.name, job.kind.label, each.updates.with_commas(), micros_text(each.took)])
   }
 
-  total = causes.sum(cause => cause.took)
+  total = blame.sum(each => each.took)
   if total > 0 { rows.push(["total", "", "", micros_text(total)]) }
 
   headings: List<Text> = ["cause", "kind", "updates", "took (us)"]

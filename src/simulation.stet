@@ -130,7 +130,7 @@ inline fn Run.step(edit self, workload: Workload) -> Loss? {
   // shield skips and counts it. It runs at no other time.
   spec now = old @ledger.now
   spec mask = (old self).mask_due(workload)
-  claim @has_met_tick(old self, workload, mask)
+  claim @has_queued_or_skipped_tick(old self, workload, mask)
   claim (old self).needs_no_tick_before(workload, @ledger.now)
 
   // It stops at each instant that a call comes due, where `ring_alarms` makes or drops the call.
@@ -140,7 +140,7 @@ inline fn Run.step(edit self, workload: Workload) -> Loss? {
   claim if not is_shielded(workload, now)
       or needs_tick_for(workload, old @ledger.lost_to, :task, now)
       or needs_tick_for(workload, old @ledger.lost_to, :timer, now) {
-    @has_ticked(old self, workload, mask) and @skipped_ticks == old @skipped_ticks
+    @has_queued_tick(old self, workload, mask) and @skipped_ticks == old @skipped_ticks
   }
 
   @ring_alarms(workload)
@@ -157,7 +157,7 @@ inline fn Run.ring_alarms(edit self, workload: Workload) {
   }
 
   claim every source in workload.sources { @has_called(old self, source) }
-  claim @has_met_tick(old self, workload, (old self).mask_due(workload))
+  claim @has_queued_or_skipped_tick(old self, workload, (old self).mask_due(workload))
 
   proof @alarms_are_ahead(workload, now)
   @ring_before_tick(workload)
@@ -178,13 +178,13 @@ inline fn Run.ring_before_tick(edit self, workload: Workload) {
 
   claim every source in workload.sources { @has_called(old self, source) }
   claim @have_reached(workload, 0, workload.tick_source, now + 1)
-  claim @leaves_alone(old self, workload, workload.tick_source, workload.sources.size)
+  claim @has_same_progress_between(old self, workload, workload.tick_source, workload.sources.size)
 
-  proof @all_are_firing(workload, 0, workload.tick_source, now)
+  proof @all_are_ringing_or_done(workload, 0, workload.tick_source, now)
   proof @due_requests_and_calls_ring(workload, now)
   was_in_kernel = @queue.is_in_kernel()
   while @ringing() is some(alarm) and alarm.source < workload.tick_source {
-    invariant @are_firing(workload, 0, workload.tick_source, now)
+    invariant @are_ringing_or_done(workload, 0, workload.tick_source, now)
     invariant every index in 0..workload.tick_source {
       if @alarms.pending[index]?.time == now {
         @progress(workload, index) == (old self).progress(workload, index)
@@ -235,7 +235,7 @@ inline fn Run.ring(edit self, workload: Workload, alarm: Alarm, was_in_kernel: B
     @progress(workload, alarm.source),
     alarm.due,
   )
-  claim @leaves_others(old self, workload, alarm.source)
+  claim @has_same_progress_except(old self, workload, alarm.source)
   claim @has_reached(workload, alarm.source, @ledger.now + 1)
   claim @has_received(old self, workload, workload.sources[alarm.source], was_in_kernel)
   claim @has_called(old self, workload.sources[alarm.source])
@@ -284,12 +284,12 @@ inline fn Run.tick(edit self, workload: Workload) {
   proved require @fits(workload) and now < workload.duration and @has_tick_from(workload, now)
   proved require @has_alarms_from(now) and @is_past(workload.tick_source, now)
   claim @is_past(workload.tick_source + 1, now) and @keeps_tick()
-  claim @has_met_tick(
+  claim @has_queued_or_skipped_tick(
     old self,
     workload,
     if now % workload.tick_period == 0 { @holders.needs.mask } else { 0 },
   )
-  claim @leaves_others(old self, workload, workload.tick_source)
+  claim @has_same_progress_except(old self, workload, workload.tick_source)
     and @has_tick_from(workload, now + 1)
 
   proof beats(workload, now)
@@ -324,14 +324,14 @@ inline fn Run.fire_timers(edit self, workload: Workload) {
   proved require @have_reached(workload, first_timer, workload.sources.size, now)
 
   claim @fits(workload) and @keeps_tick() and @has_same_ticks(old self, workload)
-  claim @leaves_alone(old self, workload, 0, first_timer)
+  claim @has_same_progress_between(old self, workload, 0, first_timer)
 
   claim @have_reached(workload, first_timer, workload.sources.size, now + 1)
 
-  proof @all_are_firing(workload, first_timer, workload.sources.size, now)
+  proof @all_are_ringing_or_done(workload, first_timer, workload.sources.size, now)
   while @ringing() is some(alarm) {
-    invariant @leaves_alone(old self, workload, 0, first_timer)
-    invariant @are_firing(workload, first_timer, workload.sources.size, now)
+    invariant @has_same_progress_between(old self, workload, 0, first_timer)
+    invariant @are_ringing_or_done(workload, first_timer, workload.sources.size, now)
 
     spec source = workload.sources[alarm.source]
     @fire_timer(workload, alarm)
@@ -347,7 +347,7 @@ fn Run.fire_timer(edit self, workload: Workload, alarm: Alarm) {
     @progress(workload, alarm.source),
     alarm.due,
   )
-  claim @leaves_others(old self, workload, alarm.source)
+  claim @has_same_progress_except(old self, workload, alarm.source)
   claim is_at(
     workload,
     workload.sources[alarm.source],
@@ -412,7 +412,7 @@ inline fn Run.advance(edit self, workload: Workload) -> Loss? {
   if edit @updates is some(updates) { updates.pass(running, length) }
 
   proof @wait_for_alarm(workload, start + 1, start + length)
-  proof @skipped_beats_are_unneeded(workload, start + length)
+  proof @tickless_beats_are_unneeded(workload, start + length)
   proof @no_call_is_passed(workload, start + length)
   id = running else {
     @ledger.run_loop(length)

@@ -241,7 +241,7 @@ fn scaled_times(text: Str, scale: Int, has_shield: Bool = false) -> List<(Int, I
   for holder in run.holders.all { times.push(holder.held_time(workload.duration)) }
   if run.updates is some(updates) {
     times.extend([updates.first_missed else 0, updates.slowest else 0])
-    times.extend(updates.causes().map(cause => Int(cause.took)))
+    times.extend(updates.blame().map(each => Int(each.took)))
   }
 
   times.map(time => (time / scale, time % scale))

@@ -40,7 +40,7 @@ pub spec fn Run.accounts_for(self, workload: Workload, source: Source) -> Bool {
     :chore(work, _) | :request(work, :at_once | :can_wait) => given == work.cost_before(@ledger.now)
     :request(work, :merges) => given <= work.cost_before(@ledger.now)  // See `has_received` too.
     :call(call) => @lost_to(source) == 0 and given <= call.cost        // See `has_called` too.
-    :hold(_) | :tick(_, _) => true                                     // See `has_ticked`.
+    :hold(_) | :tick(_, _) => true                                     // See `has_queued_tick`.
   }
 }
 
@@ -179,14 +179,14 @@ spec fn is_shielded(workload: Workload, time: Int) -> Bool {
 
 // Whether a tick that was due for the reasons in `mask` was either queued or counted as skipped
 // since `before`, as the shield decides. If `mask` is 0, there's neither.
-spec fn Run.has_met_tick(self, before: Run, workload: Workload, mask: Int) -> Bool {
+spec fn Run.has_queued_or_skipped_tick(self, before: Run, workload: Workload, mask: Int) -> Bool {
   skipped = is_skipped(workload, mask, before.ledger.now)
-  @has_ticked(before, workload, if skipped { 0 } else { mask })
+  @has_queued_tick(before, workload, if skipped { 0 } else { mask })
     and @skipped_ticks == before.skipped_ticks + Int(skipped)
 }
 
 // Whether one tick was queued since `before`, for the reasons in `mask`, or none if that's 0.
-spec fn Run.has_ticked(self, before: Run, workload: Workload, mask: Int) -> Bool {
+spec fn Run.has_queued_tick(self, before: Run, workload: Workload, mask: Int) -> Bool {
   :tick(first) = workload.sources.get(workload.tick_source)?.action else return false
   every id, job in workload.jobs {
     if job.kind == :tick {

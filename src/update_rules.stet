@@ -38,7 +38,7 @@ spec fn Updates.has_counted(self, end: Int) -> Bool {
     and @time_taken() == taken_before(@control_loop, @was_free, end)
 }
 
-pub spec fn Updates.time_taken(self) -> Int { @by_job.sum(cause => cause.took) }
+pub spec fn Updates.time_taken(self) -> Int { @by_job.sum(each => each.took) }
 
 // Whether it has been told of all the time before `now`, and has counted each update whose deadline
 // is at or before then.

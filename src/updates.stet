@@ -8,7 +8,7 @@ import ./run_queue { JobId }
 import ./window { Window }
 
 // How many missed updates a job took time from, and how much in all.
-pub data Cause { job: JobId, updates: Time = 0, took: Time = 0 }
+pub data Blame { job: JobId, updates: Time = 0, took: Time = 0 }
 
 // An update is only counted at its deadline, so one whose deadline is after the run never is.
 pub type Updates {
@@ -19,7 +19,7 @@ pub type Updates {
   pub readonly first_missed: Time? = none,  // It's when that update was due.
   pub readonly slowest: Time? = none,  // It only covers those that were on time.
   pub readonly was_free: ProofOnly<List<Bool>> = proof_only([]),  // It has each nanosecond so far.
-  by_job: List<Cause>,
+  by_job: List<Blame>,
   in_a_row: Time = 0,
   now: Time = 0,
 
@@ -34,18 +34,18 @@ pub fn Updates.new(control_loop: ControlLoop, job_count: Size) -> Updates {
 
   Updates {
     control_loop,
-    by_job: List.filled_by(job_count, job => Cause { job }),
+    by_job: List.filled_by(job_count, job => Blame { job }),
     due: control_loop.schedule.first,
     window: Window(job_count),
   }
 }
 
 // Lists the jobs that took any time from a missed update, worst first.
-pub fn Updates.causes(self) -> List<Cause> {
-  claim result.sum(cause => cause.took) == @time_taken()
+pub fn Updates.blame(self) -> List<Blame> {
+  claim result.sum(each => each.took) == @time_taken()
 
-  var found = @by_job.filter(cause => cause.took > 0)
-  found.sort_by_int(cause => -cause.took)
+  var found = @by_job.filter(each => each.took > 0)
+  found.sort_by_int(each => -each.took)
   found
 }
 
@@ -118,9 +118,9 @@ fn Updates.count_alike(edit self, due: Time, end: Time) {
       invariant @time_taken()
         == (old self).time_taken() + count * @window.shares[..at].sum(each => each.time)
 
-      edit cause = @by_job[share.job]
-      cause.updates += count
-      cause.took += count * share.time
+      edit blame = @by_job[share.job]
+      blame.updates += count
+      blame.took += count * share.time
     }
   }
 

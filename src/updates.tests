@@ -14,7 +14,7 @@ fn judge(picture: Str, control_loop: ControlLoop = plain_loop) -> Updates {
 }
 
 fn Updates.rows(self) -> List<(Int, Int, Int)> {
-  @causes().map(cause => (cause.job, cause.updates, cause.took))
+  @blame().map(each => (each.job, each.updates, each.took))
 }
 
 test "an update that finishes at its deadline is on time, and a nanosecond later it's missed" {

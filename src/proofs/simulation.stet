@@ -117,13 +117,20 @@ spec fn Run.is_at(self, workload: Workload, time: Int) -> Bool {
 }
 
 // Whether the sources other than `index` are as they were.
-spec fn Run.leaves_others(self, before: Run, workload: Workload, index: Int) -> Bool {
+spec fn Run.has_same_progress_except(self, before: Run, workload: Workload, index: Int) -> Bool {
   @fits(workload) and before.fits(workload) and every other in 0..workload.sources.size {
     other == index or @progress(workload, other) == before.progress(workload, other)
   }
 }
 
-spec fn Run.leaves_alone(self, before: Run, workload: Workload, first: Int, end: Int) -> Bool {
+// Whether the sources from `first` up to `end` are as they were.
+spec fn Run.has_same_progress_between(
+  self,
+  before: Run,
+  workload: Workload,
+  first: Int,
+  end: Int,
+) -> Bool {
   require @fits(workload), before.fits(workload), 0 <= first, end <= workload.sources.size
 
   every index in first..end {
@@ -137,17 +144,22 @@ spec fn Run.have_reached(self, workload: Workload, first: Int, end: Int, time: I
   every index in first..end { @has_reached(workload, index, time) }
 }
 
-spec fn Run.are_firing(self, workload: Workload, first: Int, end: Int, now: Int) -> Bool {
+spec fn Run.are_ringing_or_done(self, workload: Workload, first: Int, end: Int, now: Int) -> Bool {
   require @fits(workload), 0 <= first, end <= workload.sources.size
 
   every index in first..end {
-    is_firing(workload, workload.sources[index], @progress(workload, index), now)
+    is_ringing_or_done(workload, workload.sources[index], @progress(workload, index), now)
   }
 }
 
 // Whether the source is either about to ring at `now`, or done with that instant. A timer rings
 // once for each time that it has expired since the last tick.
-spec fn is_firing(workload: Workload, source: Source, progress: Progress, now: Int) -> Bool {
+spec fn is_ringing_or_done(
+  workload: Workload,
+  source: Source,
+  progress: Progress,
+  now: Int,
+) -> Bool {
   if progress.alarm is some(alarm) and alarm.time <= now {
     alarm.time == now
       and is_at(workload, source, progress, alarm.due)
@@ -182,7 +194,7 @@ proof fn settle(workload: Workload, source: Source, progress: Progress, start: I
   require 0 <= now < workload.duration,
     cutoff(workload, source, now) <= start <= cutoff(workload, source, now + 1)
   require is_at(workload, source, progress, start)
-  claim is_firing(workload, source, progress, now)
+  claim is_ringing_or_done(workload, source, progress, now)
 
   wait_until_due(workload, source, progress, start)
   if progress.alarm?.time != now { wait_until(workload, source, progress, start, now + 1) }
@@ -293,7 +305,7 @@ proof fn Run.mask_is_need(self, workload: Workload, time: Int) {
 }
 
 // If a beat comes before the next alarm, the tick has stopped, and so nothing needs it.
-proof fn Run.skipped_beat_is_unneeded(self, workload: Workload, start: Int, time: Int) {
+proof fn Run.tickless_beat_is_unneeded(self, workload: Workload, start: Int, time: Int) {
   require 0 <= start <= time < workload.duration, time % workload.tick_period == 0
   require @is_at(workload, start), @has_alarms_from(time + 1), @keeps_tick()
   claim needed_mask(workload, @ledger.lost_to, time) == 0
@@ -308,7 +320,7 @@ proof fn Run.all_is_accounted(self, workload: Workload) {
   claim every source in workload.sources { @accounts_for(workload, source) }
 }
 
-proof fn Run.skipped_beats_are_unneeded(self, workload: Workload, end: Int) {
+proof fn Run.tickless_beats_are_unneeded(self, workload: Workload, end: Int) {
   require @is_at(workload, @ledger.now + 1),
     end <= workload.duration,
     @has_alarms_from(end),
@@ -318,7 +330,7 @@ proof fn Run.skipped_beats_are_unneeded(self, workload: Workload, end: Int) {
   prove every time in @ledger.now + 1..end {
     if time % workload.tick_period == 0 { needed_mask(workload, @ledger.lost_to, time) == 0 }
   } by {
-    @skipped_beat_is_unneeded(workload, @ledger.now + 1, time)
+    @tickless_beat_is_unneeded(workload, @ledger.now + 1, time)
   }
 }
 
@@ -338,13 +350,13 @@ proof fn Run.no_call_is_passed(self, workload: Workload, end: Int) {
   }
 }
 
-proof fn Run.all_are_firing(self, workload: Workload, first: Int, end: Int, now: Int) {
+proof fn Run.all_are_ringing_or_done(self, workload: Workload, first: Int, end: Int, now: Int) {
   require @fits(workload), 0 <= first, end <= workload.sources.size, 0 <= now < workload.duration
   require @have_reached(workload, first, end, now)
-  claim @are_firing(workload, first, end, now)
+  claim @are_ringing_or_done(workload, first, end, now)
 
   prove every index in first..end {
-    is_firing(workload, workload.sources[index], @progress(workload, index), now)
+    is_ringing_or_done(workload, workload.sources[index], @progress(workload, index), now)
   } by {
     source = workload.sources[index]
     settle(workload, source, @progress(workload, index), cutoff(workload, source, now), now)
