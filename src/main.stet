@@ -25,13 +25,9 @@ Options is cli.Cli {
   file as "FILE", timeline as "-t --timeline", compare as "-c --compare", shield as "-s --shield"
 }
 
-fn print_plan(
-  machine: Machine,
-  has_timeline: Bool,
-  has_comparison: Bool,
-  has_shield: Bool,
-  write: fn([u8]) fails io.Error,
-) {
+fn print_plan(machine: Machine, options: Options, write: fn([u8]) fails io.Error) {
+  proved require if options.shield { machine.control_loop is not none }
+
   // Each section is about this machine, and the one placement that was made for it.
   claim before report.placement_section(shown, placed) {
     identical(shown, machine) and last placement.place(machine) returned cores and cores == placed
@@ -55,7 +51,7 @@ fn print_plan(
   }
 
   claim before report.tick_section(workload, run) {
-    workload.has_shield == has_shield
+    workload.has_shield() == options.shield
       and last report.disturbance_section(shown_workload, shown_run) returned _
       and identical(shown_workload, workload)
       and identical(shown_run, run)
@@ -78,8 +74,8 @@ fn print_plan(
   cores = placement.place(machine)
   write(report.placement_section(machine, cores))
 
-  workload = Workload(machine, cores, has_shield)
-  run = if has_timeline {
+  workload = Workload(machine, cores, options.shield)
+  run = if options.timeline {
     write("\n")
     timeline.simulate(workload, write)
   } else {
@@ -92,7 +88,7 @@ fn print_plan(
   write("\n" + report.tick_section(workload, run))
   write("\n" + report.backlog_section(workload, run))
   write("\n" + report.load_section(machine, cores))
-  if has_comparison {
+  if options.compare {
     unplanned = baseline.workload(machine)
     before = simulation.simulate(unplanned, _ => {})
     write("\n" + report.comparison_section(unplanned, before, workload, run))
@@ -118,9 +114,7 @@ fn main() -> u8 {
     return report_error(2, "--shield needs a 'loop' line, to say when the updates are due")
   }
 
-  io.with_stdout(write => {
-    print_plan(machine, options.timeline, options.compare, options.shield, write)
-  }) catch e {
+  io.with_stdout(write => print_plan(machine, options, write)) catch e {
     return report_error(3, "the output is incomplete: {e}")
   }
 

@@ -27,7 +27,8 @@ pub fn plan_for(
   shield: Bool = false,
 ) -> Printed {
   var output = List<u8>()
-  print_plan(machine, timeline, compare, shield, bytes => output.extend(bytes))
+  options = Options { file: none, timeline, compare, shield }
+  print_plan(machine, options, bytes => output.extend(bytes))
   Printed { text: output.utf8_lossy() }
 }
 

@@ -103,7 +103,7 @@ pub fn tick_section(workload: Workload, run: Run) -> Text {
   var text = table_text("Reasons to keep ticking", headings, rows, [:left, :left, :right])
   text.add("  The tick was stopped for {micros_text(run.tickless_time)} us,")
   text.add(" or {percent_text(run.tickless_time, workload.duration)} of the run.\n")
-  if workload.has_shield {
+  if workload.has_shield() {
     text.add("  The shield skipped {run.skipped_ticks.with_noun("tick", "ticks")}.\n")
   }
 

@@ -102,7 +102,7 @@ fn first_instant(workload: Workload) -> Run {
     ledger: Ledger(workload.jobs.size),
     queue: RunQueue(workload.postponed_count, workload.jobs.size),
     holders: workload.holders,
-    updates: workload.control_loop.map(each => Updates(each, workload.jobs.size)),
+    updates: workload.planned_loop.map(each => Updates(each.control_loop, workload.jobs.size)),
     alarms,
   }
 }

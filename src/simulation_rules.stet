@@ -11,8 +11,8 @@ pub spec fn Run.is_finished(self, workload: Workload) -> Bool {
 
 // Whether each update whose deadline has come is counted by the rules, if there's a loop.
 pub spec fn Run.has_judged_updates(self, workload: Workload) -> Bool {
-  updates = @updates else return workload.control_loop is none
-  workload.control_loop == updates.control_loop and updates.is_exact_at(@ledger.now)
+  updates = @updates else return workload.planned_loop is none
+  workload.planned_loop?.control_loop == updates.control_loop and updates.is_exact_at(@ledger.now)
 }
 
 pub spec fn Run.is_all_that_is_left(self, workload: Workload, left: [Int]) -> Bool {
@@ -174,7 +174,8 @@ spec fn is_skipped(workload: Workload, mask: Int, time: Int) -> Bool {
 
 // Whether the shield is on, and `time` is in an update's window.
 spec fn is_shielded(workload: Workload, time: Int) -> Bool {
-  workload.has_shield and workload.control_loop is some(each) and shield.has_open_window(each, time)
+  planned = workload.planned_loop else return false
+  planned.has_shield and shield.has_open_window(planned.control_loop, time)
 }
 
 // Whether a tick that was due for the reasons in `mask` was either queued or counted as skipped

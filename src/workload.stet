@@ -8,11 +8,13 @@ import ./schedule { Schedule }
 import ./shield
 import ./tick
 
+// The loop as a run has it. The shield is kept here, since it needs the loop's windows.
+pub data PlannedLoop { control_loop: ControlLoop, has_shield: Bool }
+
 pub type Workload {
   pub readonly duration: Span,
   pub readonly tick_period: Span,
-  pub readonly control_loop: ControlLoop?,
-  pub readonly has_shield: Bool = false,
+  pub readonly planned_loop: PlannedLoop?,
   pub readonly jobs: List<Job> = [],        // These are in order of priority.
   pub readonly sources: List<Source> = [],  // These are in order of phase.
   pub readonly holders: Holders = Holders(),
@@ -45,6 +47,8 @@ pub type Workload {
     any source in @sources { source.holder() == holder }
   }
 
+pub fn Workload.has_shield(self) -> Bool { @planned_loop is some(planned) and planned.has_shield }
+
 // Whether the workload is ready to simulate.
 pub spec fn Workload.is_complete(self) -> Bool {
   @offer_count == @postponed_count
@@ -59,7 +63,7 @@ pub spec fn Workload.is_for(self, machine: Machine, cores: [Core]) -> Bool {
   @is_complete()
     and @duration == machine.duration
     and @tick_period == machine.tick_period
-    and @control_loop == machine.control_loop
+    and @planned_loop?.control_loop == machine.control_loop
     and is_permutation(@items(), quiet_items(machine, cores))
 }
 
@@ -92,11 +96,12 @@ pub spec fn quiet_chores(machine: Machine, cores: [Core], count: Int) -> [Chore]
 // `cores` has the core that each chore was placed on.
 pub fn Workload.new(machine: Machine, cores: [Core], has_shield: Bool = false) -> Workload {
   require cores.size == machine.chores.size
-  claim result.is_for(machine, cores) and result.has_shield == has_shield
+  proved require if has_shield { machine.control_loop is not none }
+  claim result.is_for(machine, cores) and result.has_shield() == has_shield
 
   requests = machine.requests.filter(request => request.targets.has(machine.quiet_core))
-  var workload = with_requests(machine, requests)
-  workload.has_shield = has_shield
+  planned_loop = machine.control_loop.map(control_loop => PlannedLoop { control_loop, has_shield })
+  var workload = with_requests(machine, planned_loop, requests)
   workload.add_tick(machine.tick_cost)
 
   spec before_chores = workload.items()
@@ -163,16 +168,16 @@ spec fn Workload.can_add(self, kind: Kind) -> Bool {
 
 spec fn Workload.has_added(self, before: Workload, item: Item) -> Bool {
   @items() == before.items() + [item]
-    and (@duration, @tick_period, @control_loop, @postponed_count)
-      == (before.duration, before.tick_period, before.control_loop, before.postponed_count)
+    and (@duration, @tick_period, @planned_loop, @postponed_count)
+      == (before.duration, before.tick_period, before.planned_loop, before.postponed_count)
 }
 
 fn can_wait(request: Request) -> Bool { request.urgency != :at_once }
 
-// Returns a workload that has just these requests.
-fn with_requests(machine: Machine, requests: [Request]) -> Workload {
+// Returns a workload that has just this loop and these requests.
+fn with_requests(machine: Machine, planned_loop: PlannedLoop?, requests: [Request]) -> Workload {
   claim result.duration == machine.duration and result.tick_period == machine.tick_period
-  claim result.control_loop == machine.control_loop
+  claim result.planned_loop == planned_loop
   claim result.items() == requests.map(request => Item.request(request.work, request.urgency))
   claim result.offer_count == result.postponed_count and result.can_add(:request)
 
@@ -187,7 +192,7 @@ fn with_requests(machine: Machine, requests: [Request]) -> Workload {
   var workload = Workload {
     duration: machine.duration,
     tick_period: machine.tick_period,
-    control_loop: machine.control_loop,
+    planned_loop,
     postponed_count: jobs.size,
     jobs,
   }
@@ -321,7 +326,8 @@ fn Workload.sort_sources(edit self) {
 
 // Whether the shield skips a tick that comes due at `now`, and is held for the reasons in `mask`.
 pub fn Workload.skips_tick(self, mask: tick.Mask, now: Time) -> Bool {
-  @has_shield and @control_loop is some(control_loop) and shield.skips(control_loop, mask, now)
+  planned = @planned_loop else return false
+  planned.has_shield and shield.skips(planned.control_loop, mask, now)
 }
 
 // Returns the job for a tick that runs for the reasons in `mask`.
