@@ -37,61 +37,59 @@ fn print_plan(machine: Machine, options: Options, write: fn([u8]) fails io.Error
     identical(shown, machine) and last placement.place(machine) returned cores and cores == placed
   }
 
-  claim before report.disturbance_section(workload, run) {
+  claim before report.disturbance_section(shown) {
     last placement.place(machine) returned cores
-      and workload.is_for(machine, cores)
-      and promises.are_kept(machine, cores, workload, run)
+      and shown.workload.is_for(machine, cores)
+      and promises.are_kept(machine, cores, shown.workload, shown.run)
   }
 
   claim before report.missed_section(_, updates) {
     machine.control_loop == updates.control_loop
       and updates.is_exact_at(machine.duration)
-      and last report.disturbance_section(_, run) returned _
-      and identical(run.updates, updates)
+      and last report.disturbance_section(listed) returned _
+      and identical(listed.run.updates, updates)
   }
 
-  claim before report.tick_section(workload, run) {
-    workload.has_shield() == options.shield
-      and last report.disturbance_section(shown_workload, shown_run) returned _
-      and identical(shown_workload, workload)
-      and identical(shown_run, run)
+  claim before report.tick_section(shown) {
+    shown.workload.has_shield() == options.shield
+      and last report.disturbance_section(listed) returned _
+      and identical(listed, shown)
   }
 
-  claim before report.backlog_section(workload, run) {
+  claim before report.backlog_section(shown) {
     last placement.place(machine) returned cores
-      and workload.is_for(machine, cores)
-      and promises.are_kept(machine, cores, workload, run)
+      and shown.workload.is_for(machine, cores)
+      and promises.are_kept(machine, cores, shown.workload, shown.run)
   }
 
-  claim before report.comparison_section(unplanned, _, workload, run) {
+  claim before report.comparison_section(unplanned, planned) {
     last baseline.workload(machine) returned made
-      and identical(made, unplanned)
-      and last report.backlog_section(listed_workload, listed_run) returned _
-      and identical(listed_workload, workload)
-      and identical(listed_run, run)
+      and identical(made, unplanned.workload)
+      and last report.backlog_section(listed) returned _
+      and identical(listed, planned)
   }
 
   cores = placement.place(machine)
   write(report.placement_section(machine, cores))
 
   workload = Workload(machine, cores, options.shield)
-  run = if options.timeline {
+  outcome = if options.timeline {
     write("\n")
     timeline.simulate(workload, write)
   } else {
     simulation.simulate(workload, _ => {})
   }
 
-  proof promises.keep(machine, cores, workload, run)
-  write("\n" + report.disturbance_section(workload, run))
-  if run.updates is some(updates) { write("\n" + report.missed_section(workload, updates)) }
-  write("\n" + report.tick_section(workload, run))
-  write("\n" + report.backlog_section(workload, run))
+  proof promises.keep(machine, cores, workload, outcome.run)
+  write("\n" + report.disturbance_section(outcome))
+  if outcome.run.updates is some(updates) { write("\n" + report.missed_section(workload, updates)) }
+  write("\n" + report.tick_section(outcome))
+  write("\n" + report.backlog_section(outcome))
   write("\n" + report.load_section(machine, cores))
   if options.compare {
     unplanned = baseline.workload(machine)
     before = simulation.simulate(unplanned, _ => {})
-    write("\n" + report.comparison_section(unplanned, before, workload, run))
+    write("\n" + report.comparison_section(before, outcome))
   }
 }
 

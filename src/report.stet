@@ -4,7 +4,7 @@ import ./events { kind_of }
 import ./machine { Chore, Core, Machine, Urgency }
 import ./nanos { micros_text, percent_text }
 import ./placement
-import ./simulation { Run }
+import ./simulation { Outcome }
 import ./updates { Updates }
 import ./workload { Workload }
 
@@ -39,8 +39,9 @@ table delivery(urgency: Urgency) -> Str {
   :merges   => "postponed to the next kernel entry, and merged"
 }
 
-pub fn disturbance_section(workload: Workload, run: Run) -> Text {
-  ledger = run.ledger
+pub fn disturbance_section(outcome: Outcome) -> Text {
+  workload = outcome.workload
+  ledger = outcome.run.ledger
   var rows = List<List<Text>>()
   for each in ledger.disturbances() {
     job = workload.jobs[each.job]
@@ -90,7 +91,8 @@ pub fn missed_section(workload: Workload, updates: Updates) -> Text {
   text
 }
 
-pub fn tick_section(workload: Workload, run: Run) -> Text {
+pub fn tick_section(outcome: Outcome) -> Text {
+  Outcome { workload, run } = outcome
   var rows = List<List<Text>>()
   for holder in run.holders.all {
     held = holder.held_time(workload.duration)
@@ -111,12 +113,10 @@ pub fn tick_section(workload: Workload, run: Run) -> Text {
 }
 
 // Lists the work that was postponed or unfinished when the run ended.
-pub fn backlog_section(workload: Workload, run: Run) -> Text {
-  proved require workload.is_complete() and run.is_finished(workload)
-
+pub fn backlog_section(outcome: Outcome) -> Text {
   var rows = List<List<Text>>()
-  for id, left in run.work_left(workload) {
-    job = workload.jobs[id]
+  for id, left in outcome.work_left() {
+    job = outcome.workload.jobs[id]
     if left > 0 { rows.push([job.name, job.kind.label, micros_text(left)]) }
   }
 
@@ -145,28 +145,18 @@ pub fn load_section(machine: Machine, cores: [Core]) -> Text {
   table_text("Load on the other cores", headings, rows, [Align.right; 5])
 }
 
-pub fn comparison_section(
-  before_workload: Workload,
-  before: Run,
-  after_workload: Workload,
-  after: Run,
-) -> Text {
-  proved require before_workload.is_complete() and before.is_finished(before_workload)
-  proved require after_workload.is_complete() and after.is_finished(after_workload)
-
+pub fn comparison_section(unplanned: Outcome, planned: Outcome) -> Text {
+  before = unplanned.run.ledger
+  after = planned.run.ledger
   var rows: List<List<Text>> = [
-    time_row("lost (us)", before.ledger.lost_time(), after.ledger.lost_time()),
-    count_row("interruptions", before.ledger.interruption_count, after.ledger.interruption_count),
-    time_row("longest (us)", before.ledger.longest_interruption, after.ledger.longest_interruption),
-    time_row(
-      "still waiting (us)",
-      before.total_left(before_workload),
-      after.total_left(after_workload),
-    ),
+    time_row("lost (us)", before.lost_time(), after.lost_time()),
+    count_row("interruptions", before.interruption_count, after.interruption_count),
+    time_row("longest (us)", before.longest_interruption, after.longest_interruption),
+    time_row("still waiting (us)", unplanned.total_left(), planned.total_left()),
   ]
-  if before.updates is some(unplanned) and after.updates is some(planned) {
-    rows.push(count_row("missed updates", unplanned.missed, planned.missed))
-    rows.push(count_row("missed in a row", unplanned.most_in_a_row, planned.most_in_a_row))
+  if unplanned.run.updates is some(earlier) and planned.run.updates is some(later) {
+    rows.push(count_row("missed updates", earlier.missed, later.missed))
+    rows.push(count_row("missed in a row", earlier.most_in_a_row, later.most_in_a_row))
   }
 
   headings: List<Text> = ["measure", "before", "after"]

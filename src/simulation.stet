@@ -27,10 +27,15 @@ pub type Run {
   has_tick_alarm: Bool = true,
 }
 
+// A finished run, with the workload that says what its jobs are. Only `simulate` makes one, so the
+// two always belong together.
+pub type Outcome { pub readonly workload: read Workload, pub readonly run: Run }
+  claim @workload.is_complete() and @run.is_finished(@workload)
+
 // Simulates the whole run, and passes each loss to `on_loss` as it happens.
-pub fn simulate<E>(workload: Workload, on_loss: fn(Loss) fails E) -> Run {
+pub fn simulate<E>(workload: Workload, on_loss: fn(Loss) fails E) -> Outcome {
   proved require workload.is_complete()
-  claim if succeeds { result.is_finished(workload) }
+  claim if succeeds { identical(result.workload, workload) }
 
   var run = first_instant(workload)
   while run.ledger.now < workload.duration {
@@ -41,45 +46,44 @@ pub fn simulate<E>(workload: Workload, on_loss: fn(Loss) fails E) -> Run {
   }
 
   proof run.all_is_accounted(workload)
-  run
+  Outcome { workload, run }
 }
 
 // Returns the work that each job had waiting when the run ended. A timer that expired after the
 // last tick was never queued, but it's waiting too.
-pub fn Run.work_left(self, workload: Workload) -> List<Backlog> {
-  proved require workload.is_complete() and @is_finished(workload)
-  claim @is_all_that_is_left(workload, result)
+pub fn Outcome.work_left(self) -> List<Backlog> {
+  claim @run.is_all_that_is_left(@workload, result)
 
-  last_tick = (workload.duration - 1) / workload.tick_period * workload.tick_period
-  prove last_tick + 1 == after_last_beat(workload.tick_period, workload.duration)
-  var left = @queue.backlog
-  for done, source in workload.sources {
-    invariant left.size == workload.jobs.size
-    invariant every i, each in workload.sources {
+  last_tick = (@workload.duration - 1) / @workload.tick_period * @workload.tick_period
+  prove last_tick + 1 == after_last_beat(@workload.tick_period, @workload.duration)
+  var left = @run.queue.backlog
+  for done, source in @workload.sources {
+    invariant left.size == @workload.jobs.size
+    invariant every i, each in @workload.sources {
       every id in 0..left.size {
         if each.has_job(id) {
-          left[id] == if i < done { @not_run(workload, each, id) } else { @queue.backlog[id] }
+          left[id]
+            == if i < done { @run.not_run(@workload, each, id) } else { @run.queue.backlog[id] }
         }
       }
     }
 
     :fire_on_tick(job, _) = source.action else continue
-    expired = source.schedule.count_before(workload.duration)
+    expired = source.schedule.count_before(@workload.duration)
     fired = source.schedule.count_before(last_tick + 1)
-    left[job] += (expired - fired) * workload.jobs[job].cost
+    left[job] += (expired - fired) * @workload.jobs[job].cost
   }
 
   left
 }
 
 // Each job's share fits in an Int, but their total may not.
-pub fn Run.total_left(self, workload: Workload) -> i128 {
-  proved require workload.is_complete() and @is_finished(workload)
+pub fn Outcome.total_left(self) -> i128 {
   claim any left: [Int] {
-    @is_all_that_is_left(workload, left) and result == left.sum()
+    @run.is_all_that_is_left(@workload, left) and result == left.sum()
   }
 
-  @work_left(workload).sum(left => i128(left))
+  @work_left().sum(left => i128(left))
 }
 
 // Returns a run that has every source's first alarm set.

@@ -19,10 +19,10 @@ fn plan(text: Str, has_shield: Bool = false) -> Planned {
 fn losses(items: Str, has_shield: Bool = false) -> List<Text> {
   workload = plan(header + items, has_shield).workload
   var found = List<Text>()
-  _ = simulate(
-    workload,
-    loss => found.push("{loss.start}+{loss.length} {workload.jobs[loss.job].name}"),
-  )
+  _ = simulate(workload, loss => {
+    found.push("{loss.start}+{loss.length} {workload.jobs[loss.job].name}")
+  })
+
   found
 }
 
@@ -119,7 +119,7 @@ test "a timer can expire for the whole of the longest run, and be left waiting" 
     timer late on 1 at 1ns {when} pinned needs-tick
     """
   workload = plan(text).workload
-  expect simulate(workload, _ => {}).work_left(workload).filter(time => time > 0) == [left]
+  expect simulate(workload, _ => {}).work_left().filter(time => time > 0) == [left]
 }
 
 test "the shield skips the ticks in a window, and the others keep their beat" {
@@ -158,11 +158,12 @@ fn check_against_model(text: Str, has_shield: Bool = false) {
   expected = run_model(described, cores, has_shield: has_shield)
 
   var timeline: List<Text> = List.filled(described.duration, "")
-  run = simulate(workload, loss => {
+  outcome = simulate(workload, loss => {
     job = workload.jobs[loss.job]
     for at in loss.start..loss.start + loss.length { timeline[at] += "{job.kind.label} {job.name}" }
   })
 
+  run = outcome.run
   expect timeline == expected.timeline
   expect run.tickless_time == expected.tickless_time
   expect run.skipped_ticks == expected.skipped_ticks
@@ -170,7 +171,7 @@ fn check_against_model(text: Str, has_shield: Bool = false) {
     expect holder.held_time(described.duration) == (expected.held_time.get(holder.name) else 0)
   }
 
-  left = run.work_left(workload)
+  left = outcome.work_left()
   for id, job in workload.jobs {
     expect run.ledger.lost_to[id] == timeline.count(cause => cause == "{job.kind.label} {job.name}")
     expect left[id]
@@ -206,7 +207,7 @@ test "a timer is fired as often with the shield as without it" {
 // Returns the work that each timer was given, whether or not it has run.
 fn timer_work(text: Str, has_shield: Bool) -> List<Int> {
   workload = plan(text, has_shield).workload
-  run = simulate(workload, _ => {})
+  run = simulate(workload, _ => {}).run
   var given = List<Int>()
   for id, job in workload.jobs {
     if job.kind == :timer { given.push(run.ledger.lost_to[id] + run.queue.backlog[id]) }
@@ -234,9 +235,10 @@ test "no other kernel code runs until each request that was sent is done" {
 // Returns each time that a run reports, in units of `scale` nanoseconds.
 fn scaled_times(text: Str, scale: Int, has_shield: Bool = false) -> List<(Int, Int)> {
   workload = plan(text, has_shield).workload
-  run = simulate(workload, _ => {})
+  outcome = simulate(workload, _ => {})
+  run = outcome.run
   var times: List<Int> = [run.tickless_time, run.ledger.longest_interruption]
-  for id, left in run.work_left(workload) { times.extend([run.ledger.lost_to[id], left]) }
+  for id, left in outcome.work_left() { times.extend([run.ledger.lost_to[id], left]) }
 
   for holder in run.holders.all { times.push(holder.held_time(workload.duration)) }
   if run.updates is some(updates) {

@@ -1,15 +1,15 @@
 // Lists every interruption with its causes. A run can have millions, so each line is written as
 // soon as it's known.
 import ./nanos { micros_text }
-import ./simulation { Loss, Run }
+import ./simulation { Loss, Outcome }
 import ./workload { Workload }
 
 const min_column_width = 12
 
 // Simulates the run, and writes its timeline on the way.
-pub fn simulate<E>(workload: Workload, write: fn([u8]) fails E) -> Run {
+pub fn simulate<E>(workload: Workload, write: fn([u8]) fails E) -> Outcome {
   proved require workload.is_complete()
-  claim if succeeds { result.is_finished(workload) }
+  claim if succeeds { identical(result.workload, workload) }
 
   width = max(min_column_width, micros_text(workload.duration).size)
   write("Interruptions\n")
@@ -18,7 +18,7 @@ pub fn simulate<E>(workload: Workload, write: fn([u8]) fails E) -> Run {
   // The simulation cuts a loss at every event, even one that doesn't take the core. Those pieces
   // are joined again here.
   var pending: Loss? = none
-  run = simulation.simulate(workload, loss => {
+  outcome = simulation.simulate(workload, loss => {
     if edit pending is some(last)
         and (last.interruption, last.job) == (loss.interruption, loss.job) {
       last.length += loss.length
@@ -31,7 +31,7 @@ pub fn simulate<E>(workload: Workload, write: fn([u8]) fails E) -> Run {
 
   if pending is some(last) { write(loss_row(workload, width, last)) }
 
-  run
+  outcome
 }
 
 fn loss_row(workload: Workload, width: Int, loss: Loss) -> Text {
