@@ -1,15 +1,18 @@
 // The command. It's the only module that reads or prints.
+part main_rules
+
 import cli
 import io
 import system
 import ./baseline
 import ./description
-import ./machine { Machine }
+import ./machine { Core, Machine }
 import ./placement
 import ./promises
 import ./report
-import ./simulation
+import ./simulation { Outcome }
 import ./timeline
+import ./updates { Updates }
 import ./workload { Workload }
 
 // Clears kernel housekeeping off one core of a simulated machine, and names what still interrupts
@@ -28,45 +31,15 @@ Options is cli.Cli {
 fn print_plan(machine: Machine, options: Options, write: fn([u8]) fails io.Error) {
   proved require if options.shield { machine.control_loop is not none }
 
-  // Each section is about this machine, and the one placement that was made for it.
-  claim before report.placement_section(shown, placed) {
-    identical(shown, machine) and last placement.place(machine) returned cores and cores == placed
-  }
-
-  claim before report.load_section(shown, placed) {
-    identical(shown, machine) and last placement.place(machine) returned cores and cores == placed
-  }
-
-  claim before report.disturbance_section(shown) {
-    last placement.place(machine) returned cores
-      and shown.workload.is_for(machine, cores)
-      and promises.are_kept(machine, cores, shown.workload, shown.run)
-  }
-
-  claim before report.missed_section(_, updates) {
-    machine.control_loop == updates.control_loop
-      and updates.is_exact_at(machine.duration)
-      and last report.disturbance_section(listed) returned _
-      and identical(listed.run.updates, updates)
-  }
-
-  claim before report.tick_section(shown) {
-    shown.workload.has_shield() == options.shield
-      and last report.disturbance_section(listed) returned _
-      and identical(listed, shown)
-  }
-
-  claim before report.backlog_section(shown) {
-    last placement.place(machine) returned cores
-      and shown.workload.is_for(machine, cores)
-      and promises.are_kept(machine, cores, shown.workload, shown.run)
-  }
-
+  // Each section is about this machine, with the one placement and run that were made for it.
+  claim before report.placement_section(shown, cores) { is_placement(machine, shown, cores) }
+  claim before report.load_section(shown, cores) { is_placement(machine, shown, cores) }
+  claim before report.disturbance_section(shown) { is_planned(machine, options.shield, shown) }
+  claim before report.missed_section(_, updates) { are_listed_updates(machine, updates) }
+  claim before report.tick_section(shown) { is_listed(machine, options.shield, shown) }
+  claim before report.backlog_section(shown) { is_listed(machine, options.shield, shown) }
   claim before report.comparison_section(unplanned, planned) {
-    last baseline.workload(machine) returned made
-      and identical(made, unplanned.workload)
-      and last report.backlog_section(listed) returned _
-      and identical(listed, planned)
+    is_comparison(machine, unplanned, planned)
   }
 
   cores = placement.place(machine)
