@@ -5,6 +5,7 @@ import ./nanos { Span, Time }
 import ./run_queue { JobId }
 import ./schedule { Schedule, skip_gap }
 import ./tick { Reason }
+import ./tick_jobs { TickJobs }
 
 // The kinds of kernel work, in order of priority.
 pub table Kind | label: Str {
@@ -33,9 +34,9 @@ pub type Action =
   | start(JobId)
   | wake(JobId, HolderId)
   | offer(Offer)
-  | call(JobId)  // It's dropped if the job's last run isn't done.
+  | call(JobId)     // It's dropped if the job's last run isn't done.
   | hold(HolderId)  // It comes due at `first` to take hold, and again at `until` to let go.
-  | tick(JobId)  // This is the first of the tick's jobs, which has one for each mask but 0.
+  | tick(TickJobs)
   | fire_on_tick(JobId, HolderId)  // It holds the tick from the start of the run.
 
 // Of the actions at one instant, the lower phase goes first. So the tick sees every new reason to
@@ -103,7 +104,7 @@ pub spec fn Source.has_job(self, id: Int) -> Bool {
   match @action {
     :start(job) | :wake(job, _) | :call(job) | :fire_on_tick(job, _) => id == job
     :offer(offer) => id == offer.postponed or id == offer.immediate
-    :tick(first) => first <= id < first + tick.mask_count - 1
+    :tick(ticks) => ticks.first <= id < ticks.end()
     :hold(_) => false
   }
 }
@@ -148,9 +149,9 @@ pub spec fn Source.fits(self, jobs: [Job], holders: [Holder], tick_period: Span)
     :hold(holder) => is_holder(holders, holder, false)
       and @schedule.period is none
       and (@schedule.until is none or @schedule.first < (@schedule.until else 0))
-    :tick(first) => @schedule == Schedule { period: tick_period }
-      and first + tick.mask_count - 1 <= jobs.size
-      and every id in first..first + tick.mask_count - 1 { is_job(jobs, id, :tick, none) }
+    :tick(ticks) => @schedule == Schedule { period: tick_period }
+      and ticks.end() <= jobs.size
+      and every id in ticks.first..ticks.end() { is_job(jobs, id, :tick, none) }
     :fire_on_tick(id, holder) => is_job(jobs, id, :timer, none) and is_holder(holders, holder, true)
   }
 }
@@ -185,9 +186,9 @@ pub spec fn Source.stands_for_item(self, jobs: [Job], holders: [Holder]) -> Bool
     (:call(call), :call(job)) => @does(call, jobs, job, :call)
     (:hold(hold), :hold(holder)) => (@schedule.first, @schedule.until) == (hold.from, hold.until)
       and is_named(holders, holder, hold.name, hold.reason)
-    (:tick(period, cost), :tick(first)) => @schedule.period == period
-      and first + tick.mask_count - 1 <= jobs.size
-      and every id in first..first + tick.mask_count - 1 { jobs[id].cost == cost }
+    (:tick(period, cost), :tick(ticks)) => @schedule.period == period
+      and ticks.end() <= jobs.size
+      and every id in ticks.first..ticks.end() { jobs[id].cost == cost }
     else => false
   }
 }

@@ -188,10 +188,11 @@ spec fn Run.has_queued_or_skipped_tick(self, before: Run, workload: Workload, ma
 
 // Whether one tick was queued since `before`, for the reasons in `mask`, or none if that's 0.
 spec fn Run.has_queued_tick(self, before: Run, workload: Workload, mask: Int) -> Bool {
-  :tick(first) = workload.sources.get(workload.tick_source)?.action else return false
+  :tick(ticks) = workload.sources.get(workload.tick_source)?.action else return false
   every id, job in workload.jobs {
     if job.kind == :tick {
-      @work(id) == before.work(id) + if mask > 0 and id == first + mask - 1 { job.cost } else { 0 }
+      @work(id)
+        == before.work(id) + if mask > 0 and ticks.mask_of(id) == mask { job.cost } else { 0 }
     }
   }
 }

@@ -7,6 +7,7 @@ import ./run_queue { JobId }
 import ./schedule { Schedule }
 import ./shield
 import ./tick
+import ./tick_jobs { TickJobs }
 
 // The loop as a run has it. The shield is kept here, since it needs the loop's windows.
 pub data PlannedLoop { control_loop: ControlLoop, has_shield: Bool }
@@ -237,7 +238,6 @@ fn Workload.add_request(edit self, request: Request) {
   })
 }
 
-// Each mix of reasons gets a job of its own, so that a tick's time is charged to its cause.
 fn Workload.add_tick(edit self, cost: Span) {
   proved require @can_add(:request)
   claim @has_added(old self, :tick(@tick_period, cost))
@@ -245,19 +245,14 @@ fn Workload.add_tick(edit self, cost: Span) {
     and @offer_count == old @offer_count
 
   prove every source in @sources {
-    if source.action is :tick(first) { @jobs[first].kind == :tick }
+    if source.action is :tick(ticks) { @jobs[ticks.first].kind == :tick }
   }
 
-  first_job = @jobs.size
-  @jobs.append(List.filled_by(tick.mask_count - 1, i => Job {
-    name: "tick for {tick.mask_text(u8(i + 1))}",
-    kind: :tick,
-    cost,
-  }))
-
+  ticks = TickJobs { first: @jobs.size }
+  @jobs.append(tick_jobs.names().map(name => Job { name, kind: :tick, cost }))
   @sources.push(Source {
     schedule: Schedule { period: @tick_period },
-    action: :tick(first_job),
+    action: :tick(ticks),
     origin: proof_only(:tick(@tick_period, cost)),
   })
 }
@@ -334,6 +329,6 @@ pub fn Workload.skips_tick(self, mask: tick.Mask, now: Time) -> Bool {
 pub fn Workload.tick_job(self, mask: tick.Mask) -> JobId {
   require mask != 0
 
-  :tick(first_job) = @sources[@tick_source].action else panic("the sources are out of order")
-  first_job + mask - 1
+  :tick(ticks) = @sources[@tick_source].action else panic("the sources are out of order")
+  ticks.job_for(mask)
 }
