@@ -1,9 +1,9 @@
 // The jobs that the quiet core can run, and the sources of the events that start them.
 import ./holders { Holder, HolderId }
 import ./machine { ChoreKind, Hold, Urgency, Work }
-import ./nanos { Span, Time }
+import ./nanos { Span, max_time }
 import ./run_queue { JobId }
-import ./schedule { Schedule, skip_gap }
+import ./schedule { Schedule }
 import ./tick { Reason }
 import ./tick_jobs { TickJobs }
 
@@ -34,15 +34,15 @@ pub type Action =
   | start(JobId)
   | wake(JobId, HolderId)
   | offer(Offer)
-  | call(JobId)     // It's dropped if the job's last run isn't done.
-  | hold(HolderId)  // It comes due at `first` to take hold, and again at `until` to let go.
+  | call(JobId)       // It's dropped if the job's last run isn't done.
+  | toggle(HolderId)  // It takes hold of the tick, or lets go if it has hold.
   | tick(TickJobs)
   | fire_on_tick(JobId, HolderId)  // It holds the tick from the start of the run.
 
 // Of the actions at one instant, the lower phase goes first. So the tick sees every new reason to
 // keep running, and a timer holds the tick that fires it.
 pub table phase(action: Action) -> Int {
-  :start(_) or :wake(_, _) or :offer(_) or :call(_) or :hold(_) => 0
+  :start(_) or :wake(_, _) or :offer(_) or :call(_) or :toggle(_) => 0
   :tick(_)            => 1
   :fire_on_tick(_, _) => 2
 }
@@ -60,36 +60,6 @@ pub data Source { schedule: Schedule, action: Action, origin: ProofOnly<Item> }
 
 pub spec fn Source.item(self) -> Item { @origin }
 
-// Returns when the source next comes due after it did at `due`, or none if that was the last time.
-pub fn Source.after(self, due: Time) -> Int? {
-  proved require if @action is :hold(_) and @schedule.until is some(until) {
-    @schedule.first < until
-  }
-
-  claim if @next_from(due) == due { result == @next_from(due + 1) }
-
-  if @action is :hold(_) {
-    return if due == @schedule.first { @schedule.until } else { none }
-  }
-
-  @schedule.after(due)
-}
-
-// Returns the first time that the source comes due at or after `start`, if there is one.
-pub spec fn Source.next_from(self, start: Int) -> Int? {
-  if @action is not :hold(_) { return @schedule.next_from(start) }
-  if start <= @schedule.first { return @schedule.first }
-  if @schedule.until is some(until) and start <= until { until } else { none }
-}
-
-pub proof fn Source.skip_gap(self, start: Int, end: Int) {
-  require start <= end, if @next_from(start) is some(next) { end <= next }
-  claim @next_from(end) == @next_from(start)
-  claim if @action is not :hold(_) { @schedule.times_before(end) == @schedule.times_before(start) }
-
-  if @action is not :hold(_) { skip_gap(@schedule, start, end) }
-}
-
 // Why the source may need the tick, if it ever does.
 pub spec fn Source.reason(self) -> Reason? {
   match @item() {
@@ -105,7 +75,7 @@ pub spec fn Source.has_job(self, id: Int) -> Bool {
     :start(job) | :wake(job, _) | :call(job) | :fire_on_tick(job, _) => id == job
     :offer(offer) => id == offer.postponed or id == offer.immediate
     :tick(ticks) => ticks.first <= id < ticks.end()
-    :hold(_) => false
+    :toggle(_) => false
   }
 }
 
@@ -114,7 +84,7 @@ pub spec fn Source.job(self) -> JobId? {
   match @action {
     :start(job) | :wake(job, _) | :call(job) | :fire_on_tick(job, _) => job
     :offer(offer) => offer.immediate
-    :tick(_) | :hold(_) => none
+    :tick(_) | :toggle(_) => none
   }
 }
 
@@ -124,7 +94,7 @@ pub spec fn Source.postponed_job(self) -> JobId? {
 
 pub spec fn Source.holder(self) -> HolderId? {
   match @action {
-    :wake(_, holder) | :hold(holder) | :fire_on_tick(_, holder) => holder
+    :wake(_, holder) | :toggle(holder) | :fire_on_tick(_, holder) => holder
     :start(_) | :offer(_) | :call(_) | :tick(_) => none
   }
 }
@@ -146,9 +116,7 @@ pub spec fn Source.fits(self, jobs: [Job], holders: [Holder], tick_period: Span)
       and is_job(jobs, offer.immediate, :request, none)
       and jobs[offer.postponed].cost == jobs[offer.immediate].cost
     :call(id) => is_job(jobs, id, :call, none)
-    :hold(holder) => is_holder(holders, holder, false)
-      and @schedule.period is none
-      and (@schedule.until is none or @schedule.first < (@schedule.until else 0))
+    :toggle(holder) => is_holder(holders, holder, false)
     :tick(ticks) => @schedule == Schedule { period: tick_period }
       and ticks.end() <= jobs.size
       and every id in ticks.first..ticks.end() { is_job(jobs, id, :tick, none) }
@@ -184,8 +152,8 @@ pub spec fn Source.stands_for_item(self, jobs: [Job], holders: [Holder]) -> Bool
       and @does(work, jobs, offer.postponed, :postponed)
       and @does(work, jobs, offer.immediate, :request)
     (:call(call), :call(job)) => @does(call, jobs, job, :call)
-    (:hold(hold), :hold(holder)) => (@schedule.first, @schedule.until) == (hold.from, hold.until)
-      and is_named(holders, holder, hold.name, hold.reason)
+    (:hold(hold), :toggle(holder)) =>
+      @is_due_at_ends_of(hold) and is_named(holders, holder, hold.name, hold.reason)
     (:tick(period, cost), :tick(ticks)) => @schedule.period == period
       and ticks.end() <= jobs.size
       and every id in ticks.first..ticks.end() { jobs[id].cost == cost }
@@ -199,6 +167,13 @@ spec fn Source.does(self, work: Work, jobs: [Job], id: JobId, kind: Kind) -> Boo
     and jobs[id].name == work.name
     and jobs[id].cost == work.cost
     and jobs[id].kind == kind
+}
+
+// Whether the source comes due just when the hold begins and when it ends.
+pub spec fn Source.is_due_at_ends_of(self, hold: Hold) -> Bool {
+  every time in 0..=max_time {
+    @schedule.is_due(time) == (time == hold.from or hold.until == time)
+  }
 }
 
 spec fn is_named(holders: [Holder], id: HolderId, name: Text, reason: Reason) -> Bool {

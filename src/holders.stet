@@ -57,6 +57,10 @@ pub fn Holders.release(edit self, id: HolderId, now: Time) {
   @needs.release(holder.reason)
 }
 
+pub fn Holders.toggle(edit self, id: HolderId, now: Time) {
+  if @all[id].since is none { @hold(id, now) } else { @release(id, now) }
+}
+
 pub fn Holders.can_stop_tick(self) -> Bool {
   // The mask never lets the tick stop under a holder, and never keeps it running for nobody.
   claim result == every holder in @all { holder.since is none }

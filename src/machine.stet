@@ -48,6 +48,11 @@ pub data Request { work: Work, targets: BitSet, urgency: Urgency }
 pub data Hold { name: Text, reason: tick.Reason, from: Time, until: Time? }
   where if until is some(end) { from < end }
 
+// Returns the times at which it takes hold and lets go.
+pub fn Hold.changes(self) -> Schedule {
+  if @until is some(until) { schedule.twice(@from, until) } else { Schedule { first: @from } }
+}
+
 // The loop's updates. Each needs `cost` of free time in its window, which lasts from when it comes
 // due until its deadline, `within` later. No two windows overlap.
 pub data ControlLoop { schedule: Schedule, cost: Span, within: Span }

@@ -1,9 +1,18 @@
 // When a piece of work comes due.
-import ./nanos { Span, Time }
+import ./nanos { Span, Time, max_time }
 
 // Work comes due at `first`, and then once every `period` if it has one. Repeats stop before
 // `until`.
 pub data Schedule { first: Time = 0, period: Span? = none, until: Time? = none }
+
+// Returns a schedule that comes due at these two times, and at no other.
+pub fn twice(first: Time, second: Time) -> Schedule {
+  require first < second
+  claim every time in 0..=max_time { result.is_due(time) == (time == first or time == second) }
+
+  // If `second` is the last time that there is, no `until` is needed to stop a third.
+  Schedule { first, period: second - first, until: Time.of(second + 1) }
+}
 
 // What a schedule means. The claims about loads, requests and lost time all rest on this.
 pub spec fn Schedule.is_due(self, time: Int) -> Bool {

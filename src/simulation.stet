@@ -5,9 +5,10 @@ import ./alarms { Alarm, Alarms }
 import ./events { Offer, Source }
 import ./holders { Holders }
 import ./ledger { Ledger }
-import ./nanos { Span, Time }
+import ./machine { Hold }
+import ./nanos { Span, Time, max_time }
 import ./run_queue { Backlog, JobId, RunQueue }
-import ./schedule { next_is_earliest }
+import ./schedule { next_is_earliest, skip_gap }
 import ./shield
 import ./tick { Reason }
 import ./updates { Updates, continues }
@@ -217,7 +218,7 @@ fn Run.ringing(self) -> Alarm? {
 // Replaces the first alarm with its source's next one.
 inline fn Run.reset_alarm(edit self, workload: Workload, alarm: Alarm) {
   proved require @fits(workload) and @alarms.first() == alarm
-  proved require workload.sources[alarm.source].next_from(alarm.due) == alarm.due
+  proved require workload.sources[alarm.source].schedule.next_from(alarm.due) == alarm.due
   claim @alarms.pending
     == (old @alarms.pending).with_item_at(alarm.source, @alarms.pending[alarm.source])
   claim is_next(
@@ -227,7 +228,8 @@ inline fn Run.reset_alarm(edit self, workload: Workload, alarm: Alarm) {
     alarm.due + 1,
   )
 
-  due = workload.sources[alarm.source].after(alarm.due) else return @alarms.replace_first(none)
+  due = workload.sources[alarm.source].schedule.after(alarm.due)
+    else return @alarms.replace_first(none)
   @alarms.replace_first(alarm_for(workload, alarm.source, due))
 }
 
@@ -255,11 +257,7 @@ inline fn Run.ring(edit self, workload: Workload, alarm: Alarm, was_in_kernel: B
     }
     :offer(offer) => @receive(workload, offer, was_in_kernel)
     :call(job) => @call(workload, job)
-    :hold(holder) => if alarm.due == source.schedule.first {
-      @holders.hold(holder, @ledger.now)
-    } else {
-      @holders.release(holder, @ledger.now)
-    }
+    :toggle(holder) => @holders.toggle(holder, @ledger.now)
     :tick(_) | :fire_on_tick(_, _) => panic("the sources are out of order")
   }
 }
@@ -364,7 +362,7 @@ fn Run.fire_timer(edit self, workload: Workload, alarm: Alarm) {
   :fire_on_tick(job, holder) = source.action else panic("the sources are out of order")
   @reset_alarm(workload, alarm)
   @start(workload, job)
-  if source.after(alarm.due) is none { @holders.release(holder, @ledger.now) }
+  if source.schedule.after(alarm.due) is none { @holders.release(holder, @ledger.now) }
 }
 
 // Runs whatever has the core, until it finishes or the next alarm rings. Returns what the loop

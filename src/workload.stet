@@ -302,8 +302,8 @@ fn Workload.add_hold(edit self, hold: Hold) {
 
   holder = @holders.add(hold.name, hold.reason)
   @sources.push(Source {
-    schedule: Schedule { first: hold.from, until: hold.until },
-    action: :hold(holder),
+    schedule: hold.changes(),
+    action: :toggle(holder),
     origin: proof_only(:hold(hold)),
   })
 }

@@ -31,7 +31,7 @@ spec fn Run.fits(self, workload: Workload) -> Bool {
 
 // Whether `alarm` is for the first time that the source comes due at or after `start`.
 spec fn is_next(workload: Workload, source: Source, alarm: Alarm?, start: Int) -> Bool {
-  due = source.next_from(start) else return alarm is none
+  due = source.schedule.next_from(start) else return alarm is none
   is_alarm_for(workload, source, alarm, due)
 }
 
@@ -78,8 +78,8 @@ spec fn is_at(workload: Workload, source: Source, progress: Progress, start: Int
 spec fn should_hold(source: Source, waiting: Int, start: Int) -> Bool {
   match source.action {
     :wake(_, _) => waiting > 0
-    :hold(_) => source.schedule.first < start <= (source.schedule.until else start)
-    :fire_on_tick(_, _) => source.next_from(start) is not none
+    :toggle(_) => source.schedule.times_before(start) % 2 == 1
+    :fire_on_tick(_, _) => source.schedule.next_from(start) is not none
     :start(_) | :offer(_) | :call(_) | :tick(_) => false
   }
 }
@@ -182,7 +182,7 @@ proof fn wait_until(workload: Workload, source: Source, progress: Progress, star
   require if progress.alarm is some(alarm) { time <= alarm.time }
   claim is_at(workload, source, progress, cutoff(workload, source, time))
 
-  source.skip_gap(start, cutoff(workload, source, time))
+  skip_gap(source.schedule, start, cutoff(workload, source, time))
 }
 
 proof fn wait_until_due(workload: Workload, source: Source, progress: Progress, start: Int) {
@@ -240,8 +240,9 @@ proof fn beats(workload: Workload, time: Time) {
   require workload.is_complete()
 
   spec source = workload.sources[workload.tick_source]
-  claim source.next_from(time) == time.round_up(workload.tick_period)
-  claim source.next_from(time) == time or source.next_from(time + 1) == source.next_from(time)
+  claim source.schedule.next_from(time) == time.round_up(workload.tick_period)
+  claim source.schedule.next_from(time) == time
+    or source.schedule.next_from(time + 1) == source.schedule.next_from(time)
 }
 
 // Whether the tick has an alarm, unless nothing holds it.
@@ -262,21 +263,31 @@ spec fn Run.is_before_tick(self, workload: Workload, time: Int) -> Bool {
     and @have_reached(workload, workload.tick_source + 1, workload.sources.size, time)
 }
 
+// A hold's source has toggled once if the hold has begun, and twice if it has ended.
+proof fn count_toggles(source: Source, hold: Hold, end: Int) {
+  require source.is_due_at_ends_of(hold), end <= max_time + 1
+  claim source.schedule.times_before(end) == Int(hold.from < end) + Int((hold.until else end) < end)
+
+  if end > 0 { count_toggles(source, hold, end - 1) }
+}
+
 // At a beat, a source holds the tick exactly when it needs it.
 proof fn Run.holding_is_need(self, workload: Workload, index: Int, time: Int) {
   require @is_before_tick(workload, time), 0 <= index < workload.sources.size
-  require time >= 0 and time % workload.tick_period == 0
+  require 0 <= time < workload.duration and time % workload.tick_period == 0
 
   spec source = workload.sources[index]
   claim @progress(workload, index).is_holding == needs_tick(workload, @ledger.lost_to, source, time)
 
   prove time == 0 or after_last_beat(workload.tick_period, time) == time - workload.tick_period + 1
+  if source.item() is :hold(hold) { count_toggles(source, hold, time + 1) }
   if index < workload.tick_source { prove @has_reached(workload, index, time + 1) }
   if index > workload.tick_source { prove @has_reached(workload, index, time) }
 }
 
 proof fn Run.bit_is_need(self, workload: Workload, reason: Reason, time: Int) {
-  require @is_before_tick(workload, time), time >= 0 and time % workload.tick_period == 0
+  require @is_before_tick(workload, time),
+    0 <= time < workload.duration and time % workload.tick_period == 0
   claim ((@holders.needs.mask & reason.bit) != 0)
     == needs_tick_for(workload, @ledger.lost_to, reason, time)
 
@@ -295,7 +306,8 @@ proof fn Run.bit_is_need(self, workload: Workload, reason: Reason, time: Int) {
 }
 
 proof fn Run.mask_is_need(self, workload: Workload, time: Int) {
-  require @is_before_tick(workload, time), time >= 0 and time % workload.tick_period == 0
+  require @is_before_tick(workload, time),
+    0 <= time < workload.duration and time % workload.tick_period == 0
   claim @holders.needs.mask == needed_mask(workload, @ledger.lost_to, time)
 
   @bit_is_need(workload, :task, time)
