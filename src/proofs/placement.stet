@@ -36,12 +36,6 @@ proof fn all_moved_below(machine: Machine, cores: [Core], count: Int) {
   })
 }
 
-spec fn core_load(machine: Machine, cores: [Core], core: Int) -> Int {
-  tick_load(machine)
-    + chore_load(machine, cores, core, machine.chores.size)
-    + request_load(machine.requests, machine.duration, core)
-}
-
 spec fn is_ranked(machine: Machine, order: [Size]) -> Bool {
   every late in 0..order.size {
     every early in 0..late { not outranks(machine, order[late], order[early]) }
