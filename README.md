@@ -1,41 +1,152 @@
 # Quiet Core Planner
 
-`quiet-core` clears kernel housekeeping off the core that runs a telescope's control loop. You
-describe a machine's interrupts, timers, workers and cross-core requests. It moves what can move,
-postpones what can wait, stops the tick when nothing needs it, and simulates the result to the
-nanosecond. It changes nothing on a real machine.
+`quiet-core` is for astronomers whose mirror-control loop suffers from even brief interruptions. The
+loop has one processor core to itself, which is called the *quiet core*. But the kernel still takes
+that core for housekeeping: interrupts, timers, background workers and requests from other cores. It
+also takes it for the *tick*, a periodic interrupt that it uses to share a core among tasks, fire
+timers and keep time.
+
+You describe that work, and the program makes a plan. It moves what can move to other cores,
+postpones the requests that can wait, and stops the tick whenever nothing needs it. It then
+simulates the plan to the nanosecond, and names the cause of each interruption that's left. It
+changes nothing on a real machine.
+
+## Making a plan
+
+This machine has two cores, and core 1 is the quiet one. The network's interrupt can move, the
+encoder's can't, the flush can wait, and a profiler needs the tick for the first 10 ms. To build the
+program and plan one second of that, run this from the project's folder:
 
     stet build -o tmp/quiet-core
-    tmp/quiet-core examples/mirror.txt
-    tmp/quiet-core --timeline --compare examples/mirror.txt
+    tmp/quiet-core <<END
+    machine cores 2 quiet 1 run 1s tick 1ms tick-cost 4us
+    irq network on 1 every 250us cost 6us moves-to 0
+    irq encoder on 1 every 20ms at 3ms cost 2us pinned
+    request flush to 1 every 100ms cost 3us can-wait
+    hold perf for profiler until 10ms
+    END
 
-With no file, it reads standard input. It prints the placement, the remaining disturbances, the
-reasons that the tick kept running, the work that's still waiting at the end, and the load on the
-other cores. `--timeline` also lists every interruption with its causes. Here's part of
-[the example's plan](test/golden/mirror.out):
+It prints this plan:
+
+    Placement
+      name     kind     decision
+      network  irq      moved to core 0
+      encoder  irq      stays: it's pinned
+      flush    request  postponed to the next kernel entry
 
     Disturbances
       cause              kind               runs  lost (us)
-      vmstat             worker                2  3,000.000
-      tlb-flush          postponed request   613  1,839.000
-      encoder            irq                 500  1,000.000
-      tick for profiler  tick                100    400.000
-      tick for timer     tick                 51    204.000
-      tick for task      tick                  4     16.000
-      warm-up            timer                 1      3.000
-      barrier            request               1      1.000
-      total                                       6,463.000
-      The loop ran for 9,993,537.000 us and lost 0.0646% of the run.
-      It was interrupted 744 times, for at most 1,511.000 us.
+      encoder            irq                  50    100.000
+      tick for profiler  tick                 10     40.000
+      flush              postponed request    10     30.000
+      total                                         170.000
+      The loop ran for 999,830.000 us and lost 0.0170% of the run.
+      It was interrupted 59 times, for at most 7.000 us.
 
-It exits with 1 for a mistake in the description, with 2 for a bad option or a file that can't be
-read, and with 3 if output was lost. It simulates about 40 million events a second, so a 12-hour
-night with 5,000 events a second takes about 6 s. A loop at 2,000 updates a second adds a few
-seconds to that.
+    Reasons to keep ticking
+      name  reason     held (us)
+      perf  profiler  10,000.000
+      The tick was stopped for 990,000.000 us, or 99.0000% of the run.
+
+    Still waiting at the end
+      none
+
+    Load on the other cores
+      core  added (us)   before    added    after
+         0  24,000.000  0.4000%  2.4000%  2.8000%
+
+- **Placement** says what became of the work that began on the quiet core, or is sent to it.
+- **Disturbances** lists the time that the loop still lost, by cause. An interruption lasts until
+  the loop gets the core back, so one can have several causes.
+- **Reasons to keep ticking** says what held the tick, or kept it running, and for how long.
+- **Still waiting at the end** lists the work that was postponed or unfinished when the run ended.
+- **Load on the other cores** says how busy each of them is before the plan and after it. A core
+  whose work would take longer than the run is marked OVERLOADED. **The load is an average over the
+  run,** so a burst of 180% for 1 s in a run of 10 s shows as 18.4%, counting the tick's 0.4%, and
+  isn't marked.
+
+You can also name a file, as in `tmp/quiet-core examples/mirror.txt`, which prints
+[a larger plan](test/golden/mirror.out). There are three options:
+
+- `--timeline`, or `-t`, also lists every interruption with its causes, which can take many lines.
+- `--shield`, or `-s`, [keeps ticks out of the loop's updates](#shielding-the-updates-from-the-tick).
+- `--compare`, or `-c`, also says [what the plan changed](#what-the-plan-changed).
+
+The program exits with 1 for a mistake in the description, with 2 for a bad option or a file that
+can't be read, and with 3 if output was lost. It simulates about 40 million events a second, so a
+12-hour night with 5,000 events a second takes about 6 s. A loop at 2,000 updates a second adds a
+few seconds to that.
+
+## Describing a machine
+
+The `machine` line comes first. It gives the number of cores, the quiet one, the length of the run,
+and the tick's period and cost. There may be one `loop` line, which says when the loop's updates are
+due, so that the plan can count [those that are missed](#missed-updates). Each other line describes
+one thing, under a name of its own. Fields come in any order, and `#` starts a comment.
+[examples/mirror.txt](examples/mirror.txt) has every kind of line.
+
+    machine cores COUNT quiet CORE run TIME tick TIME tick-cost TIME
+    loop    every TIME [at TIME] [until TIME] cost TIME [within TIME]
+    irq     NAME on CORE   WHEN cost TIME  PLACE
+    timer   NAME on CORE   WHEN cost TIME  PLACE [needs-tick]
+    worker  NAME on CORE   WHEN cost TIME  PLACE
+    request NAME to CORES  WHEN cost TIME  [can-wait [merges]]
+    call    NAME           WHEN cost TIME
+    hold    NAME for REASON [at TIME] [until TIME]
+
+| Word | Meaning |
+|-|-|
+| NAME | Any printable word but `on`, `to`, `for`, `every`, `at`, `until`, `cost`, `moves-to`, `pinned`, `needs-tick`, `can-wait` and `merges`, so that a line whose name was left out is refused |
+| TIME | A number and one of `ns`, `us`, `ms`, `s`, `min` and `h`, such as `1.5ms` |
+| CORES | `all`, or a list such as `0-2,5`. Cores are numbered from 0 |
+| WHEN | `at TIME` for once, or `every TIME [at TIME] [until TIME]`, which starts at 0 if there's no `at` |
+| PLACE | `pinned`, or `moves-to CORES` |
+| `cost` | The time that one run takes, including the way into the kernel and out. For the loop, it's the free time that one update needs, and is at most `within` |
+| `within` | How long after an update is due its deadline comes. It's at most `every`, which is the default |
+| `needs-tick` | The timer has no interrupt of its own, and fires on the first tick at or after it expires |
+| `can-wait` | The request can be postponed. With `merges`, one run stands for all the repeats that waited |
+| `call` | A system call that the loop makes. It enters the kernel, but isn't lost time |
+| `hold` | Something else that needs the quiet core's tick. REASON is `task`, `timer`, `profiler` or `clock` |
+
+**A misspelled flag on a line with no name is read as the name.** So
+`timer needs_tick on 3 at 1ms cost 1us pinned` is an ordinary timer that's called `needs_tick`, and
+the plan doesn't keep the tick for it.
+
+Plain spaces and tabs separate the words. Pasted text can have a no-break space or the like, which
+would join a flag to a name. So outside comments, U+00A0, U+1680, U+2000 through U+200B, U+202F,
+U+205F, U+2060, U+3000 and U+FEFF are refused, with the line's number and the first one's code. A
+file may still open with a byte order mark. **Other characters that look blank can still be part of
+a name,** such as U+200C, U+2800 and U+3164, and can hide the flag after it.
+
+## How the plan is made
+
+- **Placement.** Work that has only one core to go to leaves the quiet core first. The rest follows
+  heaviest first, each for the least loaded core that it's allowed on. Work on the other cores stays
+  there. It doesn't search for a better plan, so a core can still be overloaded where another plan
+  would avoid it. To steer that, narrow `moves-to`.
+- **The tick.** Each reason is a bit in one mask. A worker sets `task` from when it wakes until it's
+  done. A `needs-tick` timer sets `timer` from the start of the run until it last fires. The tick
+  runs at each multiple of its period at which the mask isn't empty, unless `--shield` skips it. It's
+  listed under all its reasons, as in `tick for task+profiler`.
+- **Requests.** One that can wait is postponed if the quiet core is outside the kernel, and
+  otherwise runs at once. Any kernel entry runs the postponed ones first.
+- **Calls.** The loop can't make a call again while it's stuck in the last one. So a call that comes
+  due while the same line's last run is waiting or unfinished is dropped. It costs nothing, isn't
+  made up later, and isn't listed as waiting. One that comes due just as the last finishes still
+  runs, later ones keep their beat, and "before" follows the same rule. Other work queues up.
+- **Priority.** The order is postponed requests, requests, the tick, irqs, timers, workers, calls
+  and the loop. Within each kind but the tick, it's the order of the description. Each preempts
+  those after it.
+- **Ticks that are waiting together** run in an order that's set by their reasons, and not in the
+  order that they came due. Count 1 for `task`, 2 for `timer`, 4 for `profiler` and 8 for `clock`,
+  and the tick with the lowest sum goes first. So the order begins `task`, `timer`, `task+timer`,
+  `profiler`, and ends with all four. A later tick for `profiler` even preempts an unfinished one
+  for `clock`.
 
 ## Missed updates
 
-If you describe the loop's updates with a `loop` line, this section follows Disturbances:
+If you describe the loop's updates with a `loop` line, one more section follows Disturbances, and
+the others don't change. For examples/mirror.txt, it's this:
 
     Missed updates
       cause          kind               updates  took (us)
@@ -103,7 +214,7 @@ shield, but 18 with it, and its longest interruption goes from 24 us to 2,040 us
 
 ## What the plan changed
 
-`--compare`, or `-c`, adds a last section:
+`--compare`, or `-c`, adds a last section, and changes no other. For examples/mirror.txt, it's this:
 
     What the plan changed
       measure                  before      after
@@ -121,59 +232,6 @@ other sections and the timeline describe. It can be worse, as when postponed req
 run together. Work that was only put off isn't lost time yet, but can stall the loop at its next
 call, so read `lost` together with `still waiting`. That's the total of all that Still waiting at
 the end would list for each run. The last two rows need a `loop` line.
-
-## Describing a machine
-
-The `machine` line comes first, and there may be one `loop` line. Each other line describes one
-thing, under a name of its own. Fields come in any order, and `#` starts a comment. See
-[examples/mirror.txt](examples/mirror.txt).
-
-    machine cores COUNT quiet CORE run TIME tick TIME tick-cost TIME
-    loop    every TIME [at TIME] [until TIME] cost TIME [within TIME]
-    irq     NAME on CORE   WHEN cost TIME  PLACE
-    timer   NAME on CORE   WHEN cost TIME  PLACE [needs-tick]
-    worker  NAME on CORE   WHEN cost TIME  PLACE
-    request NAME to CORES  WHEN cost TIME  [can-wait [merges]]
-    call    NAME           WHEN cost TIME
-    hold    NAME for REASON [at TIME] [until TIME]
-
-| Word | Meaning |
-|-|-|
-| NAME | Any printable word but `on`, `to`, `for`, `every`, `at`, `until`, `cost`, `moves-to`, `pinned`, `needs-tick`, `can-wait` and `merges`, so that a line whose name was left out is refused |
-| TIME | A number and one of `ns`, `us`, `ms`, `s`, `min` and `h`, such as `1.5ms` |
-| CORES | `all`, or a list such as `0-2,5`. Cores are numbered from 0 |
-| WHEN | `at TIME` for once, or `every TIME [at TIME] [until TIME]`, which starts at 0 if there's no `at` |
-| PLACE | `pinned`, or `moves-to CORES` |
-| `cost` | The time that one run takes, including the way into the kernel and out. For the loop, it's the free time that one update needs, and is at most `within` |
-| `within` | How long after an update is due its deadline comes. It's at most `every`, which is the default |
-| `needs-tick` | The timer has no interrupt of its own, and fires on the first tick at or after it expires |
-| `can-wait` | The request can be postponed. With `merges`, one run stands for all the repeats that waited |
-| `call` | A system call that the loop makes. It enters the kernel, but isn't lost time |
-| `hold` | Something else that needs the quiet core's tick. REASON is `task`, `timer`, `profiler` or `clock` |
-
-Plain spaces and tabs separate the words. Pasted text can have a no-break space or the like, which
-would join a flag to a name. So outside comments, U+00A0, U+1680, U+2000 through U+200B, U+202F,
-U+205F, U+2060, U+3000 and U+FEFF are refused, with the line's number and the first one's code. A
-file may still open with a byte order mark. **Other characters that look blank can still be part of
-a name,** such as U+200C, U+2800 and U+3164, and can hide the flag after it.
-
-## How the plan is made
-
-- **Placement.** Work that has only one core to go to leaves the quiet core first. The rest follows
-  heaviest first, each for the least loaded core that it's allowed on. Work on the other cores stays
-  there. It doesn't search for a better plan, so a core can still be overloaded where another plan
-  would avoid it. To steer that, narrow `moves-to`.
-- **The tick.** Each reason is a bit in one mask. A worker sets `task` from when it wakes until it's
-  done. A `needs-tick` timer sets `timer` from the start of the run until it last fires. The tick
-  runs at each multiple of its period at which the mask isn't empty, unless `--shield` skips it.
-- **Requests.** One that can wait is postponed if the quiet core is outside the kernel, and
-  otherwise runs at once. Any kernel entry runs the postponed ones first.
-- **Calls.** The loop can't make a call again while it's stuck in the last one. So a call that comes
-  due while the same line's last run is waiting or unfinished is dropped. It costs nothing, isn't
-  made up later, and isn't listed as waiting. One that comes due just as the last finishes still
-  runs, later ones keep their beat, and "before" follows the same rule. Other work queues up.
-- **Priority.** The order is postponed requests, requests, the tick, irqs, timers, workers, calls
-  and the loop, and within a kind it's the order of the description. Each preempts those after it.
 
 ## What's proved, and what's tested
 
@@ -222,15 +280,17 @@ These are only tested:
   That the plan's final counts of ticks and skipped ticks are those steps' totals is only tested. So
   are the reasons that a tick is listed under, how long it was stopped, and how long each thing held
   it.
-- **Interruptions:** their number and length, the timeline, and the order within a kind of work.
-- **The rest of Missed updates:** how the total is split among the causes, the rows' order and
-  counts, the misses in a row, the first miss and the slowest update.
-- **The rest of What the plan changed,** including that "before" has no plan and no shield, and that
+- **Interruptions.** Their number and length are only tested. So are the timeline, and the order
+  within a kind of work, including that of ticks that are waiting together.
+- **The rest of Missed updates.** Tests cover how the total is split among the causes, the rows'
+  order and counts, the misses in a row, the first miss and the slowest update.
+- **The rest of What the plan changed.** Tests show that "before" has no plan and no shield, and that
   each number is printed in its own row and column.
-- **Reading and printing,** including the refusal of blank characters and stray words, that
+- **Reading and printing.** Tests cover the refusal of blank characters and stray words, that
   `--shield` turns the shield on, and the `runs` column, the percentages and the OVERLOADED mark.
-- That `--compare` changes no other section, and nor does a `loop` line without the shield.
-- That a run finishes, which is tried on runs of up to 10^9 s.
+- **What stays the same.** Tests show that `--timeline` and `--compare` change no other section, and
+  nor does a `loop` line without the shield.
+- **Finishing.** That a run finishes is tried on runs of up to 10^9 s.
 
 The tests compare the simulation with a separate model that steps one nanosecond at a time, on 2,000
 random machines without the shield, 2,000 with it and 1,000 that are busy with calls. They compare
@@ -238,6 +298,9 @@ the printed rows with the model on at least 500, and placement with a plain vers
 Random machines are also written down and read back. Ranges and overflow are checked at run time
 where they aren't proved.
 
-The claims' words are defined in [src/promises.stet](src/promises.stet),
+The claims' words are defined in [src/placement_rules.stet](src/placement_rules.stet),
 [src/simulation_rules.stet](src/simulation_rules.stet), [src/shield.stet](src/shield.stet),
-[src/update_rules.stet](src/update_rules.stet) and [src/placement.stet](src/placement.stet).
+[src/update_rules.stet](src/update_rules.stet), [src/promises.stet](src/promises.stet) and
+[src/main_rules.stet](src/main_rules.stet). The tests of the whole command are in
+[src/main.tests](src/main.tests) and [src/command/](src/command), which has a file for each subject.
+To check it all, run `stet prove --thorough`, and then `stet test --thorough --scripts`.

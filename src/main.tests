@@ -32,6 +32,47 @@ pub fn plan_for(
   Printed { text: output.utf8_lossy() }
 }
 
+test "the first plan in README.md is as it's shown" with scenarios {
+  input = """
+    machine cores 2 quiet 1 run 1s tick 1ms tick-cost 4us
+    irq network on 1 every 250us cost 6us moves-to 0
+    irq encoder on 1 every 20ms at 3ms cost 2us pinned
+    request flush to 1 every 100ms cost 3us can-wait
+    hold perf for profiler until 10ms
+    """
+  with_tool(() => {
+    expect run_tool(input).text == """
+      Placement
+        name     kind     decision
+        network  irq      moved to core 0
+        encoder  irq      stays: it's pinned
+        flush    request  postponed to the next kernel entry
+
+      Disturbances
+        cause              kind               runs  lost (us)
+        encoder            irq                  50    100.000
+        tick for profiler  tick                 10     40.000
+        flush              postponed request    10     30.000
+        total                                         170.000
+        The loop ran for 999,830.000 us and lost 0.0170% of the run.
+        It was interrupted 59 times, for at most 7.000 us.
+
+      Reasons to keep ticking
+        name  reason     held (us)
+        perf  profiler  10,000.000
+        The tick was stopped for 990,000.000 us, or 99.0000% of the run.
+
+      Still waiting at the end
+        none
+
+      Load on the other cores
+        core  added (us)   before    added    after
+           0  24,000.000  0.4000%  2.4000%  2.8000%
+
+      """
+  })
+}
+
 test "the whole plan for the example" with scenarios {
   with_tool(() => {
     expect run_command("", input: mirror) == CommandResult { stdout: mirror_plan.utf8_lossy() }
