@@ -74,6 +74,8 @@ pub fn Updates.pass(edit self, running: JobId?, length: Span) {
     // All the windows that lie wholly in this stretch are alike.
     end = if start <= due { @now - @control_loop.within + 1 } else { due + 1 }
     proof @skip_to(done, due)
+
+    // Each of them is either free throughout or not at all, as the stretch is.
     prove are_alike(@control_loop, @was_free, due, end, @window.free_time) by {
       prove every time in max(start, due)..end {
         free_time(@was_free, time, time + @control_loop.within)
